@@ -1,0 +1,38 @@
+// Returns the area's left, right, near and far edges in millimetres, by walking out from a point in
+// it.
+fn edges(area: Area, x: Int, y: Int) -> List<Int> {
+  [(-1, 0), (1, 0), (0, -1), (0, 1)].map(((dx, dy)) => {
+    var at = (x, y)
+    while area.lines.all(line => line.overshoot((at.0 + dx) * 1000, (at.1 + dy) * 1000) <= 0) {
+      at = (at.0 + dx, at.1 + dy)
+    }
+
+    if dx == 0 { at.1 } else { at.0 }
+  })
+}
+
+// The court is 23.77 m by 8.23 m, or 10.97 m for doubles, and a service box is 6.40 m deep.
+test "each area has its regulation size, and includes its lines" {
+  expect edges(:singles, 0, 0) == [-4115, 4115, -11_885, 11_885]
+  expect edges(:doubles, 0, 0) == [-5485, 5485, -11_885, 11_885]
+  expect edges(:far_deuce, -2000, 3000) == [-4115, 25, 0, 6400]
+  expect edges(:far_ad, 2000, 3000) == [-25, 4115, 0, 6400]
+  expect edges(:near_deuce, 2000, -3000) == [-25, 4115, -6400, 0]
+  expect edges(:near_ad, -2000, -3000) == [-4115, 25, -6400, 0]
+}
+
+test "each line and area is chosen by its own name" {
+  for line in Line.all {
+    expect parse_lines(line.name.replace("_", "-")) == [line].list()
+  }
+
+  for area in Area.all {
+    expect parse_lines(area.name.replace("_", "-")) == area.lines.list()
+  }
+}
+
+test "names can be combined, and an unknown one is refused" {
+  expect parse_lines("far-baseline,left-singles") == [Line.far_baseline, :left_singles].list()
+  expect parse_lines("singles,far-baseline") == parse_lines("singles")
+  expect parse_lines(each("", "singles,", "baseline", "singles,tramline")) is none
+}
