@@ -20,12 +20,12 @@ pub spec fn is_in(lines: [Line], radius: Int, x: Int, y: Int) -> Bool {
   }
 }
 
-spec fn past(line: Line, x: Int, y: Int) -> Int {
+pub spec fn past(line: Line, x: Int, y: Int) -> Int {
   line.outward * (if line.axis == :x { x } else { y }) - line.offset
 }
 
 // A ball that's past two lines that meet has to reach back to their corner.
-spec fn reaches_corner(wide: Int, long: Int, radius: Int) -> Bool {
+pub spec fn reaches_corner(wide: Int, long: Int, radius: Int) -> Bool {
   wide <= 0 or long <= 0 or wide * wide + long * long <= radius * radius
 }
 
