@@ -1,0 +1,83 @@
+// Matches up the frames that the two cameras took at about the same time.
+import vectors { Vec2 }
+
+// Where one camera saw the ball's centre. The time counts from a zero that both cameras share.
+pub data Frame { time: Duration, pixel: Vec2<F64> }
+
+pub type Track = List<Frame> where every i in 1..it.size { it[i - 1].time < it[i].time }
+
+// Only this module can make a Pair, and triangulation takes nothing else.
+pub type Pair {
+  pub readonly first: Frame,
+  pub readonly second: Frame,
+  pub readonly tolerance: Duration,
+}
+  claim are_in_sync(@first, @second, @tolerance)
+
+pub spec fn are_in_sync(a: Frame, b: Frame, tolerance: Duration) -> Bool {
+  -tolerance.micros() <= a.time.micros() - b.time.micros() <= tolerance.micros()
+}
+
+// The time that the pair stands for, which is midway between its frames.
+pub fn Pair.time(self) -> Duration { @first.time + (@second.time - @first.time) / 2 }
+
+pub fn Pair.start(self) -> Duration { min(@first.time, @second.time) }
+pub fn Pair.end(self) -> Duration { max(@first.time, @second.time) }
+
+// Pairs each frame with the other camera's nearest free frame, if that's within the tolerance.
+pub fn pair_frames(first: Track, second: Track, tolerance: Duration) -> List<Pair> {
+  claim every pair in result { are_in_sync(pair.first, pair.second, tolerance) }
+
+  // No frame is used twice, and the pairs are in order.
+  claim every k in 1..result.size { is_before(result[k - 1], result[k]) }
+  claim result.is_empty() == not any_in_sync(first, second, tolerance)
+
+  proof stays_in_order(first)
+  proof stays_in_order(second)
+  var pairs = List<Pair>(), i = 0, j = 0
+  while i < first.size and j < second.size {
+    invariant 0 <= i <= first.size and 0 <= j <= second.size
+    invariant if pairs.last() is some(last) {
+      (i == first.size or last.first.time < first[i].time)
+        and (j == second.size or last.second.time < second[j].time)
+    }
+
+    invariant every k in 1..pairs.size { is_before(pairs[k - 1], pairs[k]) }
+    invariant pairs.is_empty() or any_in_sync(first, second, tolerance)
+    invariant if pairs.is_empty() and any_in_sync(first, second, tolerance) {
+      any m in i..first.size, n in j..second.size { are_in_sync(first[m], second[n], tolerance) }
+    }
+
+    (a, b) = (first[i], second[j])
+    apart = gap(a, b)
+    if first.get(i + 1) is some(next) and gap(next, b) < apart {
+      i += 1
+    } else if second.get(j + 1) is some(next) and gap(a, next) < apart {
+      j += 1
+    } else if apart <= tolerance.micros() {
+      pairs.push(Pair { first: a, second: b, tolerance })
+      i += 1
+      j += 1
+    } else if a.time < b.time {
+      i += 1
+    } else {
+      j += 1
+    }
+  }
+
+  pairs
+}
+
+spec fn is_before(a: Pair, b: Pair) -> Bool {
+  a.first.time < b.first.time and a.second.time < b.second.time
+}
+
+spec fn any_in_sync(first: [Frame], second: [Frame], tolerance: Duration) -> Bool {
+  any m in 0..first.size, n in 0..second.size { are_in_sync(first[m], second[n], tolerance) }
+}
+
+fn gap(a: Frame, b: Frame) -> Int { (a.time.micros() - b.time.micros()).abs() }
+
+proof fn stays_in_order(track: Track) {
+  claim every m in 0..track.size, n in m..track.size { track[m].time <= track[n].time }
+}
