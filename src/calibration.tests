@@ -1,0 +1,65 @@
+import math { tau }
+import random
+import ./scene { picture }
+
+fn sightings(noise: F64, seed: u64 = 1) -> List<Sighting> {
+  var rng = random.new(seed)
+  scene.sight_marks(Camera.of(scene.left), noise, edit rng)
+}
+
+// Returns how many of its own standard deviations each parameter is from the truth.
+fn deviations(found: Calibration, truth: [F64]) -> List<F64> {
+  List.filled_by(
+    parameter_count,
+    i => (found.parameters[i] - truth[i]).abs() / found.covariance[i][i].sqrt(),
+  )
+}
+
+test "exact marks give back the camera" {
+  expect sightings(0.0).size == 16
+  found = calibrate(picture, sightings(0.0), 0.001)
+  expect found.rms_pixels < 0.001
+  expect (Camera.of(found.calibration.parameters).pose.at - vec3(-7.0, -19.0, 6.0)).length() < 0.1
+  expect deviations(found.calibration, scene.left).all(sigmas => sigmas < 3.0)
+}
+
+test "a camera anywhere around the court is found" {
+  var rng = random.new(each(0..60)), seen = List<Sighting>(), truth = scene.left
+  while not are_enough(seen) {
+    (angle, distance, height) =
+      (tau * rng.float(), 12.0 + 20.0 * rng.float(), 2.0 + 8.0 * rng.float())
+    pan = angle.to_degrees() + 10.0 * rng.normal()
+    tilt = height.atan2(distance).to_degrees() + 3.0 * rng.normal()
+    (x, y) = (-distance * angle.sin(), -distance * angle.cos())
+    (focal, k1) = (900.0 + 3000.0 * rng.float(), 0.3 * rng.float() - 0.25)
+    truth = [x, y, height, pan, tilt, 5.0 * rng.normal(), focal, 970.0, 530.0, k1, 0.03]
+    seen = scene.sight_marks(Camera.of(truth), 0.5, edit rng)
+  }
+
+  expect deviations(calibrate(picture, seen, 0.5).calibration, truth)[..3]
+    .all(sigmas => sigmas < 4.0)
+}
+
+test "marks that scatter more than was said make the camera less certain" {
+  honest = calibrate(picture, sightings(1.0), 1.0).calibration
+  hopeful = calibrate(picture, sightings(1.0), 0.5).calibration
+  expect hopeful.covariance[2][2] > 0.5 * honest.covariance[2][2]
+}
+
+test "a mark in the wrong place is named" {
+  var seen = sightings(0.5)
+  seen[8].pixel.x += 40.0
+  expect calibrate(picture, seen, 0.5) fails :marks_disagree(_, _)
+  _ = calibrate(picture, seen, 0.5) catch :marks_disagree(worst, _) { expect worst == seen[8].mark }
+}
+
+test "left and right can't be swapped" {
+  swapped = sightings(0.5)
+    .map(seen => Sighting { ..seen, pixel: vec2(1920.0 - seen.pixel.x, seen.pixel.y) })
+  expect calibrate(picture, swapped, 0.5) fails :mirrored
+}
+
+test "too few marks, or a line of them and one more, are refused" {
+  expect calibrate(picture, sightings(0.5)[each(0..5)..][..5], 0.5) fails :too_few_marks
+  expect calibrate(picture, sightings(0.5)[..6], 0.5) fails :too_few_marks
+}

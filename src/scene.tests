@@ -1,0 +1,27 @@
+// Made-up cameras, and what they see, for the other tests.
+import random { Rng }
+import vectors { Vec2, Vec3, vec2 }
+import ./calibration { Picture, Sighting }
+import ./camera { Camera }
+import ./marks { Mark }
+
+pub const picture = Picture { width: 1920, height: 1080 }
+
+// These stand behind the near corners, and each sees the whole court.
+pub const left = [-7.0, -19.0, 6.0, 30.0, 22.0, 1.0, 1450.0, 968.0, 533.0, -0.12, 0.03]
+pub const right = [7.5, -19.5, 5.5, -31.0, 20.0, -0.5, 1500.0, 951.0, 546.0, -0.08, 0.01]
+
+// Returns none if the point is out of the picture. `noise` is in pixels.
+pub fn see(camera: Camera<F64>, point: Vec3<F64>, noise: F64, edit rng: Rng) -> Vec2<F64>? {
+  exact = try camera.project(point)
+  pixel = exact + vec2(rng.normal(), rng.normal()) * noise
+
+  // The lens's formula folds some points from far outside the picture back into it.
+  toward = try (point - camera.pose.at).normalize()
+  is_folded = (try camera.direction(exact)).dot(toward) < 0.9999
+  if picture.contains(pixel) and not is_folded { pixel } else { none }
+}
+
+pub fn sight_marks(camera: Camera<F64>, noise: F64, edit rng: Rng) -> List<Sighting> {
+  Mark.all().filter_map(mark => Sighting { mark, pixel: try see(camera, mark.position(), noise, edit rng) })
+}
