@@ -25,6 +25,14 @@ pub data Sighting { mark: Mark, pixel: Vec2<F64> }
 
 // `parameters` are in the order of `Camera.of`, and so are the covariance's rows and columns.
 pub data Calibration { picture: Picture, parameters: [F64; parameter_count], covariance: Matrix }
+  where is_covariance(covariance)
+
+pub fn is_covariance(matrix: Matrix) -> Bool {
+  matrix.size == parameter_count
+    and matrix.all(row => row.size == parameter_count)
+    and (every i in 0..parameter_count, j in 0..i { matrix[i][j] == matrix[j][i] })
+    and Cholesky.of(matrix) is not none
+}
 
 pub data Calibrated { calibration: Calibration, rms_pixels: F64 }
 
@@ -63,7 +71,7 @@ pub fn calibrate(picture: Picture, sightings: [Sighting], pixel_error: PixelErro
 
   curvature = Cholesky.of(fit.curvature) else fail Problem.no_camera_fits
   covariance = curvature.inverse().map(row => row.map(entry => entry * max(variance_factor, 1.0)))
-  if Cholesky.of(covariance) is none { fail Problem.no_camera_fits }
+  if not is_covariance(covariance) { fail Problem.no_camera_fits }
   Calibrated {
     calibration: Calibration { picture, parameters: fit.parameters, covariance },
     rms_pixels: (misses.sum(miss => miss * miss) / F64(misses.size)).sqrt(),

@@ -1,7 +1,7 @@
 // Made-up cameras, and what they see, for the other tests.
 import random { Rng }
 import vectors { Vec2, Vec3, vec2 }
-import ./calibration { Picture, Sighting }
+import ./calibration { Calibration, Picture, Sighting }
 import ./camera { Camera }
 import ./marks { Mark }
 
@@ -23,5 +23,19 @@ pub fn see(camera: Camera<F64>, point: Vec3<F64>, noise: F64, edit rng: Rng) -> 
 }
 
 pub fn sight_marks(camera: Camera<F64>, noise: F64, edit rng: Rng) -> List<Sighting> {
-  Mark.all().filter_map(mark => Sighting { mark, pixel: try see(camera, mark.position(), noise, edit rng) })
+  Mark.all()
+    .filter_map(mark => Sighting { mark, pixel: try see(camera, mark.position(), noise, edit rng) })
+}
+
+pub fn calibrated(truth: [F64; 11], noise: F64, seed: u64) -> Calibration {
+  var rng = random.new(seed)
+  found = calibration.calibrate(
+    picture,
+    sight_marks(Camera.of(truth), noise, edit rng),
+    noise,
+  ) catch _ {
+    panic("the camera sees the whole court")
+  }
+
+  found.calibration
 }

@@ -1,0 +1,120 @@
+// Reads and writes the files that the commands take.
+import arrays
+import csv
+import json { Json }
+import vectors { Vec2, Vec3, vec2, vec3 }
+import ./calibration { Calibration, Picture, Pixels, Sighting }
+import ./marks { Mark }
+
+// What's wrong with a file. The caller adds the file's name.
+pub data Invalid { message: Text }
+
+// Passes each row's line number and cells to `handle`. The header has to name these three columns,
+// in any order, and it may have others.
+fn each_row(text: Str, columns: [Str; 3], handle: fn(Int, [Str; 3]) fails Invalid) {
+  {
+    var reader = csv.named_reader(text, ',')
+    reader.rename_columns(name => name.trim().lower_ascii())
+    if not columns.all(column => reader.names.any(name => name == column)) {
+      fail Invalid { message: "the first line must name the columns {columns.join(",")}" }
+    }
+
+    while reader.next() {
+      handle(
+        reader.line,
+        arrays.map(columns, column => (reader.get(column) else panic("it's in the header")).trim()),
+      )
+    }
+  } catch csv.ParseError(e) {
+    fail Invalid { message: "{e}" }
+  }
+}
+
+fn invalid_row(line: Int, message: Str) -> Invalid { Invalid { message: "line {line}: {message}" } }
+
+fn read_pixel(line: Int, x: Str, y: Str, picture: Picture) -> Vec2<F64> {
+  (some(across), some(down)) =
+    (x.to_float(), y.to_float()) else fail invalid_row(line, "x and y must be numbers")
+  pixel = vec2(across, down)
+  if not picture.contains(pixel) {
+    fail invalid_row(line, "the pixel is outside the {picture.width} x {picture.height} picture")
+  }
+
+  pixel
+}
+
+pub fn blank_marks() -> Text {
+  "mark,x,y\n" + Mark.all().map(mark => "{mark.label()},,\n").join("")
+}
+
+// Skips the marks whose x and y are blank, which the camera can't see.
+pub fn read_marks(text: Str, picture: Picture) -> List<Sighting> {
+  var sightings = List<Sighting>()
+  each_row(text, ["mark", "x", "y"], (line, [label, x, y]) => {
+    mark = Mark.named(label)
+      else fail invalid_row(line, "no mark is called \"{label}\"; `linecall marks` lists them")
+    if x == "" and y == "" { return }
+    if sightings.any(earlier => earlier.mark == mark) {
+      fail invalid_row(line, "{label} is given twice")
+    }
+
+    sightings.push(Sighting { mark, pixel: read_pixel(line, x, y, picture) })
+  })
+
+  sightings
+}
+
+type Focal = F64 where it > 0.0, "must be above 0"
+
+data CameraFile {
+  width: Pixels,
+  height: Pixels,
+  position: Vec3<F64>,
+  pan: F64,
+  tilt: F64,
+  roll: F64,
+  focal: Focal,
+  centre: Vec2<F64>,
+  k1: F64,
+  k2: F64,
+  covariance: List<List<F64>>,
+}
+
+CameraFile is Json { is_saved = true }
+
+pub fn write_camera(camera: Calibration) -> Text {
+  [x, y, z, pan, tilt, roll, focal, centre_x, centre_y, k1, k2] = camera.parameters
+  file = CameraFile {
+    width: camera.picture.width,
+    height: camera.picture.height,
+    position: vec3(x, y, z),
+    pan,
+    tilt,
+    roll,
+    focal,
+    centre: vec2(centre_x, centre_y),
+    k1,
+    k2,
+    covariance: camera.covariance,
+  }
+
+  json.pretty(json.encode(file)) + "\n"
+}
+
+pub fn read_camera(text: Str) -> Calibration {
+  file = json.decode_strict<CameraFile>(text) catch e {
+    fail Invalid { message: "not a camera file: {e}" }
+  }
+
+  CameraFile { width, height, position: at, pan, tilt, roll, focal, centre, k1, k2, covariance } =
+    file
+  if not calibration.is_covariance(covariance) {
+    fail Invalid { message: "the covariance must be 11 by 11, symmetric and positive definite" }
+  }
+
+  Calibration {
+    picture: Picture { width, height },
+    parameters: [at.x, at.y, at.z, pan, tilt, roll, focal, centre.x, centre.y, k1, k2],
+    covariance,
+  }
+}
