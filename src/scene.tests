@@ -39,3 +39,9 @@ pub fn calibrated(truth: [F64; 11], noise: F64, seed: u64) -> Calibration {
 
   found.calibration
 }
+
+// A calibration with no error to speak of.
+pub fn exact(truth: [F64; 11]) -> Calibration {
+  covariance = List.filled_by(11, i => List.filled_by(11, j => if i == j { 1e-20 } else { 0.0 }))
+  Calibration { picture, parameters: truth, covariance }
+}
