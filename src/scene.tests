@@ -4,6 +4,7 @@ import vectors { Vec2, Vec3, vec2 }
 import ./calibration { Calibration, Picture, Sighting }
 import ./camera { Camera }
 import ./marks { Mark }
+import ./pairing { Frame, Track }
 
 pub const picture = Picture { width: 1920, height: 1080 }
 
@@ -44,4 +45,14 @@ pub fn calibrated(truth: [F64; 11], noise: F64, seed: u64) -> Calibration {
 pub fn exact(truth: [F64; 11]) -> Calibration {
   covariance = List.filled_by(11, i => List.filled_by(11, j => if i == j { 1e-20 } else { 0.0 }))
   Calibration { picture, parameters: truth, covariance }
+}
+
+// Films a ball whose place is `path(seconds)`, leaving out the frames where it's out of view.
+pub fn film(truth: [F64; 11], times: [Duration], noise: F64, edit rng: Rng, path: fn(F64) -> Vec3<F64>) -> Track {
+  camera = Camera.of(truth)
+  times.filter_map(time => Frame { time, pixel: try see(camera, path(time.float_seconds()), noise, edit rng) })
+}
+
+pub fn frame_times(count: Int, per_second: Int, first: Duration = 0s) -> List<Duration> {
+  List.filled_by(count, i => first + 1s * i / per_second)
 }

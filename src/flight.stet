@@ -1,0 +1,153 @@
+// Fits a smooth path to a fraction of a second of the ball's flight.
+//
+// Drag and spin bend the path by amounts that aren't known beforehand. So each coordinate is a
+// cubic in time, and the fit is told only how large its higher terms are likely to be.
+import arrays
+import math
+import vectors { Vec3, vec3 }
+import ./matrix { Cholesky }
+import ./triangulation { Fix, pixel_sources, shift, source_count }
+
+const gravity = 9.81
+
+// Standard deviations, in metres and seconds. Drag slows a fast serve by about 40 m/s^2, and that
+// eases by about 70 m/s^3.
+const acceleration_deviation = 30.0
+const jerk_deviation = 60.0
+
+// The unknowns are the position, velocity, acceleration and jerk at `origin`, each as x, y and z.
+const unknowns = 12
+
+// `cost` is the sum of the squared misfits, in standard deviations.
+pub type Flight {
+  pub readonly fixes: List<Fix>,
+  origin: Duration,
+  terms: List<F64>,
+  curvature: Cholesky,
+  cost: F64,
+}
+
+// Times that are passed to the result's methods are in seconds from `origin`. Returns none if the
+// fixes don't determine a path.
+pub fn fit(take fixes: List<Fix>, origin: Duration) -> Flight? {
+  var curvature = matrix.zeros(unknowns)
+  for fix in fixes {
+    factors = powers((fix.pair.time() - origin).float_seconds())
+    weights = [fix.weight.x, fix.weight.y, fix.weight.z]
+    for i in 0..unknowns {
+      for j in 0..=i {
+        curvature[i][j] += factors[i / 3] * factors[j / 3] * weights[i % 3].component(j % 3)
+      }
+    }
+  }
+
+  for axis in 0..3 {
+    curvature[6 + axis][6 + axis] += acceleration_deviation.powi(-2)
+    curvature[9 + axis][9 + axis] += jerk_deviation.powi(-2)
+  }
+
+  var pull = weighted_sum(fixes, origin, fix => fix.value())
+  pull[8] -= gravity * acceleration_deviation.powi(-2)
+  factor = try Cholesky.of(curvature)
+  var flight = Flight { fixes, origin, terms: factor.solve(pull), curvature: factor, cost: 0.0 }
+  flight.cost = flight.misfit()
+  flight
+}
+
+fn powers(t: F64) -> [F64; 4] { [1.0, t, t * t / 2.0, t * t * t / 6.0] }
+
+// Returns how a vector at time t bears on each of the unknowns.
+fn spread(vector: Vec3<F64>, t: F64) -> [F64; unknowns] {
+  factors = powers(t)
+  arrays.filled_by<unknowns, F64>(i => factors[i / 3] * vector.component(i % 3))
+}
+
+// The right-hand side of the normal equations, for one measured vector from each fix.
+fn weighted_sum(fixes: [Fix], origin: Duration, measured: fn(Fix) -> Vec3<F64>) -> [F64; unknowns] {
+  var sum = [0.0; unknowns]
+  for fix in fixes {
+    part = spread(fix.weight.apply(measured(fix)), (fix.pair.time() - origin).float_seconds())
+    for i in 0..unknowns { sum[i] += part[i] }
+  }
+
+  sum
+}
+
+fn Flight.term(self, order: Int) -> Vec3<F64> {
+  vec3(@terms[3 * order], @terms[3 * order + 1], @terms[3 * order + 2])
+}
+
+fn Flight.misfit(self) -> F64 {
+  acceleration = (@term(2) + vec3(0.0, 0.0, gravity)) / acceleration_deviation
+  jerk = @term(3) / jerk_deviation
+  acceleration.length_squared() + jerk.length_squared() + @fixes.sum(fix => {
+    error = fix.value() - @position(@seconds(fix.pair.time()))
+    error.dot(fix.weight.apply(error))
+  })
+}
+
+pub fn Flight.seconds(self, time: Duration) -> F64 { (time - @origin).float_seconds() }
+
+pub fn Flight.position(self, t: F64) -> Vec3<F64> {
+  @term(0) + (@term(1) + (@term(2) + @term(3) * (t / 3.0)) * (t / 2.0)) * t
+}
+
+pub fn Flight.velocity(self, t: F64) -> Vec3<F64> {
+  @term(1) + (@term(2) + @term(3) * (t / 2.0)) * t
+}
+
+// How many times the stated pixel error the fixes scatter by. It's never below 1, since a few fixes
+// can line up by luck.
+pub fn Flight.scatter(self) -> F64 {
+  spare = 3 * @fixes.size - 6
+  if spare > 0 { max(@cost / F64(spare), 1.0).sqrt() } else { 1.0 }
+}
+
+// Returns the covariance of u . position(t) and v . position(t), from every source of error.
+pub fn Flight.covariance(self, t: F64, u: Vec3<F64>, v: Vec3<F64>) -> F64 {
+  (gain_u, gain_v) = (@curvature.solve(spread(u, t)), @curvature.solve(spread(v, t)))
+  var total = math.dot(gain_u, spread(v, t)) * @scatter() * @scatter()
+  for source in pixel_sources..source_count {
+    pull = weighted_sum(@fixes, @origin, fix => shift(fix.position, source))
+    total += math.dot(gain_u, pull) * math.dot(gain_v, pull)
+  }
+
+  total
+}
+
+// The fewest fixes that can show up a wrong one among them.
+pub const checkable_fixes = 4
+
+// Fits the flight that the first of `fixes` belong to, which may run forward or back in time. It
+// leaves out stray fixes, and stops where the path breaks, as it does at a racket.
+pub fn follow(fixes: [Fix], origin: Duration) -> Flight? {
+  seed = fixes.first_items(checkable_fixes)
+  var flight = try fit(copy seed, origin), strays = 0
+  for fix in fixes[seed.size..] {
+    longer = try fit((copy flight.fixes) + [fix], origin)
+    if extends(longer, flight) {
+      flight = longer
+      strays = 0
+    } else {
+      strays += 1
+      if strays == 3 { break }
+    }
+  }
+
+  // The first fixes were taken on trust, and the next few had little to be checked against.
+  while flight.fixes.size > checkable_fixes {
+    shorter = try List
+      .filled_by(flight.fixes.size, i => i)
+      .filter_map(i => fit(flight.fixes[..i] + flight.fixes[i + 1..], origin))
+      .min_by(each => each.cost)
+    if extends(flight, shorter) { break }
+    flight = shorter
+  }
+
+  flight
+}
+
+// Whether one more fix belongs to a flight. A good one adds 30 to the cost once in a million times.
+fn extends(longer: Flight, shorter: Flight) -> Bool {
+  longer.cost - shorter.cost <= 30.0 * shorter.scatter() * shorter.scatter()
+}

@@ -1,0 +1,56 @@
+import random
+import ./pairing
+import ./scene
+import ./triangulation { Rig }
+
+fn curve(t: F64) -> Vec3<F64> {
+  vec3(1.0, -6.0, 1.2) + vec3(3.0, -25.0, -3.0) * t + vec3(-1.0, 6.0, -8.0) * (t * t)
+}
+
+// Returns 24 fixes, at 120 a second. The pixel error is always stated as 0.5.
+fn fixes_of(noise: F64, seed: Int, path: fn(F64) -> Vec3<F64>) -> List<Fix> {
+  var rng = random.new(u64(seed))
+  times = scene.frame_times(24, 120)
+  first = scene.film(scene.left, times, noise, edit rng, path)
+  second = scene.film(scene.right, times, noise, edit rng, path)
+  rig = Rig(scene.exact(scene.left), scene.exact(scene.right), 0.5, 0s)
+  pairing.pair_frames(first, second, 0s).filter_map(pair => rig.triangulate(pair, Vec3.zero()))
+}
+
+fn followed(fixes: [Fix]) -> Flight { follow(fixes, 0s) else panic("they make a path") }
+
+test "exact fixes give back the path and its velocity" {
+  flight = followed(fixes_of(0.0, 1, curve))
+  expect flight.fixes.size == 24 and flight.scatter() == 1.0
+  expect (flight.position(0.2) - curve(0.2)).length() < 0.0005
+  expect (flight.velocity(0.1) - vec3(2.8, -23.8, -4.6)).length() < 0.01
+}
+
+test "one fix isn't a path" { expect follow(fixes_of(0.0, 1, curve)[..1], 10ms) is none }
+
+test "a stray fix is left out, wherever it is" {
+  stray = each(0..24)
+  flight = followed(fixes_of(0.5, 1, t => {
+    curve(t) + vec3(0.0, 0.0, if (t * 120.0).round() == F64(stray) { 0.1 } else { 0.0 })
+  }))
+
+  expect flight.fixes.size == 23
+  expect (flight.position(0.1) - curve(0.1)).length() < 0.01
+}
+
+test "the flight ends at a racket" {
+  flight = followed(fixes_of(0.5, 1, t => curve(t) + vec3(0.0, 45.0, 6.0) * max(t - 0.12, 0.0)))
+  expect flight.fixes.size == 15
+}
+
+// The score's mean would be 1 if the path had as much jerk as the fit allows for.
+test "the covariance matches the scatter, even if the pixel error was understated" {
+  (noise, up) = (each(0.5, 1.0), vec3(0.0, 0.0, 1.0))
+  var score = 0.0
+  for seed in 0..100 {
+    flight = fit(fixes_of(noise, seed, curve), 0s) else panic("they make a path")
+    score += (flight.position(0.2) - curve(0.2)).z.powi(2) / flight.covariance(0.2, up, up) / 100.0
+  }
+
+  expect 0.5 < score < 1.25
+}
