@@ -1,0 +1,190 @@
+// Finds the bounces in a track, and the ellipse in which each one landed.
+//
+// A bounce's place comes from the flight before it alone, since the ball squashes and skids once
+// it lands. The flight after it only has to confirm that the ball came up from the ground.
+import vectors { Vec3, vec3 }
+import ./calibration
+import ./court { Micrometres }
+import ./ellipse { Ellipse, Spread }
+import ./flight { Flight }
+import ./pairing { Pair }
+import ./triangulation { Rig, pixel_variance, shared_variance }
+import ./valleys { Height }
+
+pub const ball_radius = 33_500  // In micrometres.
+const resting_height = F64(ball_radius) / 1e6
+
+// The ellipse holds the true bounce this many times in 100.
+pub const confidence_percent = 99
+
+// A flight is fitted to the frames within this time of a bounce, and to no more than this many.
+pub const window = 200ms
+const max_fixes = 64
+
+pub const fewest_before = flight.checkable_fixes
+pub const fewest_after = 2
+
+const highest_valley = 0.5     // In metres. A turn above this is plainly a stroke.
+const longest_contact = 0.008  // In seconds. A tennis ball stays down for about 0.005.
+
+// Why a low point in the ball's path can't be called.
+pub type Doubt =
+  | in_the_air
+  | too_few_before
+  | too_few_after
+  | scattered
+  | cameras_disagree(metres: F64)
+  | no_rebound
+
+// `pair_count` is how many pairs of frames the ellipse comes from.
+pub data Landing { ellipse: Ellipse, pair_count: Int }
+
+pub type Outcome = landed(Landing) | doubtful(Doubt)
+pub data Event { time: Duration, outcome: Outcome }
+
+// Returns what happened at each low point of the ball's path, in order.
+pub fn find_bounces(rig: Rig, pairs: [Pair]) -> List<Event> {
+  var usable = List<Pair>(), heights = List<Height>()
+  for pair in pairs {
+    fix = rig.triangulate(pair, Vec3.zero()) else continue
+    usable.push(pair)
+    heights.push(Height {
+      metres: fix.position.z.v,
+      deviation: pixel_variance(fix.position.z).sqrt(),
+    })
+  }
+
+  var events = List<Event>()
+  for lowest in valleys.valleys(heights) {
+    if heights[lowest].metres > highest_valley { continue }
+    event = examine(rig, usable, lowest) catch doubt {
+      Event { time: usable[lowest].time(), outcome: :doubtful(doubt) }
+    }
+
+    add_event(edit events, event)
+  }
+
+  events
+}
+
+// A stray frame near a bounce makes a second valley, which isn't an event of its own.
+fn add_event(edit events: List<Event>, take event: Event) {
+  while events.last() is some(last) and event.time - last.time <= window {
+    if last.outcome is :landed(_) or event.outcome is :doubtful(_) { return }
+    _ = events.pop()
+  }
+
+  events.push(event)
+}
+
+fn examine(rig: Rig, pairs: [Pair], lowest: Int) -> Event {
+  origin = pairs[lowest].time()
+  before =
+    pairs[..lowest].last_items(max_fixes).reversed().filter(pair => origin - pair.time() <= window)
+  after = pairs[lowest + 1..].first_items(max_fixes).filter(pair => pair.time() - origin <= window)
+  if before.size < fewest_before { fail Doubt.too_few_before }
+  if after.size < fewest_after { fail Doubt.too_few_after }
+
+  // The lowest pair may be on either side of the bounce, and so may its neighbours. A first fit
+  // without it shows which pairs were surely taken before the ball landed.
+  rough = follow(rig, before, origin, follow(rig, before, origin, none))
+  rough_time = touchdown_time(rough)
+  cutoff = rough_time - 3.0 * time_deviation(rough, rough_time)
+  falling = ([pairs[lowest]] + before).filter(pair => rough.seconds(pair.end()) < cutoff)
+  incoming = follow(rig, falling, origin, rough)
+  if incoming.fixes.size < fewest_before { fail Doubt.too_few_before }
+  outgoing = follow(rig, after, origin, follow(rig, after, origin, none))
+  if not (max(incoming.scatter(), outgoing.scatter()) <= calibration.max_scatter) {
+    fail Doubt.scattered
+  }
+
+  check_rays_meet(incoming)
+
+  t = touchdown_time(incoming)
+  check_rebound(incoming, outgoing, t)
+  landing = Landing {
+    ellipse: ground_ellipse(incoming, t) else fail Doubt.scattered,
+    pair_count: incoming.fixes.size,
+  }
+
+  offset = Duration.from_float_seconds(t) else panic("the touchdown is within the window")
+  Event { time: origin + offset, outcome: :landed(landing) }
+}
+
+// Triangulating needs the ball's velocity, which the last flight that was fitted gives.
+fn follow(rig: Rig, pairs: [Pair], origin: Duration, last: Flight?) -> Flight {
+  fixes = pairs.filter_map(pair => {
+    rig.triangulate(
+      pair,
+      last.map(path => path.velocity(path.seconds(pair.time()))) else Vec3.zero(),
+    )
+  })
+
+  flight.follow(fixes, origin) else fail Doubt.scattered
+}
+
+// Returns when the falling ball first touches the ground, by Newton's method.
+fn touchdown_time(incoming: Flight) -> F64 {
+  var t = 0.0
+  for _ in 0..30 {
+    descent = -incoming.velocity(t).z
+    step = (incoming.position(t).z - resting_height) / descent
+    t += step
+    if not (descent > 0.0 and t.abs() <= window.float_seconds()) { break }
+    if step.abs() < 1e-9 { return t }
+  }
+
+  fail if incoming.position(0.0).z > resting_height { Doubt.in_the_air } else { Doubt.no_rebound }
+}
+
+const up = vec3(0.0, 0.0, 1.0)
+
+fn time_deviation(incoming: Flight, t: F64) -> F64 {
+  incoming.covariance(t, up, up).sqrt() / -incoming.velocity(t).z
+}
+
+// A camera that has moved, or a clock that's off, makes the rays miss each other on the same side
+// in every frame. That leaves the path smooth, so nothing else would show it.
+fn check_rays_meet(incoming: Flight) {
+  count = F64(incoming.fixes.size)
+  var mean = triangulation.Uncertain(0.0), noise = 0.0
+  for fix in incoming.fixes {
+    mean = mean + fix.miss / count
+    noise += pixel_variance(fix.miss) * (incoming.scatter() / count).powi(2)
+  }
+
+  if not (mean.v.abs() <= 4.0 * (noise + shared_variance(mean)).sqrt()) {
+    fail Doubt.cameras_disagree(mean.v.abs())
+  }
+}
+
+// Traced back to the touchdown, the rising ball has to be on the ground, or below it by what it
+// would have climbed while it was squashed. After a volley it's well above.
+fn check_rebound(incoming: Flight, outgoing: Flight, t: F64) {
+  (height, climb) = (outgoing.position(t).z - resting_height, outgoing.velocity(t).z)
+  slack = 4.0 * (outgoing.covariance(t, up, up).sqrt() + climb.abs() * time_deviation(incoming, t))
+  if height > slack { fail Doubt.in_the_air }
+  if not (climb > 0.0 and height >= -climb * longest_contact - slack) { fail Doubt.no_rebound }
+}
+
+// Returns none if the ellipse is too large or too far away to mean anything.
+fn ground_ellipse(incoming: Flight, t: F64) -> Ellipse? {
+  // An error in height moves the touchdown along the ground, the more so for a flatter shot.
+  velocity = incoming.velocity(t)
+  along_x = vec3(1.0, 0.0, -velocity.x / velocity.z)
+  along_y = vec3(0.0, 1.0, -velocity.y / velocity.z)
+
+  // This is the chi-squared quantile for two dimensions, in square micrometres to the square metre.
+  scale = -2.0 * (1.0 - F64(confidence_percent) / 100.0).ln() * 1e12
+  centre = incoming.position(t) * 1e6
+  x = try Micrometres.of(try centre.x.round().to_int())
+  y = try Micrometres.of(try centre.y.round().to_int())
+  xx = try Spread.of(try (scale * incoming.covariance(t, along_x, along_x)).ceil().to_int())
+  xy = try Spread.of(try (scale * incoming.covariance(t, along_x, along_y)).round().to_int())
+  yy = try Spread.of(try (scale * incoming.covariance(t, along_y, along_y)).ceil().to_int())
+  if xx > 0 and yy > 0 and i128(xy) * xy < i128(xx) * yy {
+    Ellipse { x, y, xx, xy, yy }
+  } else {
+    none
+  }
+}

@@ -1,0 +1,105 @@
+import random
+import ./pairing { Track }
+import ./scene
+import ./shots { Shot }
+
+const drive = vec3(4.0, -22.0, -6.0)
+
+fn exact_rig(clock_error: Duration = 0s) -> Rig {
+  Rig(scene.exact(scene.left), scene.exact(scene.right), 0.5, clock_error)
+}
+
+fn events_of(tracks: (Track, Track), rig: Rig = exact_rig()) -> List<Event> {
+  find_bounces(rig, pairing.pair_frames(tracks.0, tracks.1, 5ms))
+}
+
+fn filmed(path: fn(F64) -> Vec3<F64>, noise: F64 = 0.5, per_second: Int = 120) -> (Track, Track) {
+  var rng = random.new(1)
+  shots.film(path, edit rng, noise, per_second)
+}
+
+fn filmed_drive(noise: F64 = 0.5, per_second: Int = 120) -> (Track, Track) {
+  shot = Shot(1.0, -11.0, drive)
+  filmed(t => shot.at(t), noise, per_second)
+}
+
+fn only_ellipse(events: [Event]) -> Ellipse {
+  [Event { outcome: :landed(landing), .. }] = events else panic("expected one bounce: {events}")
+  landing.ellipse
+}
+
+// Whether the point, in metres, is in the ellipse.
+fn covers(ellipse: Ellipse, x: F64, y: F64) -> Bool {
+  axes = ellipse.axes()
+  angle = -axes.degrees.to_radians()
+  offset = vectors.vec2(x * 1e6 - F64(ellipse.x), y * 1e6 - F64(ellipse.y))
+    .rotate(vectors.vec2(angle.cos(), angle.sin()))
+  (offset.x / axes.long).hypot(offset.y / axes.short) <= 1.0
+}
+
+fn doubts(events: [Event]) -> List<Doubt?> {
+  events.map(event => if event.outcome is :doubtful(doubt) { some(doubt) } else { none })
+}
+
+test "exact pixels give the touchdown's place and time, at any frame rate" {
+  events = events_of(filmed_drive(0.0, each(30, 60, 120, 1000)))
+  ellipse = only_ellipse(events)
+  expect F64(ellipse.x - 1_000_000).hypot(F64(ellipse.y + 11_000_000)) < 3000.0
+  expect (events[0].time - 300ms).abs() < 200us
+}
+
+test "a stray frame doesn't move the bounce, or make another" {
+  (stray, error) = (each(28..44), each(-0.15, 0.15))
+  shot = Shot(1.0, -11.0, drive)
+  tracks =
+    filmed(t => shot.at(t) + up * if (t * 120.0).floor() == F64(stray) { error } else { 0.0 })
+  expect covers(only_ellipse(events_of(tracks)), 1.0, -11.0)
+}
+
+test "a racket just before or just after the bounce doesn't move it" {
+  shot = Shot(1.0, -11.0, drive)
+  smashed = filmed(t => shot.at(t) + vec3(0.0, 30.0, 4.0) * min(t - 0.22, 0.0))
+  half_volleyed = filmed(t => shot.at(t) + vec3(0.0, 35.0, 2.0) * max(t - 0.35, 0.0))
+  expect covers(only_ellipse(events_of(smashed)), 1.0, -11.0)
+  expect covers(only_ellipse(events_of(half_volleyed)), 1.0, -11.0)
+}
+
+test "a volley isn't a bounce" {
+  shot = Shot(1.0, -11.0, drive)
+  height = each(0.05, 0.2, 0.4)
+  expect doubts(events_of(filmed(t => shot.at(t) + up * height))) == [some(Doubt.in_the_air)]
+  expect events_of(filmed(t => shot.at(t) + up)).is_empty()
+}
+
+test "a ball that turns below the ground isn't called" {
+  shot = Shot(1.0, -11.0, drive)
+  expect doubts(events_of(filmed(t => shot.at(t) - up * 0.1))) == [some(Doubt.no_rebound)]
+}
+
+test "the frames have to show both sides of the bounce" {
+  (first, second) = filmed_drive()
+  expect doubts(events_of((first.filter(frame => frame.time < 300ms), second)))
+    == [some(Doubt.too_few_after)]
+  expect doubts(events_of((first.filter(frame => frame.time > 280ms), second)))
+    == [some(Doubt.too_few_before)]
+  expect events_of((first.filter(frame => frame.time > 310ms), second)).is_empty()
+}
+
+test "pixels that are far noisier than was said get no call" {
+  events = events_of(filmed_drive(3.0))
+  expect doubts(events).has(some(Doubt.scattered)) and not doubts(events).has(none)
+}
+
+test "a camera that was knocked after its calibration is noticed" {
+  var knocked = scene.right
+  knocked[4] += 0.2
+  rig = Rig(scene.calibrated(scene.left, 0.5, 1), scene.calibrated(knocked, 0.5, 2), 0.5, 0s)
+  expect doubts(events_of(filmed_drive(), rig)) is [some(:cameras_disagree(_))]
+}
+
+test "a clock that's off is noticed, or covered if its error was stated" {
+  (first, second) = filmed_drive()
+  tracks = (first, second.map(frame => pairing.Frame { ..frame, time: frame.time + 2ms }))
+  expect doubts(events_of(tracks)) is [some(:cameras_disagree(_))]
+  expect covers(only_ellipse(events_of(tracks, exact_rig(1ms))), 1.0, -11.0)
+}
