@@ -5,6 +5,7 @@ import json { Json }
 import vectors { Vec2, Vec3, vec2, vec3 }
 import ./calibration { Calibration, Picture, Pixels, Sighting }
 import ./marks { Mark }
+import ./pairing { Frame, Track }
 
 // What's wrong with a file. The caller adds the file's name.
 pub data Invalid { message: Text }
@@ -63,6 +64,28 @@ pub fn read_marks(text: Str, picture: Picture) -> List<Sighting> {
 
   sightings
 }
+
+// The rows may be in any order. One whose x and y are blank is a frame that doesn't show the ball.
+pub fn read_track(text: Str, picture: Picture) -> Track {
+  var rows = List<(Int, Frame)>()
+  each_row(text, ["time", "x", "y"], (line, [seconds, x, y]) => {
+    time = read_time(seconds) else fail invalid_row(line, "the time must be a number of seconds")
+    if x == "" and y == "" { return }
+    rows.push((line, Frame { time, pixel: read_pixel(line, x, y, picture) }))
+  })
+
+  rows.sort_by(((_, frame)) => frame.time)
+  for i in 1..rows.size {
+    ((earlier_line, earlier), (line, frame)) = (rows[i - 1], rows[i])
+    if frame.time == earlier.time {
+      fail invalid_row(line, "the time is the same as on line {earlier_line}")
+    }
+  }
+
+  rows.map(((_, frame)) => frame)
+}
+
+fn read_time(seconds: Str) -> Duration? { Duration.from_float_seconds(try seconds.to_float()) }
 
 type Focal = F64 where it > 0.0, "must be above 0"
 
