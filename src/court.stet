@@ -57,3 +57,7 @@ pub fn parse_lines(names: Str) -> Lines? {
 
   Lines.of(lines)
 }
+
+pub fn names() -> Text {
+  (Area.all.map(area => area.label) + Line.all.map(line => line.label)).join(", ")
+}

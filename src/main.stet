@@ -2,14 +2,21 @@
 import cli
 import io
 import system
+import ./bounce
 import ./calibration { Picture, PixelError, Pixels }
+import ./court
 import ./formats
+import ./pairing
 import ./report
+import ./triangulation { Rig }
+import ./verdict { Radius }
 
 // Calls a tennis ball in or out from the pictures of two calibrated cameras.
 type Command =
   | marks                                         // print a marks file to fill in
   | calibrate(marks: cli.File, CalibrateOptions)  // work out a camera from the court's marks
+  // call each bounce in the two cameras' tracks
+  | call(camera_a: cli.File, track_a: cli.File, camera_b: cli.File, track_b: cli.File, CallOptions)
 
 data CalibrateOptions {
   width: Pixels,                  // of the camera's picture, in pixels
@@ -18,7 +25,19 @@ data CalibrateOptions {
   out: cli.File?,                 // where to save the camera, in place of printing it
 }
 
+data CallOptions {
+  lines: Text,  // areas or lines, with commas between, such as singles, far-deuce or near-baseline
+  sync_tolerance: Span = 5ms,  // the most that two paired frames' timestamps may differ by
+  pixel_error: PixelError = 1.0,  // the standard deviation of the ball's x or y
+  clock_error: Span = 0ms,  // the standard deviation of the offset between the cameras' clocks
+  contact_radius: ContactRadius = 33.5,  // the radius of the ball's footprint, in millimetres
+}
+
+type Span = Duration where it >= 0s, "can't be negative"
+type ContactRadius = F64 where 0.0 <= it <= 100.0, "must be from 0 to 100"
+
 Command is cli.Cli
+CallOptions is cli.Cli { lines as "--lines NAMES" }
 CalibrateOptions is cli.Cli { out as "-o --out FILE" }
 
 // Why a run stopped early.
@@ -65,10 +84,56 @@ fn calibrate(marks_file: cli.File, options: CalibrateOptions) {
   io.print_error(report.calibration_summary(found))
 }
 
+data Source { camera: cli.File, track: cli.File }
+
+fn call(a: Source, b: Source, options: CallOptions) {
+  lines = court.parse_lines(options.lines)
+    else fail Stop { exit_code: bad_input, message: "--lines takes these names: {court.names()}" }
+  radius: Radius = (options.contact_radius * 1000.0).round().to_int() else panic("it's in range")
+  camera_a = load(a.camera, formats.read_camera)
+  track_a = load(a.track, text => formats.read_track(text, camera_a.picture))
+  camera_b = load(b.camera, formats.read_camera)
+  track_b = load(b.track, text => formats.read_track(text, camera_b.picture))
+
+  pairs = pairing.pair_frames(track_a, track_b, options.sync_tolerance)
+  if pairs.is_empty() {
+    fail Stop {
+      exit_code: no_result,
+      message: "no two frames are within the sync tolerance of {options.sync_tolerance}",
+    }
+  }
+
+  rig = Rig(camera_a, camera_b, options.pixel_error, options.clock_error)
+  events = bounce.find_bounces(rig, pairs)
+  summary =
+    "Paired {pairs.size} of camera A's {track_a.size} frames and camera B's {track_b.size}.\n"
+  write_result(
+    none,
+    ([summary] + events.map(event => report.describe_event(event, lines, radius))).join("\n"),
+  )
+
+  bounces = events.filter(event => event.outcome is not :doubtful(:in_the_air))
+  if bounces.is_empty() {
+    fail Stop {
+      exit_code: no_result,
+      message: "found no bounce; check that each track follows its own camera, and shows the ball land",
+    }
+  }
+
+  if bounces.any(event => event.outcome is :doubtful(_)) {
+    fail Stop { exit_code: no_result, message: "a bounce couldn't be called" }
+  }
+}
+
 fn run(command: Command) {
   match command {
     :marks => write_result(none, formats.blank_marks())
     :calibrate(marks_file, options) => calibrate(marks_file, options)
+    :call(camera_a, track_a, camera_b, track_b, options) => call(
+      Source { camera: camera_a, track: track_a },
+      Source { camera: camera_b, track: track_b },
+      options,
+    )
   }
 }
 

@@ -1,8 +1,11 @@
 // These tests run the real main on a simulated machine.
 import random
+import vectors { Vec3, vec3 }
 import server/scenarios { CommandResult, read_file, run_command, write_file }
 import ./camera { Camera }
+import ./pairing { Track }
 import ./scene
+import ./shots { Shot }
 
 fn marks_file(truth: [F64; 11]) -> Text {
   var rng = random.new(1)
@@ -60,5 +63,108 @@ test "calibrate refuses bad input, and never overwrites its marks" with scenario
       == refusal(2, "marks.csv: line 2: the pixel is outside the 9 x 9 picture")
     expect run_command("{calibrate_marks} --pixel-error 0").exit_code == 2
     expect run_command("{calibrate_marks} -o none/left.json").exit_code == 3
+  })
+}
+
+fn track_file(track: Track) -> Text {
+  rows = track.map(
+    frame => "{frame.time.float_seconds()},{frame.pixel.x.to_fixed(2)},{frame.pixel.y.to_fixed(2)}\n"
+  )
+  "time,x,y\n" + rows.join("")
+}
+
+// Writes both cameras' files for a drive that touches down at (x, y), or turns that far above it.
+fn write_drive(x: F64, y: F64, height: F64 = 0.0, until: Duration = 1s) {
+  shot = Shot(x, y, vec3(4.0, -22.0, -6.0))
+  var rng = random.new(1)
+  (a, b) = shots.film(t => shot.at(t) + vec3(0.0, 0.0, height), edit rng)
+  write_file("a.json", formats.write_camera(scene.calibrated(scene.left, 0.3, 1)))
+  write_file("b.json", formats.write_camera(scene.calibrated(scene.right, 0.3, 2)))
+  write_file("a.csv", track_file(a.filter(frame => frame.time < until)))
+  write_file("b.csv", track_file(b))
+}
+
+fn run_call(options: Str) -> CommandResult {
+  run_command("call a.json a.csv b.json b.csv --pixel-error 0.5 {options}")
+}
+
+fn headline(options: Str) -> Text { run_call(options).stdout.lines()[2] }
+
+// The footprint's edge is really 1.5 mm outside the line.
+test "a close call is flagged, with its ellipse" with scenarios {
+  with_tool(() => {
+    write_drive(1.0, -11.92)
+    stdout = """
+      Paired 66 of camera A's 66 frames and camera B's 66.
+
+      At 0.300 s: TOO CLOSE to call (margin -5.0 mm)
+        Line:     near-baseline
+        Bounce:   x = 1004.0 mm, y = -11923.5 mm, from 24 pairs of frames
+        Ellipse:  ±38.2 mm by ±9.0 mm, long axis at -80.5° (99% confidence)
+
+      """
+    expect run_call("--lines singles") == CommandResult { stdout }
+  })
+}
+
+// The true margins are 118.5, -181.5, -5,366.5 and -201.5 mm, and the ellipse is ±38 mm long.
+test "a clear call is in or out, by the lines and the footprint that were chosen" with scenarios {
+  with_tool(() => {
+    write_drive(4.33, -11.8)
+    expect headline("--lines doubles") == "At 0.301 s: IN by 100.2 mm"
+    expect headline("--lines singles") == "At 0.301 s: OUT by 188.0 mm"
+    expect headline("--lines near-service") == "At 0.301 s: OUT by 5384.8 mm"
+    expect headline("--lines singles --contact-radius 13.5") == "At 0.301 s: OUT by 208.0 mm"
+  })
+}
+
+test "frames that are out of sync get no call" with scenarios {
+  with_tool(() => {
+    write_drive(1.0, -11.0)
+    expect run_call("--lines singles --sync-tolerance 1ms").exit_code == 0
+    expect run_call("--lines singles --sync-tolerance 999us")
+      == refusal(1, "no two frames are within the sync tolerance of 0.999ms")
+  })
+}
+
+test "a volley, a track that's cut short, or tracks that are swapped get no call" with scenarios {
+  with_tool(() => {
+    write_drive(1.0, -11.0, height: 0.2)
+    expect headline("--lines singles") == "At 0.306 s: not a bounce"
+    expect run_call("--lines singles").exit_code == 1
+
+    write_drive(1.0, -11.0, until: 300ms)
+    expect run_call("--lines singles") == CommandResult {
+      exit_code: 1,
+      stdout: "Paired 36 of camera A's 36 frames and camera B's 66.\n\nAt 0.298 s: NO CALL\n"
+        + "  It takes 2 pairs of frames in the 200ms after a bounce.\n",
+      stderr: "linecall: a bounce couldn't be called\n",
+    }
+
+    write_drive(1.0, -11.0)
+    swapped = run_command("call a.json b.csv b.json a.csv --lines singles")
+    expect swapped.exit_code == 1 and not swapped.stdout.contains("Bounce:")
+  })
+}
+
+test "call refuses bad options and files" with scenarios {
+  with_tool(() => {
+    write_drive(1.0, -11.0)
+    expect run_call("--lines tramline").stderr
+      .starts_with("linecall: --lines takes these names: singles, doubles,")
+    for options in [
+      "",
+      "--lines tramline",
+      "--lines singles --sync-tolerance -1ms",
+      "--lines singles --contact-radius 101",
+    ] {
+      expect run_call(options) is CommandResult { exit_code: 2, stdout: "", .. }
+    }
+
+    expect run_command("call a.csv a.json b.json b.csv --lines singles").stderr
+      .starts_with("linecall: a.csv: not a camera file: ")
+    write_file("b.csv", "time,x,y\n1,2\n")
+    expect run_call("--lines singles")
+      == refusal(2, "b.csv: a row has a different number of cells than the header, on line 2")
   })
 }

@@ -48,9 +48,18 @@ pub fn exact(truth: [F64; 11]) -> Calibration {
 }
 
 // Films a ball whose place is `path(seconds)`, leaving out the frames where it's out of view.
-pub fn film(truth: [F64; 11], times: [Duration], noise: F64, edit rng: Rng, path: fn(F64) -> Vec3<F64>) -> Track {
+pub fn film(
+  truth: [F64; 11],
+  times: [Duration],
+  noise: F64,
+  edit rng: Rng,
+  path: fn(F64) -> Vec3<F64>,
+) -> Track {
   camera = Camera.of(truth)
-  times.filter_map(time => Frame { time, pixel: try see(camera, path(time.float_seconds()), noise, edit rng) })
+  times.filter_map(time => Frame {
+    time,
+    pixel: try see(camera, path(time.float_seconds()), noise, edit rng),
+  })
 }
 
 pub fn frame_times(count: Int, per_second: Int, first: Duration = 0s) -> List<Duration> {

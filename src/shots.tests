@@ -59,5 +59,14 @@ pub fn film(
 ) -> (Track, Track) {
   (count, start) = (per_second * 55 / 100, rng.below(1_000_000 / per_second) * 1us)
   first = scene.film(scene.left, scene.frame_times(count, per_second, start), noise, edit rng, path)
-  (first, scene.film(scene.right, scene.frame_times(count, per_second, start + lag), noise, edit rng, path))
+  (
+    first,
+    scene.film(
+      scene.right,
+      scene.frame_times(count, per_second, start + lag),
+      noise,
+      edit rng,
+      path,
+    ),
+  )
 }
