@@ -48,8 +48,17 @@ type Number = Dual<F64, parameter_count>
 pub fn calibrate(picture: Picture, sightings: [Sighting], pixel_error: PixelError) -> Calibrated {
   if not are_enough(sightings) { fail Problem.too_few_marks }
 
+  // A lens that's free from the start can bend to suit a wrong pose. So the first search holds it
+  // near a plain pinhole, and the second lets it go.
   fits = first_guesses(picture, sightings).filter_map(guess => {
-    least_squares.minimize(guess, values => residuals(values, picture, sightings, pixel_error))
+    pinhole = try least_squares.minimize(
+      guess,
+      values => residuals(values, picture, sightings, pixel_error, 1e-4),
+    )
+    least_squares.minimize(
+      pinhole.parameters,
+      values => residuals(values, picture, sightings, pixel_error, 1.0),
+    )
   })
 
   fit = fits.min_by(each => each.cost) else fail Problem.no_camera_fits
@@ -89,20 +98,24 @@ fn residuals(
   picture: Picture,
   sightings: [Sighting],
   pixel_error: PixelError,
+  lens_freedom: F64,
 ) -> List<Number>? {
   camera = Camera.of(values)
   lens = camera.lens
-  if not (lens.focal.v > 0.0) { return none }
+
+  // A negative focal length, or a tilt past the vertical, is another camera described upside down.
+  [_, _, _, _, tilt, ..] = values
+  if not (lens.focal.v > 0.0 and tilt.v.abs() < 90.0) { return none }
 
   // One view of flat ground can't settle the whole lens. So these say what's usual for a lens, and
   // whatever the marks leave open stays in the covariance.
   (width, height) = (F64(picture.width), F64(picture.height))
-  var errors: List<Number> = [
+  var errors = [
     (lens.centre.x - width / 2.0) / (0.02 * width),
     (lens.centre.y - height / 2.0) / (0.02 * width),
     lens.k1 / 0.5,
     lens.k2 / 0.2,
-  ]
+  ].map(error => error / lens_freedom)
   for sighting in sightings {
     at = sighting.mark.position()
     seen = try camera.project(vec3(Number(at.x), Number(at.y), Number(at.z)))

@@ -63,3 +63,23 @@ test "too few marks, or a line of them and one more, are refused" {
   expect calibrate(picture, sightings(0.5)[each(0..5)..][..5], 0.5) fails :too_few_marks
   expect calibrate(picture, sightings(0.5)[..6], 0.5) fails :too_few_marks
 }
+
+// A search that freed the lens at once put this camera's centre 365 px off, and blamed the marks.
+test "a camera that sees eight marks from the side is found" {
+  seen = [
+    ("near-service/left-singles", 758.94, 736.06),
+    ("near-service/centre", 693.04, 553.00),
+    ("near-service/right-singles", 653.62, 443.96),
+    ("near-baseline/left-doubles", 1516.82, 725.54),
+    ("near-baseline/left-singles", 1415.73, 655.33),
+    ("near-baseline/centre", 1204.86, 507.19),
+    ("near-baseline/right-singles", 1070.70, 414.25),
+    ("near-baseline/right-doubles", 1037.57, 390.46),
+  ].map(((label, x, y)) => Sighting {
+    mark: Mark.named(label) else panic("it's a mark"),
+    pixel: vec2(x, y),
+  })
+
+  found = calibrate(picture, seen, 0.5).calibration
+  expect (Camera.of(found.parameters).pose.at - vec3(-14.0, -5.0, 5.0)).length() < 0.1
+}
