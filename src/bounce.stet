@@ -67,14 +67,21 @@ pub fn find_bounces(rig: Rig, pairs: [Pair]) -> List<Event> {
   events
 }
 
-// A stray frame near a bounce makes a second valley, which isn't an event of its own.
+// A stray frame near a bounce makes a second valley, which isn't an event of its own. Of
+// two events that close together, this keeps the one that says more.
 fn add_event(edit events: List<Event>, take event: Event) {
   while events.last() is some(last) and event.time - last.time <= window {
-    if last.outcome is :landed(_) or event.outcome is :doubtful(_) { return }
+    if weight(last.outcome) >= weight(event.outcome) { return }
     _ = events.pop()
   }
 
   events.push(event)
+}
+
+table weight(outcome: Outcome) -> Int {
+  :landed(_)             => 2
+  :doubtful(:in_the_air) => 0
+  :doubtful(_)           => 1
 }
 
 fn examine(rig: Rig, pairs: [Pair], lowest: Int) -> Event {
@@ -87,17 +94,13 @@ fn examine(rig: Rig, pairs: [Pair], lowest: Int) -> Event {
 
   // The lowest pair may be on either side of the bounce, and so may its neighbours. A first fit
   // without it shows which pairs were surely taken before the ball landed.
-  rough = follow(rig, before, origin, follow(rig, before, origin, none))
+  rough = smooth_flight(rig, before, origin)
   rough_time = touchdown_time(rough)
   cutoff = rough_time - 3.0 * time_deviation(rough, rough_time)
   falling = ([pairs[lowest]] + before).filter(pair => rough.seconds(pair.end()) < cutoff)
-  incoming = follow(rig, falling, origin, rough)
-  if incoming.fixes.size < fewest_before { fail Doubt.too_few_before }
-  outgoing = follow(rig, after, origin, follow(rig, after, origin, none))
-  if not (max(incoming.scatter(), outgoing.scatter()) <= calibration.max_scatter) {
-    fail Doubt.scattered
-  }
-
+  if falling.size < fewest_before { fail Doubt.too_few_before }
+  incoming = smooth_flight(rig, falling, origin)
+  outgoing = smooth_flight(rig, after, origin)
   check_rays_meet(incoming)
 
   t = touchdown_time(incoming)
@@ -111,16 +114,16 @@ fn examine(rig: Rig, pairs: [Pair], lowest: Int) -> Event {
   Event { time: origin + offset, outcome: :landed(landing) }
 }
 
-// Triangulating needs the ball's velocity, which the last flight that was fitted gives.
-fn follow(rig: Rig, pairs: [Pair], origin: Duration, last: Flight?) -> Flight {
-  fixes = pairs.filter_map(pair => {
-    rig.triangulate(
-      pair,
-      last.map(path => path.velocity(path.seconds(pair.time()))) else Vec3.zero(),
-    )
-  })
-
-  flight.follow(fixes, origin) else fail Doubt.scattered
+// Triangulating needs the ball's velocity, so this fits the flight once to learn it, and then
+// again.
+fn smooth_flight(rig: Rig, pairs: [Pair], origin: Duration) -> Flight {
+  first = flight.follow(pairs.filter_map(pair => rig.triangulate(pair, Vec3.zero())), origin)
+    else fail Doubt.scattered
+  fixes =
+    pairs.filter_map(pair => rig.triangulate(pair, first.velocity(first.seconds(pair.time()))))
+  second = flight.follow(fixes, origin) else fail Doubt.scattered
+  if not (second.scatter() <= calibration.max_scatter) { fail Doubt.scattered }
+  second
 }
 
 // Returns when the falling ball first touches the ground, by Newton's method.

@@ -90,6 +90,12 @@ test "pixels that are far noisier than was said get no call" {
   expect doubts(events).has(some(Doubt.scattered)) and not doubts(events).has(none)
 }
 
+test "noise isn't mistaken for a volley" {
+  found = doubts(events_of(filmed(_ => vec3(0.0, -10.0, 0.1), 30.0)))
+  expect found.has(some(Doubt.scattered))
+  expect not found.has(none) and not found.has(some(Doubt.in_the_air))
+}
+
 test "a camera that was knocked after its calibration is noticed" {
   var knocked = scene.right
   knocked[4] += 0.2

@@ -1,0 +1,39 @@
+#!/usr/bin/env python3
+"""Calls ten minutes of play at 240 frames a second, and then half a minute of pure noise."""
+import random
+import sys
+
+sys.dont_write_bytecode = True
+import world
+
+SHOTS, SHOT_SECONDS, RATE = 1000, 0.6, 240
+
+rng = random.Random(1)
+cameras = {name: world.Camera([x, -19, 6], [0, -11, 0], 1450, rng) for name, x in [("a", -7), ("b", 7)]}
+spots = [(rng.uniform(-4.5, 4.5), rng.uniform(-12.3, -8)) for _ in range(SHOTS)]
+shots = [world.shot(x, y, [rng.uniform(-3, 3), -20, -6], 0.2) for x, y in spots]
+
+
+def ball_at(time):
+    index, within = divmod(time, SHOT_SECONDS)
+    return shots[int(index)](min(within, 0.599))
+
+
+times = [frame / RATE for frame in range(round(SHOTS * SHOT_SECONDS * RATE))]
+for name, camera in cameras.items():
+    world.calibrate(camera, f"{name}.json", 0.5, rng)
+    camera.write_track(f"{name}.csv", ball_at, times, 0.5, rng)
+
+command = "call a.json a.csv b.json b.csv --lines singles --pixel-error 0.5"
+result = world.run(command)
+calls = world.calls(result.stdout)
+assert result.returncode == 0 and len(calls) == SHOTS, (result.stderr, len(calls))
+for (x, y), (verdict, ellipse) in zip(spots, calls):
+    assert verdict != ("OUT" if world.singles_margin(x, y) >= 0 else "IN"), (x, y, verdict)
+    assert world.ellipse_radii(ellipse, x, y) < 2, (x, y, ellipse)
+
+for name, camera in cameras.items():
+    camera.write_track(f"{name}.csv", lambda _: [0, -10, 0.1], times[: 30 * RATE], 30, rng)
+
+result = world.run(command)
+assert result.returncode == 1 and not world.calls(result.stdout), result.stderr

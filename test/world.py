@@ -1,0 +1,130 @@
+"""A simulated court for the scripts, which shares no code with the program."""
+import math
+import os
+import re
+import subprocess
+
+BALL_RADIUS = 0.0335
+TICK = 0.0005
+WIDTH, HEIGHT = 1920, 1080
+
+ACROSS = {"far-baseline": 11.885, "far-service": 6.4, "near-service": -6.4, "near-baseline": -11.885}
+ALONG = {"left-doubles": -5.485, "left-singles": -4.115, "centre": 0, "right-singles": 4.115, "right-doubles": 5.485}
+
+
+def add(a, b, times=1.0):
+    return [p + q * times for p, q in zip(a, b)]
+
+
+def dot(a, b):
+    return sum(p * q for p, q in zip(a, b))
+
+
+def cross(a, b):
+    return [a[1] * b[2] - a[2] * b[1], a[2] * b[0] - a[0] * b[2], a[0] * b[1] - a[1] * b[0]]
+
+
+def unit(a):
+    return [p / math.sqrt(dot(a, a)) for p in a]
+
+
+class Camera:
+    def __init__(self, at, target, focal, rng):
+        self.at, self.focal = at, focal
+        self.forward = unit(add(target, at, -1))
+        self.right = unit(cross(self.forward, [rng.gauss(0, 0.02), 0, 1]))
+        self.down = cross(self.forward, self.right)
+        self.centre = (WIDTH / 2 + rng.gauss(0, 20), HEIGHT / 2 + rng.gauss(0, 20))
+        self.k1, self.k2 = rng.uniform(-0.2, 0.05), rng.uniform(0, 0.05)
+
+    def see(self, point, noise, rng):
+        """Returns the point's x and y cells, which are blank if it's out of view."""
+        offset = add(point, self.at, -1)
+        depth = dot(offset, self.forward)
+        u, v = dot(offset, self.right) / depth, dot(offset, self.down) / depth
+        r2 = u * u + v * v
+        scale = self.focal * (1 + self.k1 * r2 + self.k2 * r2 * r2)
+        x = self.centre[0] + u * scale + rng.gauss(0, noise)
+        y = self.centre[1] + v * scale + rng.gauss(0, noise)
+        return f"{x:.2f},{y:.2f}" if depth > 0 and r2 < 1 and 0 <= x <= WIDTH and 0 <= y <= HEIGHT else ","
+
+    def write_marks(self, path, noise, rng):
+        with open(path, "w") as file:
+            file.write("mark,x,y\n")
+            for across, y in ACROSS.items():
+                for along, x in ALONG.items():
+                    if "baseline" in across or "doubles" not in along:
+                        file.write(f"{across}/{along},{self.see([x, y, 0], noise, rng)}\n")
+
+    def write_track(self, path, ball_at, times, noise, rng):
+        with open(path, "w") as file:
+            file.write("time,x,y\n")
+            for time in times:
+                file.write(f"{time:.6f},{self.see(ball_at(time), noise, rng)}\n")
+
+
+def fly(at, velocity, spin, step):
+    """Returns 0.3 s of flight, under gravity, drag and the lift of a spin vector."""
+    points = [at]
+    for _ in range(600):
+        air = add(cross(spin, velocity), velocity, -0.55)
+        change = add([0, 0, -9.81], air, 0.036 * math.sqrt(dot(velocity, velocity)))
+        at = add(at, add(velocity, change, step / 2), step)
+        velocity = add(velocity, change, step)
+        points.append(at)
+    return points
+
+
+def shot(x, y, velocity, topspin, sidespin=0.0):
+    """Returns the ball's place by time, from 0 to 0.6 s. It touches down at (x, y) at 0.3 s."""
+    landing, ground = [x, y, BALL_RADIUS], [velocity[0], velocity[1], 0]
+    axis = unit([-velocity[1], velocity[0], 0])
+    points = fly(landing, velocity, add([0, 0, sidespin], axis, topspin), -TICK)[::-1]
+    contact = 9 * TICK
+    for tick in range(1, 9):
+        part = tick / 9
+        squash = [0, 0, velocity[2] * contact / math.pi * math.sin(math.pi * part)]
+        points.append(add(add(landing, squash), ground, contact * part * (1 - 0.15 * part)))
+    rebound = add([0, 0, -0.75 * velocity[2]], ground, 0.7)
+    points += fly(add(landing, ground, 0.85 * contact), rebound, [0.25 * p for p in axis], TICK)
+
+    def ball_at(time):
+        tick, part = divmod(time / TICK, 1)
+        first, second = points[int(tick)], points[int(tick) + 1]
+        return add(first, add(second, first, -1), part)
+
+    return ball_at
+
+
+def singles_margin(x, y):
+    """Returns by how many metres the ball's footprint reaches the singles court."""
+    wide, long = abs(x) - 4.115, abs(y) - 11.885
+    return BALL_RADIUS - (math.hypot(wide, long) if wide > 0 and long > 0 else max(wide, long))
+
+
+def run(command):
+    return subprocess.run([os.environ["PROGRAM"], *command.split()], capture_output=True, encoding="utf-8")
+
+
+def calibrate(camera, name, noise, rng):
+    camera.write_marks("marks.csv", noise, rng)
+    result = run(f"calibrate marks.csv --width {WIDTH} --height {HEIGHT} --pixel-error {noise} -o {name}")
+    assert result.returncode == 0, result.stderr
+
+
+CALL = re.compile(
+    r"s: (IN|OUT|TOO CLOSE).*\n.*\n.*x = (\S+) mm, y = (\S+) mm.*\n.*±(\S+) mm by ±(\S+) mm, long axis at (\S+)°"
+)
+
+
+def calls(output):
+    """Returns each call's verdict, and its ellipse as x, y, long, short and degrees."""
+    return [(match[0], [float(number) for number in match[1:]]) for match in CALL.findall(output)]
+
+
+def ellipse_radii(ellipse, x, y):
+    """Returns how far out a point in metres is, where the ellipse's edge is at 1."""
+    centre_x, centre_y, long, short, degrees = ellipse
+    dx, dy = 1000 * x - centre_x, 1000 * y - centre_y
+    cos, sin = math.cos(math.radians(degrees)), math.sin(math.radians(degrees))
+    return math.hypot((dx * cos + dy * sin) / long, (dy * cos - dx * sin) / short)
