@@ -9,13 +9,15 @@
   skids onto the line is out.
 - **What is the sync tolerance?** The spec gives no figure. It's an option, and 5 ms by default, so
   that any two free-running cameras at 100 frames a second or more can be paired.
+- **Can the timestamps be trusted?** The spec carries only the pixels' and the calibration's error
+  into the ellipse, so by default they are. `--clock-error` adds an offset between the clocks.
 - **How sure is the ellipse?** The spec gives no figure. It's drawn to hold the true bounce 99 times
   in 100.
 - **Which bounce of a rally is disputed?** The program can't know, so it calls every bounce that it
   finds, each with its time.
 
 ## Rules that must always hold
-1. A ball that touches the line with any part of itself is never called out.
+1. A ball that touches the line with any part of itself counts as in.
 2. A ball is called in or out only when the whole ellipse is on that side. Any other call is
    flagged as too close, and its ellipse is given.
 3. Two frames whose timestamps differ by more than the sync tolerance are never triangulated
@@ -23,3 +25,24 @@
 4. The ellipse is honest: it holds the true bounce as often as it says, counting the error in the
    calibration as well as in the pixels.
 5. There's no call without a bounce. A volley, or frames that don't show the ball landing, get none.
+
+## Other rules
+- Timestamps are rounded to the microsecond before they're compared. Frames that differ by exactly
+  the tolerance are paired.
+- A track's rows may be in any order, and one whose x and y are blank is skipped. Two frames with the
+  same time, or a pixel outside the picture, make the file invalid.
+- Columns are found by name, in any order or case, and others are ignored.
+- A line that's chosen by itself runs on without end.
+- A serve that bounces on the server's side is out, measured from the ground under the net.
+- A bounce's place comes from at most 64 pairs of frames in the 0.2 s before it. Stray frames, and
+  those from before a racket's hit, are left out.
+- A turn upward is reported only if the ball was seen within 0.5 m of the ground. One that's in the
+  air is listed as "not a bounce", and doesn't affect the exit code. A track that ends while the ball
+  is falling below that height gets `NO CALL` there.
+- Of two turns within 0.2 s, one is reported: a bounce that can be called if there is one, and
+  otherwise the earlier, except that `NO CALL` comes before "not a bounce".
+- Marks or frames that scatter by more than `--pixel-error` widen the ellipse to match. At more than
+  three times that, they're refused.
+- Calibration assumes an ordinary lens: its centre is within about 2% of the width from the picture's
+  middle, and it isn't a fisheye. The court is taken to be flat, and painted to size.
+- `calibrate` replaces the file that `--out` names, unless that's the marks file.
