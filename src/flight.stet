@@ -2,7 +2,6 @@
 //
 // Drag and spin bend the path by amounts that aren't known beforehand. So each coordinate is a
 // cubic in time, and the fit is told only how large its higher terms are likely to be.
-import arrays
 import math
 import vectors { Vec3, vec3 }
 import ./matrix { Cholesky }
@@ -59,7 +58,9 @@ fn powers(t: F64) -> [F64; 4] { [1.0, t, t * t / 2.0, t * t * t / 6.0] }
 // Returns how a vector at time t bears on each of the unknowns.
 fn spread(vector: Vec3<F64>, t: F64) -> [F64; unknowns] {
   factors = powers(t)
-  arrays.filled_by<unknowns, F64>(i => factors[i / 3] * vector.component(i % 3))
+  var parts = [0.0; unknowns]
+  for i in 0..unknowns { parts[i] = factors[i / 3] * vector.component(i % 3) }
+  parts
 }
 
 // The right-hand side of the normal equations, for one measured vector from each fix.

@@ -1,5 +1,4 @@
 // Reads and writes the files that the commands take.
-import arrays
 import csv
 import json { Json }
 import vectors { Vec2, Vec3, vec2, vec3 }
@@ -21,14 +20,19 @@ fn each_row(text: Str, columns: [Str; 3], handle: fn(Int, [Str; 3]) fails Invali
     }
 
     while reader.next() {
-      handle(
-        reader.line,
-        arrays.map(columns, column => (reader.get(column) else panic("it's in the header")).trim()),
-      )
+      handle(reader.line, [
+        cell(reader, columns[0]),
+        cell(reader, columns[1]),
+        cell(reader, columns[2]),
+      ])
     }
   } catch csv.ParseError(e) {
     fail Invalid { message: "{e}" }
   }
+}
+
+fn cell(reader: csv.Reader, column: Str) -> Str {
+  (reader.get(column) else panic("it's in the header")).trim()
 }
 
 fn invalid_row(line: Int, message: Str) -> Invalid { Invalid { message: "line {line}: {message}" } }

@@ -1,5 +1,4 @@
 // Nonlinear least squares, by the Levenberg-Marquardt method.
-import arrays
 import extra/dual { Dual }
 import ./matrix { Cholesky, Matrix }
 
@@ -17,7 +16,9 @@ pub fn minimize<n>(
     var damped = copy best.curvature
     for i in 0..n { damped[i][i] *= 1.0 + damping }
     step = (try Cholesky.of(damped)).solve(best.descent)
-    next = fit_at(arrays.filled_by<n, F64>(i => best.parameters[i] + step[i]), residuals)
+    var moved = copy best.parameters
+    for i in 0..n { moved[i] += step[i] }
+    next = fit_at(moved, residuals)
     if next is some(found) and found.cost < best.cost {
       is_settled = damping < 1e-6 and best.cost - found.cost < 1e-6
       best = found

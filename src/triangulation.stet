@@ -1,5 +1,4 @@
 // Finds where the ball was in a pair of frames, and how each source of error would move it.
-import arrays
 import vectors { Vec2, Vec3, vec2, vec3 }
 import extra/dual { Dual }
 import extra/space { Mat3 }
@@ -49,11 +48,13 @@ pub fn Rig.new(
 // The covariance's Cholesky factor turns independent errors into the parameters' correlated ones.
 fn uncertain_camera(found: Calibration, first_source: Int) -> Camera<Uncertain> {
   factor = Cholesky.of(found.covariance) else panic("a covariance is positive definite")
-  Camera.of(arrays.filled_by<parameter_count, Uncertain>(i => {
-    var number = Uncertain(found.parameters[i])
-    for k, deviation in factor.lower[i] { number.d[first_source + k] = deviation }
-    number
-  }))
+  var parameters = [Uncertain(0.0); parameter_count]
+  for i, edit parameter in parameters {
+    parameter.v = found.parameters[i]
+    for k, deviation in factor.lower[i] { parameter.d[first_source + k] = deviation }
+  }
+
+  Camera.of(parameters)
 }
 
 // The ball's centre at the pair's time, in metres. `miss` is how far apart the two rays pass, with
