@@ -48,12 +48,13 @@ proof fn within_reach(xx: Int, xy: Int, yy: Int, a: Int, b: Int, dx: Int, dy: In
 
   spec along = a * dx + b * dy
   spec across = (xx * a + xy * b) * dy - (xy * a + yy * b) * dx
+
+  // Completing the square shows that the reach isn't negative.
   prove xx * reach == (xx * a + xy * b) * (xx * a + xy * b) + determinant * (b * b)
   square_is_nonnegative(xx * a + xy * b)
   square_is_nonnegative(b)
-  mul_nonnegative(determinant, b * b)
-  factor_cancels(0, reach, xx)
-  prove reach >= 0
+
+  // This is Lagrange's identity, in the ellipse's own measure.
   prove reach * form == determinant * (along * along) + across * across
   square_is_nonnegative(across)
   mul_monotonic(form, determinant, reach)

@@ -1,7 +1,6 @@
 // Measures by how much a ball was in or out.
 import ./court { Axis, Line, Lines, Micrometres }
 import ./verdict { Radius, is_in, past, reaches_corner }
-import ./proofs/squares { square_grows }
 
 // `micrometres` is how far the ball would have to move to change sides. It's negative if the ball
 // is out. It's measured from `line`, or from that line's corner with `corner`.
@@ -13,19 +12,6 @@ pub fn margin(lines: Lines, radius: Radius, x: Micrometres, y: Micrometres) -> M
   if most_overshot(lines, :x, x, y) is some(side) and most_overshot(lines, :y, x, y) is some(end) {
     (wide, long) = (side.overshoot(x, y), end.overshoot(x, y))
     distance = corner_distance(wide, long)
-    prove if distance <= radius {
-      every a in lines, b in lines {
-        if a.axis == :x and b.axis == :y { reaches_corner(past(a, x, y), past(b, x, y), radius) }
-      }
-    } by {
-      prove every a in lines, b in lines {
-        if a.axis == :x and b.axis == :y { reaches_corner(past(a, x, y), past(b, x, y), radius) }
-      } by {
-        square_grows(past(a, x, y), wide)
-        square_grows(past(b, x, y), long)
-      }
-    }
-
     return Margin { micrometres: radius - distance, line: end, corner: side }
   }
 

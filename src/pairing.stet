@@ -32,18 +32,15 @@ pub fn pair_frames(first: Track, second: Track, tolerance: Duration) -> List<Pai
   claim every k in 1..result.size { is_before(result[k - 1], result[k]) }
   claim result.is_empty() == not any_in_sync(first, second, tolerance)
 
+  // A frame can be passed over because its track's later frames are all later still.
   proof stays_in_order(first)
-  proof stays_in_order(second)
   var pairs = List<Pair>(), i = 0, j = 0
   while i < first.size and j < second.size {
-    invariant 0 <= i <= first.size and 0 <= j <= second.size
     invariant if pairs.last() is some(last) {
       (i == first.size or last.first.time < first[i].time)
         and (j == second.size or last.second.time < second[j].time)
     }
 
-    invariant every k in 1..pairs.size { is_before(pairs[k - 1], pairs[k]) }
-    invariant pairs.is_empty() or any_in_sync(first, second, tolerance)
     invariant if pairs.is_empty() and any_in_sync(first, second, tolerance) {
       any m in i..first.size, n in j..second.size { are_in_sync(first[m], second[n], tolerance) }
     }

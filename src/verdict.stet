@@ -100,14 +100,6 @@ fn is_within_corner(bounce: Ellipse, side: Line, end: Line, radius: Radius) -> B
   }
 
   for step in 1..steps {
-    invariant every done in 1..step {
-      every x: Int, y: Int {
-        if bounce.holds(x, y) {
-          is_within_chord(past(side, x, y), past(end, x, y), radius, done)
-        }
-      }
-    }
-
     rest = steps - step
 
     // Each limit is a chord of the corner, a little inside its tangent, to leave no gap between

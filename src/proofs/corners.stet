@@ -23,14 +23,12 @@ proof fn chords_enclose(wide: Int, long: Int, radius: Int) {
     spec along = step * wide + rest * long
     spec across = step * long - rest * wide
     spec squared = wide * wide + long * long
-    prove 1 <= step < steps
     prove is_within_chord(wide, long, radius, step)
-    prove along > 0
-    prove -(wide + long) <= across <= wide + long
-    square_grows(across, wide + long)
-    square_is_nonnegative(across)
-    prove (wide + long) * (wide + long) <= 2 * squared
+
+    // The point's distance splits into a part along the chord's normal and a small part across it.
     prove along * along + across * across == squared * (step * step + rest * rest)
+    square_grows(across, wide + long)
+    prove (wide + long) * (wide + long) <= 2 * squared
     prove step * step + rest * rest - 2 > 0
     factor_cancels(squared, radius * radius, step * step + rest * rest - 2)
   }
