@@ -72,8 +72,9 @@ Proved, for every input:
   pairs. No frame is used twice, and there's a pair whenever any two frames are in sync.
 
 Only tested:
-- That a call is too close only when the ellipse straddles the boundary (to 5 micrometres), the size
-  of the margin, the court's dimensions, and that a frame is paired with its nearest.
+- That a call is too close only when the ellipse straddles the boundary, for every area and line.
+  That's to 5 micrometres, except off a corner, where it's to a thousandth of the long half-axis.
+- The size of the margin, the court's dimensions, and that a frame is paired with its nearest.
 - Calibrating, triangulating, finding the bounce, telling it from a volley, and reading and printing.
 - That the ellipse holds the true bounce. In simulated shots with drag, spin and skid, from three
   camera layouts at 30 to 240 frames a second, it missed in under 1% of them. It hasn't been tried on
