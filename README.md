@@ -67,13 +67,15 @@ got `NO CALL`, or the marks gave no camera; 2 for a bad option or file; and 3 if
 Proved, for every input:
 - If the verdict is in, a ball centred anywhere in the ellipse touches the chosen lines or is inside
   them. If it's out, no such ball does. That includes the corners, and is to the micrometre.
+- A clear ball is never too close. It's in if the whole ellipse is in by a micrometre, and out if the
+  whole ellipse is out past one line by a micrometre.
 - The margin is negative exactly when the ball, at the ellipse's centre, misses.
 - Paired frames are never further apart than the sync tolerance, and triangulation takes only such
   pairs. No frame is used twice, and there's a pair whenever any two frames are in sync.
 
 Only tested:
-- That a call is too close only when the ellipse straddles the boundary, for every area and line.
-  That's to 5 micrometres, except off a corner, where it's to a thousandth of the long half-axis.
+- That a ball is out, and not too close, when its ellipse only clears a corner. That's to 5
+  micrometres, or a thousandth of the ellipse's long half-axis if that's more.
 - The size of the margin, the court's dimensions, and that a frame is paired with its nearest.
 - Calibrating, triangulating, finding the bounce, telling it from a volley, and reading and printing.
 - That the ellipse holds the true bounce. In simulated shots with drag, spin and skid, from three

@@ -17,11 +17,28 @@ pub spec fn Ellipse.holds(self, x: Int, y: Int) -> Bool {
   @yy * dx * dx - 2 * @xy * dx * dy + @xx * dy * dy <= @xx * @yy - @xy * @xy
 }
 
-// Returns true if the whole ellipse is in the half-plane a * x + b * y <= limit.
+// The point (x / parts, y / parts). A thin ellipse can cross a line between whole micrometres.
+pub spec data Point { x: Int, y: Int, parts: Int }
+
+pub spec fn Ellipse.has(self, point: Point) -> Bool {
+  dx = point.x - @x * point.parts
+  dy = point.y - @y * point.parts
+  point.parts > 0
+    and @yy * dx * dx - 2 * @xy * dx * dy + @xx * dy * dy
+      <= (@xx * @yy - @xy * @xy) * (point.parts * point.parts)
+}
+
+// Returns whether the whole ellipse is in the half-plane a * x + b * y <= limit.
 pub fn Ellipse.stays_within(self, a: Weight, b: Weight, limit: Int) -> Bool {
   claim if result {
     every x: Int, y: Int {
       if @holds(x, y) { a * x + b * y <= limit }
+    }
+  }
+
+  claim if not result {
+    any point: Point {
+      @has(point) and a * point.x + b * point.y > limit * point.parts
     }
   }
 
@@ -33,6 +50,7 @@ pub fn Ellipse.stays_within(self, a: Weight, b: Weight, limit: Int) -> Bool {
     within_reach(@xx, @xy, @yy, a, b, x - @x, y - @y, room)
   }
 
+  proof reaches_past(self, a, b, limit)
   room >= 0 and reach_squared <= room * room
 }
 
@@ -60,6 +78,76 @@ proof fn within_reach(xx: Int, xy: Int, yy: Int, a: Int, b: Int, dx: Int, dy: In
   mul_monotonic(form, determinant, reach)
   factor_cancels(along * along, reach, determinant)
   root_grows(along, room)
+}
+
+// An ellipse that reaches farther than the room it has holds a point past the limit. That's its
+// centre, or else a point on the way from there to its tip.
+proof fn reaches_past(ellipse: Ellipse, a: Int, b: Int, limit: Int) {
+  spec room = limit - (a * ellipse.x + b * ellipse.y)
+  spec reach = ellipse.xx * (a * a) + ellipse.xy * (2 * a * b) + ellipse.yy * (b * b)
+
+  claim if room < 0 or reach > room * room {
+    any point: Point {
+      ellipse.has(point) and a * point.x + b * point.y > limit * point.parts
+    }
+  }
+
+  if room < 0 {
+    spec centre = Point { x: ellipse.x, y: ellipse.y, parts: 1 }
+    prove ellipse.has(centre) and a * centre.x + b * centre.y > limit * centre.parts
+  } else if reach > room * room {
+    spec share = max(2 * room, 1)
+    spec parts = reach + room * room
+    spec dx = share * (ellipse.xx * a + ellipse.xy * b)
+    spec dy = share * (ellipse.xy * a + ellipse.yy * b)
+    spec point = Point { x: ellipse.x * parts + dx, y: ellipse.y * parts + dy, parts }
+    share_is_between(reach, room)
+    toward_tip(ellipse.xx, ellipse.xy, ellipse.yy, a, b, share, parts)
+    offset_is_held(ellipse, point, dx, dy)
+    prove a * dx + b * dy == share * reach
+    prove a * point.x + b * point.y > limit * point.parts
+  }
+}
+
+proof fn offset_is_held(ellipse: Ellipse, point: Point, dx: Int, dy: Int) {
+  require point.parts > 0
+  require dx == point.x - ellipse.x * point.parts, dy == point.y - ellipse.y * point.parts
+  require ellipse.yy * dx * dx - 2 * ellipse.xy * dx * dy + ellipse.xx * dy * dy
+    <= (ellipse.xx * ellipse.yy - ellipse.xy * ellipse.xy) * (point.parts * point.parts)
+
+  claim ellipse.has(point)
+}
+
+// The ellipse's tip along (a, b) is its matrix times (a, b), over the square root of the reach.
+proof fn toward_tip(xx: Int, xy: Int, yy: Int, a: Int, b: Int, share: Int, parts: Int) {
+  spec determinant = xx * yy - xy * xy
+  spec reach = xx * (a * a) + xy * (2 * a * b) + yy * (b * b)
+  spec dx = share * (xx * a + xy * b)
+  spec dy = share * (xy * a + yy * b)
+  spec form = yy * dx * dx - 2 * xy * dx * dy + xx * dy * dy
+
+  require determinant > 0, share * share * reach <= parts * parts
+
+  claim form <= determinant * (parts * parts)
+
+  prove form == determinant * (share * share * reach)
+  factor_cancels(share * share * reach, parts * parts, determinant)
+}
+
+// share / parts is a fraction between room / reach and 1 / sqrt(reach).
+proof fn share_is_between(reach: Int, room: Int) {
+  spec share = max(2 * room, 1)
+  spec parts = reach + room * room
+
+  require room >= 0, reach > room * room
+
+  claim parts > 0 and share * reach > room * parts and share * share * reach <= parts * parts
+
+  if room > 0 {
+    prove parts * parts == share * share * reach + (reach - room * room) * (reach - room * room)
+    square_is_nonnegative(reach - room * room)
+    factor_cancels(reach, room * room, room)
+  }
 }
 
 // An ellipse as people describe one. The half-lengths are in micrometres, and the angle is the long

@@ -50,3 +50,40 @@ proof fn tangent_separates(wide: Int, long: Int, radius: Int, a: Int, b: Int, ta
   factor_cancels(w * w + l * l, radius * radius, a * a + b * b)
   prove w * w + l * l > radius * radius
 }
+
+// A chord cuts less than a micrometre off the corner, so a point that's past it is out of the reach
+// of a ball that's a micrometre smaller.
+proof fn chord_separates(wide: Int, long: Int, parts: Int, radius: Int, step: Int, chord: Int) {
+  spec rest = steps - step
+  spec norm = step * step + rest * rest
+
+  require 0 < step < steps, parts > 0, 0 <= radius <= 100_000, chord >= 0
+  require (chord + 1) * (chord + 1) > radius * radius * (norm - 2)
+  require step * wide + rest * long > chord * parts
+
+  claim misses_corner(wide, long, (radius - 1) * parts)
+
+  if radius > 0 {
+    spec smaller = radius - 1
+    square_is_nonnegative(step - rest)
+    prove norm >= 500_000
+    prove radius * radius * (norm - 2)
+      == smaller * smaller * norm + (2 * radius - 1) * norm - 2 * radius * radius
+    prove (2 * radius - 1) * norm >= (2 * radius - 1) * 500_000
+    prove radius * radius <= 100_000 * radius
+    prove (chord + 1) * (chord + 1) > smaller * smaller * norm + 300_000 * radius - 200_000
+    if chord <= 2000 * radius {
+      prove chord * chord >= smaller * smaller * norm
+    } else {
+      prove norm <= 1_000_000
+      square_grows(1000 * smaller, chord)
+      prove chord * chord >= smaller * smaller * norm
+    }
+
+    prove (chord * parts) * (chord * parts) >= (smaller * parts) * (smaller * parts) * norm by {
+      factor_cancels(smaller * smaller * norm, chord * chord, parts * parts)
+    }
+
+    tangent_separates(wide, long, smaller * parts, step, rest, chord * parts)
+  }
+}
