@@ -69,14 +69,15 @@ Proved, for every input:
   them. If it's out, no such ball does. That includes the corners, and is to the micrometre.
 - A clear ball is never too close. It's in if the whole ellipse is in by a micrometre, and out if the
   whole ellipse is out past one line by a micrometre.
-- The margin is negative exactly when the ball, at the ellipse's centre, misses.
+- The margin is negative exactly when the ball, at the ellipse's centre, misses. Its size is the gap
+  between the footprint and the line or corner that's named, and no other decides the call sooner.
 - Paired frames are never further apart than the sync tolerance, and triangulation takes only such
   pairs. No frame is used twice, and there's a pair whenever any two frames are in sync.
 
 Only tested:
 - That a ball is out, and not too close, when its ellipse only clears a corner. That's to 5
   micrometres, or a thousandth of the ellipse's long half-axis if that's more.
-- The size of the margin, the court's dimensions, and that a frame is paired with its nearest.
+- The court's dimensions, and that a frame is paired with its nearest.
 - Calibrating, triangulating, finding the bounce, telling it from a volley, and reading and printing.
 - That the ellipse holds the true bounce. In simulated shots with drag, spin and skid, from three
   camera layouts at 30 to 240 frames a second, it missed in under 1% of them. It hasn't been tried on

@@ -9,6 +9,23 @@ pub data Margin { micrometres: Int, line: Line, corner: Line? = none }
 pub fn margin(lines: Lines, radius: Radius, x: Micrometres, y: Micrometres) -> Margin {
   claim (result.micrometres >= 0) == is_in(lines, radius, x, y)
 
+  // The margin is the most that the footprint could shrink by, with the ball still in.
+  claim every shrink: Int {
+    is_in(lines, radius - shrink, x, y) == (shrink <= result.micrometres)
+  }
+
+  // It's measured from the line or the corner that it names.
+  claim lines.has(result.line)
+  claim if result.corner is some(side) {
+    lines.has(side)
+      and side.axis != result.line.axis
+      and past(side, x, y) > 0
+      and past(result.line, x, y) > 0
+      and is_distance(radius - result.micrometres, past(side, x, y), past(result.line, x, y))
+  } else {
+    result.micrometres == radius - past(result.line, x, y)
+  }
+
   if most_overshot(lines, :x, x, y) is some(side) and most_overshot(lines, :y, x, y) is some(end) {
     (wide, long) = (side.overshoot(x, y), end.overshoot(x, y))
     distance = corner_distance(wide, long)
@@ -36,11 +53,19 @@ fn most_overshot(lines: [Line], axis: Axis, x: Micrometres, y: Micrometres) -> L
     .max_by(line => line.overshoot(x, y))
 }
 
+// Whether `length` is the hypotenuse, rounded up.
+spec fn is_distance(length: Int, wide: Int, long: Int) -> Bool {
+  length > 0 and (length - 1) * (length - 1) < wide * wide + long * long <= length * length
+}
+
 // Rounds up, so that a ball that misses by less than a micrometre still misses.
 fn corner_distance(wide: Int, long: Int) -> Int {
   require wide > 0, long > 0
   claim result >= wide and result >= long
-  claim every radius: Radius { (result <= radius) == reaches_corner(wide, long, radius) }
+  claim is_distance(result, wide, long)
+  claim every radius: Int {
+    if radius >= 0 { (result <= radius) == reaches_corner(wide, long, radius) }
+  }
 
   (wide * wide + long * long - 1).isqrt() + 1
 }
