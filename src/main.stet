@@ -107,10 +107,7 @@ fn call(a: Source, b: Source, options: CallOptions) {
   events = bounce.find_bounces(rig, pairs)
   summary =
     "Paired {pairs.size} of camera A's {track_a.size} frames and camera B's {track_b.size}.\n"
-  write_result(
-    none,
-    ([summary] + events.map(event => report.describe_event(event, lines, radius))).join("\n"),
-  )
+  write_result(none, summary + report.describe_events(events, lines, radius))
 
   bounces = events.filter(event => event.outcome is not :doubtful(:in_the_air))
   if bounces.is_empty() {

@@ -1,10 +1,11 @@
 // Puts results into words.
-import ./bounce { Doubt, Event, Landing }
+import ./bounce { Doubt, Event, Landing, Outcome }
 import ./calibration { Calibrated }
 import ./camera { Camera }
 import ./court { Lines }
-import ./margin
-import ./verdict { Radius }
+import ./ellipse { Axes }
+import ./margin { Margin }
+import ./verdict { Radius, Verdict, is_in }
 
 pub fn calibration_summary(found: Calibrated) -> Text {
   Camera { pose, lens } = Camera.of(found.calibration.parameters)
@@ -24,19 +25,73 @@ pub fn calibration_problem(problem: calibration.Problem) -> Text {
   }
 }
 
-pub fn describe_event(event: Event, lines: Lines, radius: Radius) -> Text {
-  time = "At {event.time.float_seconds().to_fixed(3)} s"
-  match event.outcome {
-    :landed(landing) => "{time}: {describe_call(landing, lines, radius)}"
-    :doubtful(:in_the_air) => "{time}: not a bounce\n  {describe_doubt(:in_the_air)}\n"
-    :doubtful(doubt) => "{time}: NO CALL\n  {describe_doubt(doubt)}\n"
+// Each event gets a paragraph, in order.
+pub fn describe_events(events: [Event], lines: Lines, radius: Radius) -> Text {
+  claim result == events.flat_map(
+    event => "\n{timestamp(event)}{describe_outcome(event.outcome, lines, radius)}".bytes
+  )
+
+  var text = ""
+  for event in events {
+    text.add("\n{timestamp(event)}{describe_outcome(event.outcome, lines, radius)}")
+  }
+
+  text
+}
+
+fn timestamp(event: Event) -> Text { "At {event.time.float_seconds().to_fixed(3)} s: " }
+
+fn describe_outcome(outcome: Outcome, lines: Lines, radius: Radius) -> Text {
+  // Nobody reads IN for a ball that may have been out, or OUT for one that may have been in.
+  claim if result.starts_with("IN") {
+    outcome is :landed(landing) and every x: Int, y: Int {
+      if landing.ellipse.holds(x, y) { is_in(lines, radius, x, y) }
+    }
+  }
+
+  claim if result.starts_with("OUT") {
+    outcome is :landed(landing) and every x: Int, y: Int {
+      if landing.ellipse.holds(x, y) { not is_in(lines, radius, x, y) }
+    }
+  }
+
+  claim match outcome {
+    :landed(landing) => result == describe_call(landing, lines, radius)
+    :doubtful(:in_the_air) => result.starts_with("not a bounce\n")
+    :doubtful(_) => result.starts_with("NO CALL\n")
+  }
+
+  match outcome {
+    :landed(landing) => describe_call(landing, lines, radius)
+    :doubtful(:in_the_air) => "not a bounce\n  {describe_doubt(:in_the_air)}\n"
+    :doubtful(doubt) => "NO CALL\n  {describe_doubt(doubt)}\n"
   }
 }
 
 fn describe_call(landing: Landing, lines: Lines, radius: Radius) -> Text {
+  spec judged = verdict.judge(landing.ellipse, lines, radius)
+  spec measured = margin.margin(lines, radius, landing.ellipse.x, landing.ellipse.y)
+  spec by = measured.micrometres
+
+  claim result.starts_with(match judged {
+    :inside => "IN by ".bytes + in_millimetres(by)
+    :outside => "OUT by ".bytes + in_millimetres(-by)
+    :too_close => "TOO CLOSE to call (margin ".bytes
+      + (if by >= 0 { "+" } else { "" }).bytes
+      + in_millimetres(by)
+  })
+
+  // Every call gives the line that was measured from, and the ellipse that was judged.
+  claim result.ends_with("{describe_line(measured)}{describe_place(landing)}")
+
+  // The first letter tells the verdicts apart.
+  claim result.size > 0
+    and (result[0] == 'I') == (judged == :inside)
+    and (result[0] == 'O') == (judged == :outside)
+
   ellipse = landing.ellipse
   nearest = margin.margin(lines, radius, ellipse.x, ellipse.y)
-  distance = millimetres(F64(nearest.micrometres.abs()))
+  distance = millimetres(nearest.micrometres.abs())
   headline = match verdict.judge(ellipse, lines, radius) {
     :inside => "IN by {distance}"
     :outside => "OUT by {distance}"
@@ -44,18 +99,50 @@ fn describe_call(landing: Landing, lines: Lines, radius: Radius) -> Text {
       "TOO CLOSE to call (margin {if nearest.micrometres < 0 { "-" } else { "+" }}{distance})"
   }
 
-  corner = if nearest.corner is some(side) { ", at its corner with {side.label}" } else { "" }
-  axes = ellipse.axes()
-  """
-    {headline}
-      Line:     {nearest.line.label}{corner}
-      Bounce:   x = {millimetres(F64(ellipse.x))}, y = {millimetres(F64(ellipse.y))}, from {landing.pair_count} pairs of frames
-      Ellipse:  ±{millimetres(axes.long)} by ±{millimetres(axes.short)}, long axis at {axes.degrees.to_fixed(1)}° ({bounce.confidence_percent}% confidence)
-
-    """
+  "{headline}\n{describe_line(nearest)}{describe_place(landing)}"
 }
 
-fn millimetres(micrometres: F64) -> Text { "{(micrometres / 1000.0).to_fixed(1)} mm" }
+fn describe_line(nearest: Margin) -> Text {
+  corner = if nearest.corner is some(side) { ", at its corner with {side.label}" } else { "" }
+  "  Line:     {nearest.line.label}{corner}\n"
+}
+
+fn describe_place(landing: Landing) -> Text {
+  claim result.starts_with(
+    "  Bounce:   x = ".bytes
+      + in_millimetres(landing.ellipse.x)
+      + ", y = ".bytes
+      + in_millimetres(landing.ellipse.y)
+  )
+  claim result.ends_with(describe_axes(landing.ellipse.axes()))
+
+  ellipse = landing.ellipse
+  "  Bounce:   x = {millimetres(ellipse.x)}, y = {millimetres(ellipse.y)}, "
+    + "from {landing.pair_count} pairs of frames\n{describe_axes(ellipse.axes())}"
+}
+
+fn describe_axes(axes: Axes) -> Text {
+  (long, short) = ((axes.long / 1000.0).to_fixed(1), (axes.short / 1000.0).to_fixed(1))
+  "  Ellipse:  ±{long} mm by ±{short} mm, "
+    + "long axis at {axes.degrees.to_fixed(1)}° ({bounce.confidence_percent}% confidence)\n"
+}
+
+// A length to the nearest tenth of a millimetre. It keeps its sign even if it rounds to 0.
+spec fn in_millimetres(micrometres: Int) -> [u8] {
+  tenths = (micrometres.abs() + 50) / 100
+  (if micrometres < 0 { "-" } else { "" }).bytes
+    + signed_decimal(tenths / 10)
+    + ".".bytes
+    + signed_decimal(tenths % 10)
+    + " mm".bytes
+}
+
+fn millimetres(micrometres: Int) -> Text {
+  claim result == in_millimetres(micrometres)
+
+  tenths = (micrometres.abs() + 50) / 100
+  "{if micrometres < 0 { "-" } else { "" }}{tenths / 10}.{tenths % 10} mm"
+}
 
 fn describe_doubt(doubt: Doubt) -> Text {
   match doubt {
@@ -66,7 +153,7 @@ fn describe_doubt(doubt: Doubt) -> Text {
       "It takes {bounce.fewest_after} pairs of frames in the {bounce.window} after a bounce."
     :scattered =>
       "The frames don't fit a smooth flight. Check the pixels, the times and --pixel-error."
-    :cameras_disagree(metres) => "The cameras' rays miss by {millimetres(metres * 1e6)}. A camera may have moved, or a clock may be off."
+    :cameras_disagree(metres) => "The cameras' rays miss by {(metres * 1000.0).to_fixed(1)} mm. A camera may have moved, or a clock may be off."
     :no_rebound => "The paths down and up don't meet on the ground. Check the calibration."
   }
 }
