@@ -58,6 +58,8 @@ fn load<T: Owned>(file: cli.File, parse: fn(Str) -> T fails formats.Invalid) -> 
 }
 
 fn write_result(out: Path?, text: Str) {
+  claim if succeeds and out is none { io.printed() == text.bytes }
+
   io.save_or_print(out, add => add(text)) catch e {
     fail Stop { exit_code: output_lost, message: "{e.unquoted()}" }
   }
@@ -86,10 +88,42 @@ fn calibrate(marks_file: cli.File, options: CalibrateOptions) {
 
 data Source { camera: cli.File, track: cli.File }
 
+fn CallOptions.radius(self) -> Radius {
+  (@contact_radius * 1000.0).round().to_int() else panic("it's in range")
+}
+
 fn call(a: Source, b: Source, options: CallOptions) {
+  // Only frames that are within the tolerance that was asked for are triangulated.
+  claim before pairing.pair_frames(_, _, tolerance) { tolerance == options.sync_tolerance }
+  claim before bounce.find_bounces(_, pairs) {
+    every pair in pairs {
+      pairing.are_in_sync(pair.first, pair.second, options.sync_tolerance)
+    }
+  }
+
+  // It prints once: what was found, as judged by the lines and the footprint that were asked for.
+  claim never uses Stdout except [write_result]
+  claim write_result.calls.size <= 1
+  claim before write_result(out, text) {
+    out is none
+      and court.parse_lines(options.lines) is some(lines)
+      and any bounce.find_bounces(_, _) returned events {
+        any report.pairing_summary(_, _, _) returned summary {
+          text == summary + report.describe_events(events, lines, options.radius())
+        }
+      }
+  }
+
+  // It succeeds only if that was printed, and has a call, and no bounce went without one.
+  claim if succeeds {
+    write_result returned _ and every bounce.find_bounces(_, _) returned events {
+      events.any(event => event.outcome is :landed(_))
+        and every event in events { event.outcome is :landed(_) | :doubtful(:in_the_air) }
+    }
+  }
+
   lines = court.parse_lines(options.lines)
     else fail Stop { exit_code: bad_input, message: "--lines takes these names: {court.names()}" }
-  radius: Radius = (options.contact_radius * 1000.0).round().to_int() else panic("it's in range")
   camera_a = load(a.camera, formats.read_camera)
   track_a = load(a.track, text => formats.read_track(text, camera_a.picture))
   camera_b = load(b.camera, formats.read_camera)
@@ -105,9 +139,8 @@ fn call(a: Source, b: Source, options: CallOptions) {
 
   rig = Rig(camera_a, camera_b, options.pixel_error, options.clock_error)
   events = bounce.find_bounces(rig, pairs)
-  summary =
-    "Paired {pairs.size} of camera A's {track_a.size} frames and camera B's {track_b.size}.\n"
-  write_result(none, summary + report.describe_events(events, lines, radius))
+  summary = report.pairing_summary(pairs.size, track_a.size, track_b.size)
+  write_result(none, summary + report.describe_events(events, lines, options.radius()))
 
   bounces = events.filter(event => event.outcome is not :doubtful(:in_the_air))
   if bounces.is_empty() {

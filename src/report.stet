@@ -25,6 +25,10 @@ pub fn calibration_problem(problem: calibration.Problem) -> Text {
   }
 }
 
+pub fn pairing_summary(pairs: Int, frames_a: Int, frames_b: Int) -> Text {
+  "Paired {pairs} of camera A's {frames_a} frames and camera B's {frames_b}.\n"
+}
+
 // Each event gets a paragraph, in order.
 pub fn describe_events(events: [Event], lines: Lines, radius: Radius) -> Text {
   claim result == events.flat_map(
