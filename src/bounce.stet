@@ -27,6 +27,12 @@ pub const fewest_after = 2
 const highest_valley = 0.5     // In metres. A turn above this is plainly a stroke.
 const longest_contact = 0.008  // In seconds. A tennis ball stays down for about 0.005.
 
+// The most that a court changes a ball's velocity along the ground: this share of its speed, and
+// this many metres a second more for spin. A ball that grips the court loses about 0.4 of its
+// speed.
+const most_slowing = 0.5
+const most_kick = 6.0
+
 // Why a low point in the ball's path can't be called.
 pub type Doubt =
   | in_the_air
@@ -35,6 +41,7 @@ pub type Doubt =
   | scattered
   | cameras_disagree(metres: F64)
   | no_rebound
+  | maybe_struck
 
 // `pair_count` is how many pairs of frames the ellipse comes from.
 pub data Landing { ellipse: Ellipse, pair_count: Int }
@@ -105,6 +112,11 @@ fn examine(rig: Rig, pairs: [Pair], lowest: Int) -> Event {
 
   t = touchdown_time(incoming)
   check_rebound(incoming, outgoing, t)
+  if may_be_struck(incoming, outgoing, t)
+      and not shows_half_volley(rig, incoming, after, origin, t) {
+    fail Doubt.maybe_struck
+  }
+
   landing = Landing {
     ellipse: ground_ellipse(incoming, t) else fail Doubt.scattered,
     pair_count: incoming.fixes.size,
@@ -168,6 +180,30 @@ fn check_rebound(incoming: Flight, outgoing: Flight, t: F64) {
   slack = 4.0 * (outgoing.covariance(t, up, up).sqrt() + climb.abs() * time_deviation(incoming, t))
   if height > slack { fail Doubt.in_the_air }
   if not (climb > 0.0 and height >= -climb * longest_contact - slack) { fail Doubt.no_rebound }
+}
+
+fn along_ground(vector: Vec3<F64>) -> Vec3<F64> { vec3(vector.x, vector.y, 0.0) }
+
+// Height can't tell a bounce from a volley that's lower than the errors, but a racket sends the
+// ball back and a court can't. Frames that leave that open get no call either.
+fn may_be_struck(incoming: Flight, outgoing: Flight, t: F64) -> Bool {
+  arrival = along_ground(incoming.velocity(t))
+  change = along_ground(outgoing.velocity(t)) - arrival
+  heading = arrival.normalize_or_zero()
+  deviation = incoming.velocity_deviation(t, heading).hypot(outgoing.velocity_deviation(t, heading))
+  not (change.length() + 2.0 * deviation <= most_slowing * arrival.length() + most_kick)
+}
+
+// A racket can meet the ball so soon after a bounce that the rebound has too few frames to be
+// followed as a flight of its own. This looks at just those frames.
+fn shows_half_volley(rig: Rig, incoming: Flight, after: [Pair], origin: Duration, t: F64) -> Bool {
+  for count in fewest_after..flight.checkable_fixes {
+    rebound = smooth_flight(rig, after.first_items(count), origin) catch _ { continue }
+    check_rebound(incoming, rebound, t) catch _ { continue }
+    if not may_be_struck(incoming, rebound, t) { return true }
+  }
+
+  false
 }
 
 // Returns none if the ellipse is too large or too far away to mean anything.

@@ -71,6 +71,25 @@ test "a volley isn't a bounce" {
   expect events_of(filmed(t => shot.at(t) + up)).is_empty()
 }
 
+// A drive that's sent back by a racket, this many metres above the ground.
+fn volley(seconds: F64, height: F64) -> Vec3<F64> {
+  t = seconds - shots.touchdown
+  velocity = if t < 0.0 { drive } else { vec3(-2.0, 15.0, 4.0) }
+  vec3(1.0, -11.0, resting_height + height) + velocity * t - up * (4.9 * t * t)
+}
+
+test "a volley isn't called, even if it's too low for its height to tell" {
+  height = each(0.0005, 0.002, 0.005)
+  expect doubts(events_of(filmed(t => volley(t, height), 0.5, each(30, 120))))
+    == [some(Doubt.maybe_struck)]
+}
+
+test "a half volley is called if two frames show the bounce before it" {
+  (shot, struck) = (Shot(1.0, -11.0, drive), each(0.325, 0.33, 0.335))
+  tracks = filmed(t => shot.at(t) + vec3(0.0, 35.0, 0.5) * max(t - struck, 0.0))
+  expect covers(only_ellipse(events_of(tracks)), 1.0, -11.0)
+}
+
 test "a ball that turns below the ground isn't called" {
   shot = Shot(1.0, -11.0, drive)
   expect doubts(events_of(filmed(t => shot.at(t) - up * 0.1))) == [some(Doubt.no_rebound)]

@@ -55,9 +55,11 @@ pub fn fit(take fixes: List<Fix>, origin: Duration) -> Flight? {
 
 fn powers(t: F64) -> [F64; 4] { [1.0, t, t * t / 2.0, t * t * t / 6.0] }
 
-// Returns how a vector at time t bears on each of the unknowns.
-fn spread(vector: Vec3<F64>, t: F64) -> [F64; unknowns] {
-  factors = powers(t)
+// The derivatives of `powers`.
+fn rates(t: F64) -> [F64; 4] { [0.0, 1.0, t, t * t / 2.0] }
+
+// Returns how a vector bears on each of the unknowns, given the `powers` or `rates` of its time.
+fn spread(vector: Vec3<F64>, factors: [F64; 4]) -> [F64; unknowns] {
   var parts = [0.0; unknowns]
   for i in 0..unknowns { parts[i] = factors[i / 3] * vector.component(i % 3) }
   parts
@@ -67,7 +69,8 @@ fn spread(vector: Vec3<F64>, t: F64) -> [F64; unknowns] {
 fn weighted_sum(fixes: [Fix], origin: Duration, measured: fn(Fix) -> Vec3<F64>) -> [F64; unknowns] {
   var sum = [0.0; unknowns]
   for fix in fixes {
-    part = spread(fix.weight.apply(measured(fix)), (fix.pair.time() - origin).float_seconds())
+    part =
+      spread(fix.weight.apply(measured(fix)), powers((fix.pair.time() - origin).float_seconds()))
     for i in 0..unknowns { sum[i] += part[i] }
   }
 
@@ -106,14 +109,22 @@ pub fn Flight.scatter(self) -> F64 {
 
 // Returns the covariance of u . position(t) and v . position(t), from every source of error.
 pub fn Flight.covariance(self, t: F64, u: Vec3<F64>, v: Vec3<F64>) -> F64 {
-  (gain_u, gain_v) = (@curvature.solve(spread(u, t)), @curvature.solve(spread(v, t)))
-  var total = math.dot(gain_u, spread(v, t)) * @scatter() * @scatter()
+  (gain_u, gain_v) =
+    (@curvature.solve(spread(u, powers(t))), @curvature.solve(spread(v, powers(t))))
+  var total = math.dot(gain_u, spread(v, powers(t))) * @scatter() * @scatter()
   for source in pixel_sources..source_count {
     pull = weighted_sum(@fixes, @origin, fix => shift(fix.position, source))
     total += math.dot(gain_u, pull) * math.dot(gain_v, pull)
   }
 
   total
+}
+
+// Returns the standard deviation of u . velocity(t). The errors that all fixes share are left out,
+// since they move the whole path and hardly turn it.
+pub fn Flight.velocity_deviation(self, t: F64, u: Vec3<F64>) -> F64 {
+  bearing = spread(u, rates(t))
+  math.dot(@curvature.solve(bearing), bearing).sqrt() * @scatter()
 }
 
 // The fewest fixes that can show up a wrong one among them.

@@ -46,11 +46,14 @@ test "the flight ends at a racket" {
 // The score's mean would be 1 if the path had as much jerk as the fit allows for.
 test "the covariance matches the scatter, even if the pixel error was understated" {
   (noise, up) = (each(0.5, 1.0), vec3(0.0, 0.0, 1.0))
-  var score = 0.0
+  var score = 0.0, velocity_score = 0.0
   for seed in 0..100 {
     flight = fit(fixes_of(noise, seed, curve), 0s) else panic("they make a path")
     score += (flight.position(0.2) - curve(0.2)).z.powi(2) / flight.covariance(0.2, up, up) / 100.0
+    velocity_score += ((flight.velocity(0.2).z + 6.2) / flight.velocity_deviation(0.2, up)).powi(2)
+      / 100.0
   }
 
   expect 0.5 < score < 1.25
+  expect 0.25 < velocity_score < 1.25
 }

@@ -87,7 +87,17 @@ def shot(x, y, velocity, topspin, sidespin=0.0):
         points.append(add(add(landing, squash), ground, contact * part * (1 - 0.15 * part)))
     rebound = add([0, 0, -0.75 * velocity[2]], ground, 0.7)
     points += fly(add(landing, ground, 0.85 * contact), rebound, [0.25 * p for p in axis], TICK)
+    return path(points)
 
+
+def deflection(at, before, after):
+    """Like `shot`, for a ball whose velocity changes in the air, as it does at a racket or the net."""
+    points = fly(at, before, [0, 0, 0], -TICK)[::-1] + fly(at, after, [0, 0, 0], TICK)[1:]
+    assert all(z > BALL_RADIUS for _, _, z in points), "it touches the ground"
+    return path(points)
+
+
+def path(points):
     def ball_at(time):
         tick, part = divmod(time / TICK, 1)
         first, second = points[int(tick)], points[int(tick) + 1]

@@ -1,0 +1,64 @@
+"""Films a ball with a pair of cameras, spoils the frames if asked to, and has the program call it."""
+from dataclasses import dataclass
+from typing import Callable
+
+import world
+
+NOISE = 0.5
+
+# Each rig has two cameras' positions and targets, and their focal length.
+BEHIND = ([-7, -19, 6], [0, -11, 0], [7, -19, 6], [0, -11, 0], 1450)
+BESIDE = ([-14, -5, 5], [0, -9, 0], [14, -6, 5], [0, -9, 0], 1500)
+CROSSED = ([-15, -11, 4], [0, -9, 0], [1, -24, 5], [0, -8, 0], 1600)
+WHOLE_COURT = ([-7, -19, 6], [0, -5, 0], [7, -19, 6], [0, -5, 0], 1450)
+
+
+@dataclass
+class Filming:
+    rig: tuple = BEHIND
+    rates: tuple = (120, 120)  # Each camera's frames a second.
+    tolerance: int = 5  # In milliseconds.
+    spoil: Callable = None  # Changes the rows of one camera's track.
+
+    def calibrate(self, rng):
+        """Returns two fresh cameras, and saves their calibrations."""
+        cameras = [world.Camera(*self.rig[:2], self.rig[4], rng), world.Camera(*self.rig[2:], rng)]
+        for name, camera in zip("ab", cameras):
+            world.calibrate(camera, f"{name}.json", NOISE, rng)
+        return cameras
+
+    def call(self, cameras, ball_at, lines, rng):
+        for name, camera, rate in zip("ab", cameras, self.rates):
+            phase = rng.random()
+            times = [round((frame + phase) / rate, 6) for frame in range(int(0.55 * rate))]
+            camera.write_track(f"{name}.csv", ball_at, times, NOISE, rng)
+        if self.spoil:
+            edit_track(rng.choice(["a.csv", "b.csv"]), self.spoil, rng)
+        options = f"--lines {lines} --pixel-error {NOISE} --sync-tolerance {self.tolerance}ms"
+        return world.run(f"call a.json a.csv b.json b.csv {options}")
+
+
+def edit_track(path, edit, rng):
+    with open(path) as file:
+        header, *rows = [line.strip().split(",") for line in file]
+    edit(rows, rng)
+    with open(path, "w") as file:
+        file.writelines(",".join(row) + "\n" for row in [header, *rows])
+
+
+def hide(rows, start, end):
+    for row in rows:
+        if start < float(row[0]) < end:
+            row[1:] = ["", ""]
+
+
+def long_gap(rows, rng):
+    """Hides the ball for up to a quarter of a second, just before, during or just after its turn."""
+    length = rng.uniform(0.05, 0.25)
+    start = rng.uniform(0.25 - length, 0.33)
+    hide(rows, start, start + length)
+
+
+def cut_short(rows, rng):
+    """Ends the track just after the turn."""
+    hide(rows, rng.uniform(0.31, 0.33), 1)
