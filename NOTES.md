@@ -42,6 +42,8 @@
 - A turn at the ground gets `NO CALL` unless the frames show that the ball's velocity along the ground
   changed by no more than a court can change it: half its speed, plus 6 m/s for spin. So a half volley
   is called only if 2 pairs of frames show the ball rising before the racket meets it.
+- A ball gets `NO CALL` unless 2 pairs of frames show it clear of the ground beforehand, since it may
+  have been rolling.
 - Of two turns within 0.2 s, one is reported: a bounce that can be called if there is one, and
   otherwise the earlier, except that `NO CALL` comes before "not a bounce".
 - Marks or frames that scatter by more than `--pixel-error` widen the ellipse to match. At more than

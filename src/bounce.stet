@@ -40,6 +40,7 @@ pub type Doubt =
   | too_few_after
   | scattered
   | cameras_disagree(metres: F64)
+  | no_fall
   | no_rebound
   | maybe_struck
 
@@ -111,6 +112,7 @@ fn examine(rig: Rig, pairs: [Pair], lowest: Int) -> Event {
   check_rays_meet(incoming)
 
   t = touchdown_time(incoming)
+  check_fall(incoming)
   check_rebound(incoming, outgoing, t)
   if may_be_struck(incoming, outgoing, t)
       and not shows_half_volley(rig, incoming, after, origin, t) {
@@ -173,6 +175,17 @@ fn check_rays_meet(incoming: Flight) {
   }
 }
 
+// A stray frame makes a dip in the path of a ball that's only rolling, and noise can tilt that path
+// down to a touchdown. A ball that really fell was seen clear of the ground, in more than one fix.
+fn check_fall(incoming: Flight) {
+  airborne = incoming.fixes.count(fix => {
+    height = fix.position.z
+    height.v - resting_height > 5.0 * (pixel_variance(height) + shared_variance(height)).sqrt()
+  })
+
+  if airborne < 2 { fail Doubt.no_fall }
+}
+
 // Traced back to the touchdown, the rising ball has to be on the ground, or below it by what it
 // would have climbed while it was squashed. After a volley it's well above.
 fn check_rebound(incoming: Flight, outgoing: Flight, t: F64) {
@@ -180,6 +193,11 @@ fn check_rebound(incoming: Flight, outgoing: Flight, t: F64) {
   slack = 4.0 * (outgoing.covariance(t, up, up).sqrt() + climb.abs() * time_deviation(incoming, t))
   if height > slack { fail Doubt.in_the_air }
   if not (climb > 0.0 and height >= -climb * longest_contact - slack) { fail Doubt.no_rebound }
+
+  // A stray frame can make a dip while the ball is still falling. The frames after that one aren't
+  // a rebound, however their path bends once it's carried on past them.
+  later = outgoing.fixes.count(fix => outgoing.seconds(fix.pair.time()) > t)
+  if later < fewest_after { fail Doubt.no_rebound }
 }
 
 fn along_ground(vector: Vec3<F64>) -> Vec3<F64> { vec3(vector.x, vector.y, 0.0) }

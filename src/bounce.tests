@@ -1,4 +1,5 @@
 import random
+import ./formats
 import ./pairing { Track }
 import ./scene
 import ./shots { Shot }
@@ -88,6 +89,36 @@ test "a half volley is called if two frames show the bounce before it" {
   (shot, struck) = (Shot(1.0, -11.0, drive), each(0.325, 0.33, 0.335))
   tracks = filmed(t => shot.at(t) + vec3(0.0, 35.0, 0.5) * max(t - struck, 0.0))
   expect covers(only_ellipse(events_of(tracks)), 1.0, -11.0)
+}
+
+test "a rolling ball isn't called, even if a stray frame dips below it" {
+  stray = each(5..60)
+  found = doubts(events_of(filmed(t => {
+    dip = if (t * 120.0).floor() == F64(stray) { 0.1 } else { 0.0 }
+    vec3(1.0, -11.0 - 2.0 * t, resting_height - dip)
+  })))
+
+  expect found.size == 1 and not found.has(none)
+}
+
+const net_track_a: Str = embed "samples/into-the-net-a.csv"
+const net_track_b: Str = embed "samples/into-the-net-b.csv"
+
+// test/no_bounce.py drew this one. One stray makes a dip, and a second bends the next frames
+// upward.
+test "a ball on its way into the net isn't called, whatever two strays make of it" {
+  a = scene.exact([
+    -6.97864, -18.93706, 5.96184, 26.62399, 21.27418, 0.16945, 1445.95458, 946.73429, 557.68637,
+    -0.16112, 0.09263,
+  ])
+  b = scene.exact([
+    7.00276, -19.02926, 6.01888, -26.38239, 21.24951, 1.4805, 1449.52954, 971.7753, 557.99491,
+    -0.03357, -0.00226,
+  ])
+  tracks =
+    (formats.read_track(net_track_a, scene.picture), formats.read_track(net_track_b, scene.picture))
+  found = doubts(events_of(tracks, Rig(a, b, 0.5, 0s)))
+  expect found.size == 1 and not found.has(none)
 }
 
 test "a ball that turns below the ground isn't called" {

@@ -158,6 +158,7 @@ fn describe_doubt(doubt: Doubt) -> Text {
     :scattered =>
       "The frames don't fit a smooth flight. Check the pixels, the times and --pixel-error."
     :cameras_disagree(metres) => "The cameras' rays miss by {(metres * 1000.0).to_fixed(1)} mm. A camera may have moved, or a clock may be off."
+    :no_fall => "The ball wasn't seen above the ground before this, so it may have been rolling."
     :no_rebound => "The paths down and up don't meet on the ground. Check the calibration."
     :maybe_struck => "The ball may have come off a racket or the net, without touching the ground."
   }

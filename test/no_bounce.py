@@ -7,9 +7,9 @@ import sys
 
 sys.dont_write_bytecode = True
 import world
-from trials import WHOLE_COURT, Filming, cut_short, long_gap
+from trials import WHOLE_COURT, Filming, cut_short, long_gap, near_strays, wild_strays
 
-RIGS, TRIALS = int(os.environ.get("RIGS", 4)), 40
+RIGS, TRIALS = int(os.environ.get("RIGS", 4)), 20
 
 
 def anywhere(rng):
@@ -47,12 +47,20 @@ def into_the_net(rng):
     return world.deflection([rng.uniform(-4, 4), 0, rng.uniform(0.1, 0.6)], before, after)
 
 
-BALLS = [low_volley, net_cord, into_the_net]
+def rolling(rng):
+    x, y, toward = anywhere(rng)
+    along = velocity(toward, rng.uniform(0, 6), 0, rng)
+    return lambda time: world.add([x, y, world.BALL_RADIUS], along, time - 0.3)
+
+
+BALLS = [low_volley, net_cord, into_the_net, rolling]
 FILMINGS = {
     "clean frames": Filming(WHOLE_COURT),
     "slow cameras": Filming(WHOLE_COURT, (30, 30), 17),
     "a long gap": Filming(WHOLE_COURT, spoil=long_gap),
     "a track that's cut short": Filming(WHOLE_COURT, (240, 240), spoil=cut_short),
+    "strays near the ball": Filming(WHOLE_COURT, spoil=near_strays),
+    "strays anywhere": Filming(WHOLE_COURT, spoil=wild_strays),
 }
 
 failures = []

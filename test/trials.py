@@ -5,6 +5,7 @@ from typing import Callable
 import world
 
 NOISE = 0.5
+PICTURE = (world.WIDTH, world.HEIGHT)
 
 # Each rig has two cameras' positions and targets, and their focal length.
 BEHIND = ([-7, -19, 6], [0, -11, 0], [7, -19, 6], [0, -11, 0], 1450)
@@ -62,3 +63,16 @@ def long_gap(rows, rng):
 def cut_short(rows, rng):
     """Ends the track just after the turn."""
     hide(rows, rng.uniform(0.31, 0.33), 1)
+
+
+def near_strays(rows, rng):
+    """Misplaces the ball by up to 12 pixels, in one frame in 16."""
+    for row in rng.sample(rows, len(rows) // 16):
+        if row[1]:
+            row[1:] = [f"{min(abs(float(cell) + rng.uniform(-12, 12)), size):.2f}" for cell, size in zip(row[1:], PICTURE)]
+
+
+def wild_strays(rows, rng):
+    """Mistakes something anywhere in the picture for the ball, in one frame in 16."""
+    for row in rng.sample(rows, len(rows) // 16):
+        row[1:] = [f"{rng.uniform(0, size):.2f}" for size in PICTURE]
