@@ -36,6 +36,9 @@
 - A serve that bounces on the server's side is out, measured from the ground under the net.
 - A bounce's place comes from at most 64 pairs of frames in the 0.2 s before it. Stray frames, and
   those from before a racket's hit, are left out.
+- A pair whose rays miss by far more than those of the 5 pairs on either side is ignored, as a frame
+  in which a camera saw something else. A stray whose rays happen to meet can still add a `NO CALL`
+  or a "not a bounce".
 - A turn upward is reported only if the ball was seen within 0.5 m of the ground. One that's in the
   air is listed as "not a bounce", and doesn't affect the exit code. A track that ends while the ball
   is falling below that height gets `NO CALL` there.

@@ -8,6 +8,7 @@ import ./court { Micrometres }
 import ./ellipse { Ellipse, Spread }
 import ./flight { Flight }
 import ./pairing { Pair }
+import ./strays { Miss }
 import ./triangulation { Rig, pixel_variance, shared_variance }
 import ./valleys { Height }
 
@@ -52,16 +53,7 @@ pub data Event { time: Duration, outcome: Outcome }
 
 // Returns what happened at each low point of the ball's path, in order.
 pub fn find_bounces(rig: Rig, pairs: [Pair]) -> List<Event> {
-  var usable = List<Pair>(), heights = List<Height>()
-  for pair in pairs {
-    fix = rig.triangulate(pair, Vec3.zero()) else continue
-    usable.push(pair)
-    heights.push(Height {
-      metres: fix.position.z.v,
-      deviation: pixel_variance(fix.position.z).sqrt(),
-    })
-  }
-
+  (usable, heights) = sightings(rig, pairs)
   var events = List<Event>()
   for lowest in valleys.valleys(heights) {
     if heights[lowest].metres > highest_valley { continue }
@@ -73,6 +65,28 @@ pub fn find_bounces(rig: Rig, pairs: [Pair]) -> List<Event> {
   }
 
   events
+}
+
+// Returns the pairs that show the ball, and its height in each.
+fn sightings(rig: Rig, pairs: [Pair]) -> (List<Pair>, List<Height>) {
+  var crossing = List<Pair>(), heights = List<Height>(), misses = List<Miss>()
+  for pair in pairs {
+    fix = rig.triangulate(pair, Vec3.zero()) else continue
+    crossing.push(pair)
+    heights.push(Height {
+      metres: fix.position.z.v,
+      deviation: pixel_variance(fix.position.z).sqrt(),
+    })
+
+    misses.push(Miss {
+      metres: fix.miss.v,
+      deviation: pixel_variance(fix.miss).sqrt(),
+      lag: (pair.end() - pair.start()).float_seconds(),
+    })
+  }
+
+  kept = List.filled_by(misses.size, i => i).filter(i => not strays.is_stray(misses, i))
+  (kept.map(i => crossing[i]), kept.map(i => heights[i]))
 }
 
 // A stray frame near a bounce makes a second valley, which isn't an event of its own. Of

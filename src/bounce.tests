@@ -57,6 +57,24 @@ test "a stray frame doesn't move the bounce, or make another" {
   expect covers(only_ellipse(events_of(tracks)), 1.0, -11.0)
 }
 
+// Has the second camera take something at `pixel` for the ball, in `count` frames from `first`.
+fn with_strays(first: Int, count: Int, pixel: vectors.Vec2<F64>) -> (Track, Track) {
+  (a, b) = filmed_drive()
+  (
+    a,
+    List.filled_by(b.size, i => pairing.Frame {
+      ..b[i],
+      pixel: if first <= i < first + count { pixel } else { b[i].pixel },
+    }),
+  )
+}
+
+test "strays that are anywhere in the picture don't lose the bounce, or add anything to the report" {
+  pixel = each(vectors.vec2(100.0, 1000.0), vectors.vec2(1500.0, 950.0), vectors.vec2(900.0, 60.0))
+  tracks = with_strays(each(0, 2, 33, 36, 61, 65), each(1, 4), pixel)
+  expect covers(only_ellipse(events_of(tracks)), 1.0, -11.0)
+}
+
 test "a racket just before or just after the bounce doesn't move it" {
   shot = Shot(1.0, -11.0, drive)
   smashed = filmed(t => shot.at(t) + vec3(0.0, 30.0, 4.0) * min(t - 0.22, 0.0))
