@@ -29,7 +29,7 @@ result = world.run(command)
 calls = world.calls(result.stdout)
 assert result.returncode == 0 and len(calls) == SHOTS, (result.stderr, len(calls))
 for (x, y), (verdict, ellipse) in zip(spots, calls):
-    assert verdict != ("OUT" if world.singles_margin(x, y) >= 0 else "IN"), (x, y, verdict)
+    assert verdict != ("OUT" if world.margin("singles", x, y) >= 0 else "IN"), (x, y, verdict)
     assert world.ellipse_radii(ellipse, x, y) < 2, (x, y, ellipse)
 
 for name, camera in cameras.items():

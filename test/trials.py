@@ -19,6 +19,7 @@ class Filming:
     rig: tuple = BEHIND
     rates: tuple = (120, 120)  # Each camera's frames a second.
     tolerance: int = 5  # In milliseconds.
+    clock_error: float = 0  # The standard deviation of the offset between the clocks, in milliseconds.
     spoil: Callable = None  # Changes the rows of one camera's track.
 
     def calibrate(self, rng):
@@ -29,14 +30,15 @@ class Filming:
         return cameras
 
     def call(self, cameras, ball_at, lines, rng):
-        for name, camera, rate in zip("ab", cameras, self.rates):
+        offsets = [0, rng.gauss(0, self.clock_error / 1000) if self.clock_error else 0]
+        for name, camera, rate, offset in zip("ab", cameras, self.rates, offsets):
             phase = rng.random()
             times = [round((frame + phase) / rate, 6) for frame in range(int(0.55 * rate))]
-            camera.write_track(f"{name}.csv", ball_at, times, NOISE, rng)
+            camera.write_track(f"{name}.csv", ball_at, times, NOISE, rng, offset)
         if self.spoil:
             edit_track(rng.choice(["a.csv", "b.csv"]), self.spoil, rng)
         options = f"--lines {lines} --pixel-error {NOISE} --sync-tolerance {self.tolerance}ms"
-        return world.run(f"call a.json a.csv b.json b.csv {options}")
+        return world.run(f"call a.json a.csv b.json b.csv {options} --clock-error {self.clock_error}ms")
 
 
 def edit_track(path, edit, rng):

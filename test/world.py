@@ -11,6 +11,16 @@ WIDTH, HEIGHT = 1920, 1080
 ACROSS = {"far-baseline": 11.885, "far-service": 6.4, "near-service": -6.4, "near-baseline": -11.885}
 ALONG = {"left-doubles": -5.485, "left-singles": -4.115, "centre": 0, "right-singles": 4.115, "right-doubles": 5.485}
 
+# The left, right, near and far edges. A service box includes the centre line.
+AREAS = {
+    "singles": (-4.115, 4.115, -11.885, 11.885),
+    "doubles": (-5.485, 5.485, -11.885, 11.885),
+    "far-deuce": (-4.115, 0.025, 0, 6.4),
+    "far-ad": (-0.025, 4.115, 0, 6.4),
+    "near-deuce": (-0.025, 4.115, -6.4, 0),
+    "near-ad": (-4.115, 0.025, -6.4, 0),
+}
+
 
 def add(a, b, times=1.0):
     return [p + q * times for p, q in zip(a, b)]
@@ -56,11 +66,11 @@ class Camera:
                     if "baseline" in across or "doubles" not in along:
                         file.write(f"{across}/{along},{self.see([x, y, 0], noise, rng)}\n")
 
-    def write_track(self, path, ball_at, times, noise, rng):
+    def write_track(self, path, ball_at, times, noise, rng, clock_offset=0):
         with open(path, "w") as file:
             file.write("time,x,y\n")
             for time in times:
-                file.write(f"{time:.6f},{self.see(ball_at(time), noise, rng)}\n")
+                file.write(f"{time + clock_offset:.6f},{self.see(ball_at(time), noise, rng)}\n")
 
 
 def fly(at, velocity, spin, step):
@@ -106,9 +116,10 @@ def path(points):
     return ball_at
 
 
-def singles_margin(x, y):
-    """Returns by how many metres the ball's footprint reaches the singles court."""
-    wide, long = abs(x) - 4.115, abs(y) - 11.885
+def margin(area, x, y):
+    """Returns by how many metres the ball's footprint reaches the area."""
+    left, right, near, far = AREAS[area]
+    wide, long = max(left - x, x - right), max(near - y, y - far)
     return BALL_RADIUS - (math.hypot(wide, long) if wide > 0 and long > 0 else max(wide, long))
 
 
@@ -130,6 +141,12 @@ CALL = re.compile(
 def calls(output):
     """Returns each call's verdict, and its ellipse as x, y, long, short and degrees."""
     return [(match[0], [float(number) for number in match[1:]]) for match in CALL.findall(output)]
+
+
+def margins(output):
+    """Returns each call's margin in millimetres, which is negative for a ball that's out."""
+    found = re.findall(r"s: (IN by|OUT by|TOO CLOSE to call \(margin) (\S+) mm", output)
+    return [-float(number) if words == "OUT by" else float(number) for words, number in found]
 
 
 def ellipse_radii(ellipse, x, y):

@@ -1,0 +1,40 @@
+#!/usr/bin/env python3
+"""Checks that the ellipse is honest far from the cameras, in every area, and when things go wrong."""
+import sys
+
+sys.dont_write_bytecode = True
+import world
+from scoring import Case, check, shot_to
+from trials import CROSSED, WHOLE_COURT, Filming, long_gap, wild_strays
+
+
+def near_an_edge(area, end, rng):
+    """Returns a place near the area's back line, a side line or their corner, at that end."""
+    left, right, near, far = world.AREAS[area]
+    side, back = rng.choice([left, right]), far if end > 0 else near
+    x, y = rng.choice([(rng.uniform(left, right), back), (side, back * rng.uniform(0.6, 1)), (side, back)])
+    return x + rng.gauss(0, 0.1), y + rng.gauss(0, 0.1)
+
+
+def far_end(speeds, rng):
+    area = rng.choice(["singles", "doubles"])
+    x, y = near_an_edge(area, 1, rng)
+    return area, x, y, shot_to(x, y, speeds, rng)
+
+
+def serve(speeds, rng):
+    area = rng.choice(["far-deuce", "far-ad", "near-deuce", "near-ad"])
+    x, y = near_an_edge(area, 1 if area.startswith("far") else -1, rng)
+    return area, x, y, shot_to(x, y, speeds, rng)
+
+
+check([
+    Case("the far end", Filming(WHOLE_COURT), play=far_end),
+    Case("the far end, with slow cameras", Filming(WHOLE_COURT, (30, 30), 17), play=far_end),
+    Case("service boxes", Filming(WHOLE_COURT), (25, 45), serve),
+    Case("clocks 1 ms apart", Filming(clock_error=1)),
+    Case("clocks 3 ms apart, at right angles", Filming(CROSSED, clock_error=3)),
+    Case("strays anywhere", Filming(WHOLE_COURT, spoil=wild_strays), play=far_end),
+    # About a third of these gaps leave too few frames on one side of the bounce.
+    Case("a long gap", Filming(spoil=long_gap), least_located=0.5),
+])
