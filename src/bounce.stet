@@ -22,6 +22,10 @@ pub const confidence_percent = 99
 pub const window = 200ms
 const max_fixes = 64
 
+// A fit has settled once the ball's travel within a pair changes by less than this many metres.
+const settled_travel = 0.002
+const most_rounds = 5
+
 pub const fewest_before = flight.checkable_fixes
 pub const fewest_after = 2
 
@@ -81,7 +85,7 @@ fn sightings(rig: Rig, pairs: [Pair]) -> (List<Pair>, List<Height>) {
     misses.push(Miss {
       metres: fix.miss.v,
       deviation: pixel_variance(fix.miss).sqrt(),
-      lag: (pair.end() - pair.start()).float_seconds(),
+      lag: pair.lag(),
     })
   }
 
@@ -142,16 +146,27 @@ fn examine(rig: Rig, pairs: [Pair], lowest: Int) -> Event {
   Event { time: origin + offset, outcome: :landed(landing) }
 }
 
-// Triangulating needs the ball's velocity, so this fits the flight once to learn it, and then
-// again.
+// Triangulating needs the ball's velocity, so this fits the flight once to learn it, and then again
+// until the velocity has settled. That takes more rounds if the gap within a pair keeps changing,
+// as it does between cameras with different frame rates.
 fn smooth_flight(rig: Rig, pairs: [Pair], origin: Duration) -> Flight {
-  first = flight.follow(pairs.filter_map(pair => rig.triangulate(pair, Vec3.zero())), origin)
+  var latest = flight.follow(pairs.filter_map(pair => rig.triangulate(pair, Vec3.zero())), origin)
     else fail Doubt.scattered
-  fixes =
-    pairs.filter_map(pair => rig.triangulate(pair, first.velocity(first.seconds(pair.time()))))
-  second = flight.follow(fixes, origin) else fail Doubt.scattered
-  if not (second.scatter() <= calibration.max_scatter) { fail Doubt.scattered }
-  second
+  for _ in 0..most_rounds {
+    fixes =
+      pairs.filter_map(pair => rig.triangulate(pair, latest.velocity(latest.seconds(pair.time()))))
+    next = flight.follow(fixes, origin) else fail Doubt.scattered
+    is_settled = next.fixes.all(fix => {
+      t = next.seconds(fix.pair.time())
+      (next.velocity(t) - latest.velocity(t)).length() * fix.pair.lag() < settled_travel
+    })
+
+    latest = next
+    if is_settled { break }
+  }
+
+  if not (latest.scatter() <= calibration.max_scatter) { fail Doubt.scattered }
+  latest
 }
 
 // Returns when the falling ball first touches the ground, by Newton's method.

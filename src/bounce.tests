@@ -49,6 +49,17 @@ test "exact pixels give the touchdown's place and time, at any frame rate" {
   expect (events[0].time - 300ms).abs() < 200us
 }
 
+test "exact pixels give the touchdown's place, even if the gap within a pair keeps changing" {
+  var rng = random.new(1)
+  (shot, start) = (Shot(1.0, -11.0, drive), each(0..8) * 5ms)
+  first = scene.film(scene.left, scene.frame_times(13, 25, start), 0.0, edit rng, t => shot.at(t))
+  second = scene.film(scene.right, scene.frame_times(17, 30), 0.0, edit rng, t => shot.at(t))
+  ellipse = only_ellipse(find_bounces(exact_rig(), pairing.pair_frames(first, second, 20ms)))
+
+  // Even frames that are in step leave 2% at this rate, since so few can't show how the path bends.
+  expect F64(ellipse.x - 1_000_000).hypot(F64(ellipse.y + 11_000_000)) < 0.05 * ellipse.axes().long
+}
+
 test "a stray frame doesn't move the bounce, or make another" {
   (stray, error) = (each(28..44), each(-0.15, 0.15))
   shot = Shot(1.0, -11.0, drive)

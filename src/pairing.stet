@@ -24,6 +24,9 @@ pub fn Pair.time(self) -> Duration { @first.time + (@second.time - @first.time) 
 pub fn Pair.start(self) -> Duration { min(@first.time, @second.time) }
 pub fn Pair.end(self) -> Duration { max(@first.time, @second.time) }
 
+// The seconds between the two frames.
+pub fn Pair.lag(self) -> F64 { (@end() - @start()).float_seconds() }
+
 // Pairs each frame with the other camera's nearest free frame, if that's within the tolerance.
 pub fn pair_frames(first: Track, second: Track, tolerance: Duration) -> List<Pair> {
   claim every pair in result { are_in_sync(pair.first, pair.second, tolerance) }

@@ -23,6 +23,7 @@ check([
     Case("serves and smashes", Filming(), (35, 50)),
     Case("different frame rates", Filming(CROSSED, (100, 120)), (12, 40)),
     Case("slow cameras", Filming(rates=(30, 30), tolerance=17)),
+    Case("slow cameras at different rates", Filming(rates=(25, 30), tolerance=20)),
     Case("drop shots", Filming(BESIDE, (60, 60), 9), (3, 8)),
     Case("spoiled frames", Filming(spoil=spoil)),
 ])
