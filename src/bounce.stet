@@ -23,7 +23,7 @@ pub const window = 200ms
 const max_fixes = 64
 
 // A fit has settled once the ball's travel within a pair changes by less than this many metres.
-const settled_travel = 0.002
+const settled_travel = 0.0005
 const most_rounds = 5
 
 pub const fewest_before = flight.checkable_fixes
@@ -126,15 +126,19 @@ fn examine(rig: Rig, pairs: [Pair], lowest: Int) -> Event {
   falling = ([pairs[lowest]] + before).filter(pair => rough.seconds(pair.end()) < cutoff)
   if falling.size < fewest_before { fail Doubt.too_few_before }
   incoming = smooth_flight(rig, falling, origin)
-  outgoing = smooth_flight(rig, after, origin)
   check_rays_meet(incoming)
 
   t = touchdown_time(incoming)
   check_fall(incoming)
-  check_rebound(incoming, outgoing, t)
-  if may_be_struck(incoming, outgoing, t)
-      and not shows_half_volley(rig, incoming, after, origin, t) {
-    fail Doubt.maybe_struck
+  check_departure(rig, incoming, after, origin, t) catch doubt {
+    // A racket can meet the ball so soon after a bounce that the rebound has too few frames to be
+    // followed as a flight of its own. So this looks at just those frames.
+    if doubt is not :scattered | :maybe_struck { fail doubt }
+    check_departure(rig, incoming, after.first_items(fewest_after + 1), origin, t) catch _ {
+      check_departure(rig, incoming, after.first_items(fewest_after), origin, t) catch _ {
+        fail doubt
+      }
+    }
   }
 
   landing = Landing {
@@ -215,6 +219,13 @@ fn check_fall(incoming: Flight) {
   if airborne < 2 { fail Doubt.no_fall }
 }
 
+// Fails unless the pairs after a turn show the ball coming up from the court.
+fn check_departure(rig: Rig, incoming: Flight, after: [Pair], origin: Duration, t: F64) {
+  outgoing = smooth_flight(rig, after, origin)
+  check_rebound(incoming, outgoing, t)
+  if may_be_struck(incoming, outgoing, t) { fail Doubt.maybe_struck }
+}
+
 // Traced back to the touchdown, the rising ball has to be on the ground, or below it by what it
 // would have climbed while it was squashed. After a volley it's well above.
 fn check_rebound(incoming: Flight, outgoing: Flight, t: F64) {
@@ -239,18 +250,6 @@ fn may_be_struck(incoming: Flight, outgoing: Flight, t: F64) -> Bool {
   heading = arrival.normalize_or_zero()
   deviation = incoming.velocity_deviation(t, heading).hypot(outgoing.velocity_deviation(t, heading))
   not (change.length() + 2.0 * deviation <= most_slowing * arrival.length() + most_kick)
-}
-
-// A racket can meet the ball so soon after a bounce that the rebound has too few frames to be
-// followed as a flight of its own. This looks at just those frames.
-fn shows_half_volley(rig: Rig, incoming: Flight, after: [Pair], origin: Duration, t: F64) -> Bool {
-  for count in fewest_after..flight.checkable_fixes {
-    rebound = smooth_flight(rig, after.first_items(count), origin) catch _ { continue }
-    check_rebound(incoming, rebound, t) catch _ { continue }
-    if not may_be_struck(incoming, rebound, t) { return true }
-  }
-
-  false
 }
 
 // Returns none if the ellipse is too large or too far away to mean anything.

@@ -5,7 +5,7 @@
 import math
 import vectors { Vec3, vec3 }
 import ./matrix { Cholesky }
-import ./triangulation { Fix, pixel_sources, shift, source_count }
+import ./triangulation { Fix, pixel_sources, pixel_variance, shift, source_count }
 
 const gravity = 9.81
 
@@ -84,10 +84,18 @@ fn Flight.term(self, order: Int) -> Vec3<F64> {
 fn Flight.misfit(self) -> F64 {
   acceleration = (@term(2) + vec3(0.0, 0.0, gravity)) / acceleration_deviation
   jerk = @term(3) / jerk_deviation
-  acceleration.length_squared() + jerk.length_squared() + @fixes.sum(fix => {
+  acceleration.length_squared() + jerk.length_squared() + unevenness(@fixes) + @fixes.sum(fix => {
     error = fix.value() - @position(@seconds(fix.pair.time()))
     error.dot(fix.weight.apply(error))
   })
+}
+
+// The rays miss by about the same amount all along a flight. A stray shows in that even where the
+// path could bend to suit it, as it can at its ends or when there are few fixes.
+fn unevenness(fixes: [Fix]) -> F64 {
+  total_weight = fixes.sum(fix => 1.0 / pixel_variance(fix.miss))
+  mean = fixes.sum(fix => fix.miss.v / pixel_variance(fix.miss)) / total_weight
+  fixes.sum(fix => (fix.miss.v - mean).powi(2) / pixel_variance(fix.miss))
 }
 
 pub fn Flight.seconds(self, time: Duration) -> F64 { (time - @origin).float_seconds() }
@@ -103,7 +111,9 @@ pub fn Flight.velocity(self, t: F64) -> Vec3<F64> {
 // How many times the stated pixel error the fixes scatter by. It's never below 1, since a few fixes
 // can line up by luck.
 pub fn Flight.scatter(self) -> F64 {
-  spare = 3 * @fixes.size - 6
+  // A fix gives a position and a miss. The fit spends 6 numbers on the path, and 1 on the mean
+  // miss.
+  spare = 4 * @fixes.size - 7
   if spare > 0 { max(@cost / F64(spare), 1.0).sqrt() } else { 1.0 }
 }
 
@@ -159,7 +169,8 @@ pub fn follow(fixes: [Fix], origin: Duration) -> Flight? {
   flight
 }
 
-// Whether one more fix belongs to a flight. A good one adds 30 to the cost once in a million times.
+// Whether one more fix belongs to a flight. A good one adds 20 to the cost once in 2,000 times.
+// Losing that one only widens the ellipse a little, but keeping a bad one moves it.
 fn extends(longer: Flight, shorter: Flight) -> Bool {
-  longer.cost - shorter.cost <= 30.0 * shorter.scatter() * shorter.scatter()
+  longer.cost - shorter.cost <= 20.0 * shorter.scatter() * shorter.scatter()
 }

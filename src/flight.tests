@@ -38,6 +38,12 @@ test "a stray fix is left out, wherever it is" {
   expect (flight.position(0.1) - curve(0.1)).length() < 0.01
 }
 
+test "a stray that only shows in how its rays miss is left out" {
+  var fixes = fixes_of(0.5, 1, curve)
+  fixes[each(0, 10, 23)].miss.v += 0.06
+  expect followed(fixes).fixes.size == 23
+}
+
 test "the flight ends at a racket" {
   flight = followed(fixes_of(0.5, 1, t => curve(t) + vec3(0.0, 45.0, 6.0) * max(t - 0.12, 0.0)))
   expect flight.fixes.size == 15

@@ -5,7 +5,7 @@ import sys
 sys.dont_write_bytecode = True
 import world
 from scoring import Case, check, shot_to
-from trials import CROSSED, WHOLE_COURT, Filming, long_gap, wild_strays
+from trials import CROSSED, WHOLE_COURT, Filming, long_gap, near_strays, wild_strays
 
 
 def near_an_edge(area, end, rng):
@@ -35,6 +35,7 @@ check([
     Case("clocks 1 ms apart", Filming(clock_error=1)),
     Case("clocks 3 ms apart, at right angles", Filming(CROSSED, clock_error=3)),
     Case("strays anywhere", Filming(WHOLE_COURT, spoil=wild_strays), play=far_end),
+    Case("strays near the ball, with slow cameras", Filming(rates=(30, 30), tolerance=17, spoil=near_strays)),
     # About a third of these gaps leave too few frames on one side of the bounce.
     Case("a long gap", Filming(spoil=long_gap), least_located=0.5),
 ])
