@@ -35,7 +35,8 @@
 - A line that's chosen by itself runs on without end.
 - A serve that bounces on the server's side is out, measured from the ground under the net.
 - A bounce's place comes from at most 64 pairs of frames in the 0.2 s before it. Stray frames, and
-  those from before a racket's hit, are left out.
+  those from before a racket's hit, are left out. So are those from before the net, if the ball
+  crossed it below 1.15 m and 4 pairs remain.
 - A pair whose rays miss by far more than those of the 5 pairs on either side is ignored, as a frame
   in which a camera saw something else. A stray whose rays happen to meet can still add a `NO CALL`
   or a "not a bounce".

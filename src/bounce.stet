@@ -30,6 +30,7 @@ pub const fewest_before = flight.checkable_fixes
 pub const fewest_after = 2
 
 const highest_valley = 0.5     // In metres. A turn above this is plainly a stroke.
+const highest_clip = 1.15      // In metres. The net is 1.07 high at its posts.
 const longest_contact = 0.008  // In seconds. A tennis ball stays down for about 0.005.
 
 // The most that a court changes a ball's velocity along the ground: this share of its speed, and
@@ -125,7 +126,7 @@ fn examine(rig: Rig, pairs: [Pair], lowest: Int) -> Event {
   cutoff = rough_time - 3.0 * time_deviation(rough, rough_time)
   falling = ([pairs[lowest]] + before).filter(pair => rough.seconds(pair.end()) < cutoff)
   if falling.size < fewest_before { fail Doubt.too_few_before }
-  incoming = smooth_flight(rig, falling, origin)
+  incoming = smooth_flight(rig, since_the_cord(falling, rough), origin)
   check_rays_meet(incoming)
 
   t = touchdown_time(incoming)
@@ -148,6 +149,19 @@ fn examine(rig: Rig, pairs: [Pair], lowest: Int) -> Event {
 
   offset = Duration.from_float_seconds(t) else panic("the touchdown is within the window")
   Event { time: origin + offset, outcome: :landed(landing) }
+}
+
+// The net's cord can turn a ball too slightly for the fit to notice, and still bend the fit. So if
+// the ball crossed low enough to touch it, this keeps just the pairs from after that, unless
+// they're too few. The pairs run back in time.
+fn since_the_cord(falling: [Pair], rough: Flight) -> [Pair] {
+  places = falling.map(pair => rough.position(rough.seconds(pair.time())))
+  crossing = places.find_where(place => place.y * places[0].y <= 0.0) else return falling
+  if crossing >= fewest_before and places[crossing - 1].z < highest_clip {
+    falling[..crossing]
+  } else {
+    falling
+  }
 }
 
 // Triangulating needs the ball's velocity, so this fits the flight once to learn it, and then again

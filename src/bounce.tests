@@ -101,6 +101,15 @@ test "a volley isn't a bounce" {
   expect events_of(filmed(t => shot.at(t) + up)).is_empty()
 }
 
+// The first shot crosses at about 1.0 m, 15 frames before it lands, and the second at about 1.4 m.
+test "the frames from before the net are left out only if the ball could have clipped it" {
+  (y, expected) = each((-3.0, 15), (-4.2, 24))
+  shot = Shot(1.0, y, vec3(1.0, -24.0, -9.0))
+  [Event { outcome: :landed(landing), .. }] =
+    events_of(filmed(t => shot.at(t), 0.0)) else panic("it lands")
+  expect landing.pair_count == expected
+}
+
 // A drive that's sent back by a racket, this many metres above the ground.
 fn volley(seconds: F64, height: F64) -> Vec3<F64> {
   t = seconds - shots.touchdown

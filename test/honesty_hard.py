@@ -28,10 +28,25 @@ def serve(speeds, rng):
     return area, x, y, shot_to(x, y, speeds, rng)
 
 
+def off_the_net_cord(speeds, rng):
+    """The ball is slowed and turned by the top of the net, often only a little, and lands soon after."""
+    x, end, cord = rng.choice([-4.13, 4.13]) + rng.gauss(0, 0.1), rng.choice([-1, 1]), rng.uniform(0.95, 1.1)
+    ball_at = shot_to(x, end, speeds, rng)
+    while ball_at(0)[2] <= cord:
+        ball_at = shot_to(x, end, speeds, rng)
+
+    # The shot is moved along the court, so that it falls to the cord's height just at the net.
+    clip = max(ms / 1000 for ms in range(300) if ball_at(ms / 1000)[2] > cord)
+    moved, force = [0, -ball_at(clip)[1], 0], rng.random() ** 2
+    lost = [rng.uniform(-2, 2) * force, 15 * end * force, -3 * force]
+    return "singles", x, end + moved[1], lambda t: world.add(world.add(ball_at(t), moved), lost, min(t - clip, 0))
+
+
 check([
     Case("the far end", Filming(WHOLE_COURT), play=far_end),
     Case("the far end, with slow cameras", Filming(WHOLE_COURT, (30, 30), 17), play=far_end),
     Case("service boxes", Filming(WHOLE_COURT), (25, 45), serve),
+    Case("off the net cord", Filming(WHOLE_COURT), (2, 25), off_the_net_cord),
     Case("clocks 1 ms apart", Filming(clock_error=1)),
     Case("clocks 3 ms apart, at right angles", Filming(CROSSED, clock_error=3)),
     Case("strays anywhere", Filming(WHOLE_COURT, spoil=wild_strays), play=far_end),
