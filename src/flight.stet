@@ -5,7 +5,7 @@
 import math
 import vectors { Vec3, vec3 }
 import ./matrix { Cholesky }
-import ./triangulation { Fix, pixel_sources, pixel_variance, shift, source_count }
+import ./triangulation { Fix, clock_source, pixel_sources, pixel_variance, shift, source_count }
 
 const gravity = 9.81
 
@@ -95,7 +95,21 @@ fn Flight.misfit(self) -> F64 {
 fn unevenness(fixes: [Fix]) -> F64 {
   total_weight = fixes.sum(fix => 1.0 / pixel_variance(fix.miss))
   mean = fixes.sum(fix => fix.miss.v / pixel_variance(fix.miss)) / total_weight
-  fixes.sum(fix => (fix.miss.v - mean).powi(2) / pixel_variance(fix.miss))
+
+  // An offset between the clocks makes the miss drift as the ball passes the cameras. This takes
+  // off as much of that drift as the stated clock error can explain.
+  mean_drift = fixes.sum(fix => fix.miss.d[clock_source] / pixel_variance(fix.miss)) / total_weight
+  var cost = 0.0, overlap = 0.0, drift_cost = 1.0
+  for fix in fixes {
+    deviation = pixel_variance(fix.miss).sqrt()
+    error = (fix.miss.v - mean) / deviation
+    drift = (fix.miss.d[clock_source] - mean_drift) / deviation
+    cost += error * error
+    overlap += error * drift
+    drift_cost += drift * drift
+  }
+
+  cost - overlap * overlap / drift_cost
 }
 
 pub fn Flight.seconds(self, time: Duration) -> F64 { (time - @origin).float_seconds() }

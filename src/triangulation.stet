@@ -11,7 +11,7 @@ import ./pairing { Pair }
 // the pair's own pixel coordinates. The others are shared by every pair, so they don't average out:
 // each camera's calibration, and then the offset between the two clocks.
 pub const pixel_sources = 4
-const clock_source = pixel_sources + 2 * parameter_count
+pub const clock_source = pixel_sources + 2 * parameter_count
 pub const source_count = clock_source + 1
 
 // A value, and its derivative by each source of error.

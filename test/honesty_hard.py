@@ -5,7 +5,7 @@ import sys
 sys.dont_write_bytecode = True
 import world
 from scoring import Case, check, shot_to
-from trials import CROSSED, WHOLE_COURT, Filming, long_gap, near_strays, wild_strays
+from trials import BESIDE, CROSSED, WHOLE_COURT, Filming, long_gap, near_strays, wild_strays
 
 
 def near_an_edge(area, end, rng):
@@ -49,6 +49,7 @@ check([
     Case("off the net cord", Filming(WHOLE_COURT), (2, 25), off_the_net_cord),
     Case("clocks 1 ms apart", Filming(clock_error=1)),
     Case("clocks 3 ms apart, at right angles", Filming(CROSSED, clock_error=3)),
+    Case("clocks 3 ms apart, facing each other", Filming(BESIDE, clock_error=3), (30, 50)),
     Case("strays anywhere", Filming(WHOLE_COURT, spoil=wild_strays), play=far_end),
     Case("strays near the ball, with slow cameras", Filming(rates=(30, 30), tolerance=17, spoil=near_strays)),
     # About a third of these gaps leave too few frames on one side of the bounce.
