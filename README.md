@@ -20,7 +20,7 @@ Paired 48 of camera A's 48 frames and camera B's 48.
 At 12.300 s: OUT by 72.1 mm
   Line:     near-baseline, at its corner with right-singles
   Bounce:   x = 4217.1 mm, y = -11911.8 mm, from 24 pairs of frames
-  Ellipse:  ±56.1 mm by ±10.8 mm, long axis at -78.2° (99% confidence)
+  Ellipse:  ±56.7 mm by ±10.9 mm, long axis at -78.2° (99% confidence)
 ```
 
 With `--lines doubles`, the same ball is `TOO CLOSE to call (margin +6.7 mm)`. The margin runs from

@@ -273,8 +273,8 @@ fn ground_ellipse(incoming: Flight, t: F64) -> Ellipse? {
   along_x = vec3(1.0, 0.0, -velocity.x / velocity.z)
   along_y = vec3(0.0, 1.0, -velocity.y / velocity.z)
 
-  // This is the chi-squared quantile for two dimensions, in square micrometres to the square metre.
-  scale = -2.0 * (1.0 - F64(confidence_percent) / 100.0).ln() * 1e12
+  // This is in square micrometres to the square metre.
+  scale = incoming.quantile(1.0 - F64(confidence_percent) / 100.0) * 1e12
   centre = incoming.position(t) * 1e6
   x = try Micrometres.of(try centre.x.round().to_int())
   y = try Micrometres.of(try centre.y.round().to_int())

@@ -122,13 +122,26 @@ pub fn Flight.velocity(self, t: F64) -> Vec3<F64> {
   @term(1) + (@term(2) + @term(3) * (t / 2.0)) * t
 }
 
+// A fix gives a position and a miss. The fit spends 6 numbers on the path, and 1 on the mean miss.
+fn Flight.spare(self) -> Int { 4 * @fixes.size - 7 }
+
 // How many times the stated pixel error the fixes scatter by. It's never below 1, since a few fixes
 // can line up by luck.
 pub fn Flight.scatter(self) -> F64 {
-  // A fix gives a position and a miss. The fit spends 6 numbers on the path, and 1 on the mean
-  // miss.
-  spare = 4 * @fixes.size - 7
+  spare = @spare()
   if spare > 0 { max(@cost / F64(spare), 1.0).sqrt() } else { 1.0 }
+}
+
+// Returns the squared radius, in standard deviations, of an ellipse that misses this often.
+//
+// That's the chi-squared quantile if the stated pixel error holds. But the more that the scatter is
+// above it, the more it's only an estimate, which is rough with few fixes and is low if the 6
+// higher terms have bent to suit the noise. So this moves toward the F quantile, without those 6.
+pub fn Flight.quantile(self, miss_rate: F64) -> F64 {
+  known = -2.0 * miss_rate.ln()
+  freedom = F64(max(@spare() - 6, 1))
+  estimated = F64(@spare()) * (miss_rate.pow(-2.0 / freedom) - 1.0)
+  known + (estimated - known) * (1.0 - @scatter().powi(-2))
 }
 
 // Returns the covariance of u . position(t) and v . position(t), from every source of error.

@@ -7,10 +7,10 @@ fn curve(t: F64) -> Vec3<F64> {
   vec3(1.0, -6.0, 1.2) + vec3(3.0, -25.0, -3.0) * t + vec3(-1.0, 6.0, -8.0) * (t * t)
 }
 
-// Returns 24 fixes, at 120 a second. The pixel error is always stated as 0.5.
-fn fixes_of(noise: F64, seed: Int, path: fn(F64) -> Vec3<F64>) -> List<Fix> {
+// Returns 0.2 s of fixes. The pixel error is always stated as 0.5.
+fn fixes_of(noise: F64, seed: Int, path: fn(F64) -> Vec3<F64>, per_second: Int = 120) -> List<Fix> {
   var rng = random.new(u64(seed))
-  times = scene.frame_times(24, 120)
+  times = scene.frame_times(per_second / 5, per_second)
   first = scene.film(scene.left, times, noise, edit rng, path)
   second = scene.film(scene.right, times, noise, edit rng, path)
   rig = Rig(scene.exact(scene.left), scene.exact(scene.right), 0.5, 0s)
@@ -62,4 +62,28 @@ test "the covariance matches the scatter, even if the pixel error was understate
 
   expect 0.5 < score < 1.25
   expect 0.25 < velocity_score < 1.25
+}
+
+test "the quantile is chi-squared's while the stated pixel error holds" {
+  expect (followed(fixes_of(0.0, 1, curve)).quantile(0.01) - 9.2103).abs() < 0.0001
+}
+
+// Chi-squared's would miss about 1 in 20 of these.
+test "the quantile allows for a scatter that's estimated from only 6 fixes" {
+  var missed = 0
+  (right, up) = (vec3(1.0, 0.0, 0.0), vec3(0.0, 0.0, 1.0))
+  for seed in 0..500 {
+    flight = fit(fixes_of(1.5, seed, curve, 30), 0s) else panic("they make a path")
+    error = flight.position(0.18) - curve(0.18)
+    [xx, xz, zz] = [
+      flight.covariance(0.18, right, right),
+      flight.covariance(0.18, right, up),
+      flight.covariance(0.18, up, up),
+    ]
+    squared = (zz * error.x * error.x - 2.0 * xz * error.x * error.z + xx * error.z * error.z)
+      / (xx * zz - xz * xz)
+    if squared > flight.quantile(0.01) { missed += 1 }
+  }
+
+  expect 1 <= missed <= 10
 }
