@@ -13,6 +13,10 @@
   into the ellipse, so by default they are. `--clock-error` adds an offset between the clocks.
 - **How sure is the ellipse?** The spec gives no figure. It's drawn to hold the true bounce 99 times
   in 100.
+- **Is a turn at the ground a bounce or a very low volley?** Within a few centimetres, its height can't
+  tell. The program goes by how the ball leaves, and gives `NO CALL` if that could be off a racket. So
+  it declines a real bounce too if the racket comes within 2 frames, or the few frames after it are
+  too rough. A racket that lifts the ball at ground level and lets it run on would be called a bounce.
 - **Which bounce of a rally is disputed?** The program can't know, so it calls every bounce that it
   finds, each with its time.
 
@@ -50,8 +54,8 @@
   have been rolling.
 - Of two turns within 0.2 s, one is reported: a bounce that can be called if there is one, and
   otherwise the earlier, except that `NO CALL` comes before "not a bounce".
-- Marks or frames that scatter by more than `--pixel-error` widen the ellipse to match. At more than
-  three times that, they're refused.
+- Marks or frames that scatter by more than `--pixel-error` widen the ellipse to match, and by
+  more if there are few frames. If the fit shows more than three times that, they're refused.
 - Calibration assumes an ordinary lens: its centre is within about 2% of the width from the picture's
   middle, and it isn't a fisheye. The court is taken to be flat, and painted to size.
 - `calibrate` replaces the file that `--out` names, unless that's the marks file.

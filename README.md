@@ -44,7 +44,7 @@ The camera file has the position (metres), pan, tilt and roll (degrees), the foc
 
 A track is a CSV file with the columns `time,x,y`: the frame's time in seconds, on a clock that both
 cameras share, and the pixel at the ball's centre. It needs 4 pairs of frames in the 0.2 s before a
-bounce, and 2 in the 0.2 s after. Every bounce in the track is called.
+bounce, and 2 in the 0.2 s after, or more for a distant ball. Every bounce in the track is called.
 
 | Option | Default | Meaning |
 |-|-|-|
@@ -65,24 +65,39 @@ got `NO CALL`, or the marks gave no camera; 2 for a bad option or file; and 3 if
 ## What's proved, and what's tested
 
 Proved, for every input:
-- If the verdict is in, a ball centred anywhere in the ellipse touches the chosen lines or is inside
-  them. If it's out, no such ball does. That includes the corners, and is to the micrometre.
-- A clear ball is never too close. It's in if the whole ellipse is in by a micrometre, and out if the
-  whole ellipse is out past one line by a micrometre.
-- The margin is negative exactly when the ball, at the ellipse's centre, misses. Its size is the gap
-  between the footprint and the line or corner that's named, and no other decides the call sooner.
-- Paired frames are never further apart than the sync tolerance, and triangulation takes only such
-  pairs. No frame is used twice, and there's a pair whenever any two frames are in sync.
+- If a call is printed as IN, a ball centred anywhere in the ellipse touches the chosen lines or is
+  inside them. If it's OUT, no such ball does. That includes the corners, and is to the micrometre.
+- A clear ball isn't called too close. It's in if the whole ellipse is in by a micrometre, and out if
+  the whole ellipse is out past any one line by a micrometre.
+- The margin is negative exactly when the ball, at the ellipse's centre, misses. It's how far the
+  footprint could shrink, or would have to grow, to just touch, and the line or corner that's named
+  is that far away.
+- Each call prints the word, the margin with its sign, and the centre of the ellipse that was judged,
+  to the nearest 0.1 mm. It's judged by the lines and the footprint that were asked for. Every turn
+  that was found is printed, in order, and a doubtful one is never printed as a call.
+- `call` succeeds only if it has printed at least one call, and no `NO CALL`.
+- Frames that are further apart than `--sync-tolerance` are never paired, and triangulation takes
+  only pairs. No frame is used twice, and there's a pair whenever any two frames are in sync.
 
-Only tested:
+The proofs start from the ellipse, and from the options and tracks as they were read. They don't
+cover a run that panics. These are only tested:
 - That a ball is out, and not too close, when its ellipse only clears a corner. That's to 5
   micrometres, or a thousandth of the ellipse's long half-axis if that's more.
-- The court's dimensions, and that a frame is paired with its nearest.
-- Calibrating, triangulating, finding the bounce, telling it from a volley, and reading and printing.
-- That the ellipse holds the true bounce. In simulated shots with drag, spin and skid, from three
-  camera layouts at 30 to 240 frames a second, it missed in under 1% of them. It hasn't been tried on
-  real footage.
+- The ellipse's printed axes and angle. They're worked out from the ellipse that was judged, in
+  floating point.
+- Reading the files and options, the lines' names and places, and that a frame is paired with its
+  nearest.
+- Calibrating, triangulating and finding the bounce.
+- That the ellipse holds the true bounce. The simulated shots have drag, spin and skid. They land at
+  both ends and in each service box, some off the net cord, and are seen from four camera layouts at 25
+  to 240 frames a second, some with clocks that are off, strays or long gaps. It missed in under 1% of
+  them. With cameras at 30 frames a second, it misses 2% to 4% if the pixels are two or three times
+  as noisy as `--pixel-error` says, and 2% if one frame in 8 is a few pixels off. It hasn't been tried
+  on real footage.
+- That there's no call without a bounce, for simulated volleys down to 1 mm above the ground, balls that
+  clip or hit the net, and balls that roll. With one frame in 8 a stray, about 1 in 1,000 of the lowest
+  volleys is still called.
 
-Checked on every call: that the frames fit a smooth flight, that the two cameras' rays meet, and that
-the ball comes back up from the ground. A camera that has moved, or a clock that's off, is often
-caught this way, but not always.
+Checked on every call: that the frames fit a smooth flight, that the two cameras' rays meet, that the
+ball was seen in the air, and that it comes back up from the ground as it would from a court and not
+from a racket. A camera that has moved, or a clock that's off, is often caught this way, but not always.
