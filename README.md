@@ -69,9 +69,8 @@ Proved, for every input:
   inside them. If it's OUT, no such ball does. That includes the corners, and is to the micrometre.
 - A clear ball isn't called too close. It's in if the whole ellipse is in by a micrometre, and out if
   the whole ellipse is out past any one line by a micrometre.
-- The margin is negative exactly when the ball, at the ellipse's centre, misses. It's how far the
-  footprint could shrink, or would have to grow, to just touch, and the line or corner that's named
-  is that far away.
+- The margin is negative exactly when the ball, at the ellipse's centre, misses. Its size is the
+  distance from the footprint's edge to the line or corner that decides the call.
 - Each call prints the word, the margin with its sign, and the centre of the ellipse that was judged,
   to the nearest 0.1 mm. It's judged by the lines and the footprint that were asked for. Every turn
   that was found is printed, in order, and a doubtful one is never printed as a call.
@@ -83,10 +82,10 @@ The proofs start from the ellipse, and from the options and tracks as they were 
 cover a run that panics. These are only tested:
 - That a ball is out, and not too close, when its ellipse only clears a corner. That's to 5
   micrometres, or a thousandth of the ellipse's long half-axis if that's more.
-- The ellipse's printed axes and angle. They're worked out from the ellipse that was judged, in
-  floating point.
-- Reading the files and options, the lines' names and places, and that a frame is paired with its
-  nearest.
+- The printed name of the line, and the ellipse's printed axes and angle. Those are worked out from
+  the ellipse that was judged, in floating point.
+- Reading the files and options, turning `--contact-radius` into micrometres, the lines' places, the
+  exit codes, and that a frame is paired with its nearest.
 - Calibrating, triangulating and finding the bounce.
 - That the ellipse holds the true bounce. The simulated shots have drag, spin and skid. They land at
   both ends and in each service box, some off the net cord, and are seen from four camera layouts at 25

@@ -70,7 +70,6 @@ proof fn within_reach(xx: Int, xy: Int, yy: Int, a: Int, b: Int, dx: Int, dy: In
   // Completing the square shows that the reach isn't negative.
   prove xx * reach == (xx * a + xy * b) * (xx * a + xy * b) + determinant * (b * b)
   square_is_nonnegative(xx * a + xy * b)
-  square_is_nonnegative(b)
 
   // This is Lagrange's identity, in the ellipse's own measure.
   prove reach * form == determinant * (along * along) + across * across
@@ -130,8 +129,8 @@ proof fn toward_tip(xx: Int, xy: Int, yy: Int, a: Int, b: Int, share: Int, parts
 
   claim form <= determinant * (parts * parts)
 
+  // In the ellipse's own measure, that vector's squared length is the reach.
   prove form == determinant * (share * share * reach)
-  factor_cancels(share * share * reach, parts * parts, determinant)
 }
 
 // share / parts is a fraction between room / reach and 1 / sqrt(reach).
@@ -142,12 +141,6 @@ proof fn share_is_between(reach: Int, room: Int) {
   require room >= 0, reach > room * room
 
   claim parts > 0 and share * reach > room * parts and share * share * reach <= parts * parts
-
-  if room > 0 {
-    prove parts * parts == share * share * reach + (reach - room * room) * (reach - room * room)
-    square_is_nonnegative(reach - room * room)
-    factor_cancels(reach, room * room, room)
-  }
 }
 
 // An ellipse as people describe one. The half-lengths are in micrometres, and the angle is the long

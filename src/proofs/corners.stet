@@ -29,7 +29,6 @@ proof fn chords_enclose(wide: Int, long: Int, radius: Int) {
     prove along * along + across * across == squared * (step * step + rest * rest)
     square_grows(across, wide + long)
     prove (wide + long) * (wide + long) <= 2 * squared
-    prove step * step + rest * rest - 2 > 0
     factor_cancels(squared, radius * radius, step * step + rest * rest - 2)
   }
 }
@@ -65,20 +64,11 @@ proof fn chord_separates(wide: Int, long: Int, parts: Int, radius: Int, step: In
 
   if radius > 0 {
     spec smaller = radius - 1
-    square_is_nonnegative(step - rest)
-    prove norm >= 500_000
-    prove radius * radius * (norm - 2)
-      == smaller * smaller * norm + (2 * radius - 1) * norm - 2 * radius * radius
+
+    // A micrometre of radius is worth far more than the 2 that the chord takes off the norm, and
+    // than the rounding of its root.
     prove (2 * radius - 1) * norm >= (2 * radius - 1) * 500_000
-    prove radius * radius <= 100_000 * radius
-    prove (chord + 1) * (chord + 1) > smaller * smaller * norm + 300_000 * radius - 200_000
-    if chord <= 2000 * radius {
-      prove chord * chord >= smaller * smaller * norm
-    } else {
-      prove norm <= 1_000_000
-      square_grows(1000 * smaller, chord)
-      prove chord * chord >= smaller * smaller * norm
-    }
+    prove chord * chord >= smaller * smaller * norm by { cases chord <= 2000 * radius }
 
     prove (chord * parts) * (chord * parts) >= (smaller * parts) * (smaller * parts) * norm by {
       factor_cancels(smaller * smaller * norm, chord * chord, parts * parts)
