@@ -73,15 +73,19 @@ fn track_file(track: Track) -> Text {
   "time,x,y\n" + rows.join("")
 }
 
+fn write_cameras_and_tracks(a: Track, b: Track) {
+  write_file("a.json", formats.write_camera(scene.calibrated(scene.left, 0.3, 1)))
+  write_file("b.json", formats.write_camera(scene.calibrated(scene.right, 0.3, 2)))
+  write_file("a.csv", track_file(a))
+  write_file("b.csv", track_file(b))
+}
+
 // Writes both cameras' files for a drive that touches down at (x, y), or turns that far above it.
 fn write_drive(x: F64, y: F64, height: F64 = 0.0, until: Duration = 1s) {
   shot = Shot(x, y, vec3(4.0, -22.0, -6.0))
   var rng = random.new(1)
   (a, b) = shots.film(t => shot.at(t) + vec3(0.0, 0.0, height), edit rng)
-  write_file("a.json", formats.write_camera(scene.calibrated(scene.left, 0.3, 1)))
-  write_file("b.json", formats.write_camera(scene.calibrated(scene.right, 0.3, 2)))
-  write_file("a.csv", track_file(a.filter(frame => frame.time < until)))
-  write_file("b.csv", track_file(b))
+  write_cameras_and_tracks(a.filter(frame => frame.time < until), b)
 }
 
 fn run_call(options: Str) -> CommandResult {
@@ -144,6 +148,37 @@ test "a volley, a track that's cut short, or tracks that are swapped get no call
     write_drive(1.0, -11.0)
     swapped = run_command("call a.json b.csv b.json a.csv --lines singles")
     expect swapped.exit_code == 1 and not swapped.stdout.contains("Bounce:")
+  })
+}
+
+// A winner that lands well in at 0.3 s, and bounces again behind the baseline at 1.22 s.
+fn winner(seconds: F64) -> Vec3<F64> {
+  (from, y, speed, climb) = if seconds < 0.3 {
+    (0.3, -8.0, 8.0, -6.0)
+  } else if seconds < 1.22 {
+    (0.3, -8.0, 5.5, 4.508)
+  } else {
+    (1.22, -13.06, 4.0, 3.4)
+  }
+
+  t = seconds - from
+  vec3(1.0, y - speed * t, 0.0335 + (climb - 4.9 * t) * t)
+}
+
+test "a bounce that one camera missed isn't passed over for the next one" with scenarios {
+  with_tool(() => {
+    var rng = random.new(1)
+    times = scene.frame_times(180, 120)
+    a = scene.film(scene.left, times, 0.5, edit rng, winner)
+    b = scene.film(scene.right, times, 0.5, edit rng, winner)
+    write_cameras_and_tracks(a.filter(frame => not (175ms < frame.time < 450ms)), b)
+
+    result = run_call("--lines singles")
+    expect result.exit_code == 1
+    expect result.stdout.lines()[2..4].join("\n")
+      == "At 0.313 s: NO CALL\n"
+        + "  The ball may have bounced between 0.175 s and 0.450 s, when no pair of frames shows it."
+    expect result.stdout.lines()[5].starts_with("At 1.220 s: OUT by ")
   })
 }
 
