@@ -29,11 +29,11 @@ class Filming:
             world.calibrate(camera, f"{name}.json", NOISE, rng)
         return cameras
 
-    def call(self, cameras, ball_at, lines, rng):
+    def call(self, cameras, ball_at, lines, rng, seconds=0.55):
         offsets = [0, rng.gauss(0, self.clock_error / 1000) if self.clock_error else 0]
         for name, camera, rate, offset in zip("ab", cameras, self.rates, offsets):
             phase = rng.random()
-            times = [round((frame + phase) / rate, 6) for frame in range(int(0.55 * rate))]
+            times = [round((frame + phase) / rate, 6) for frame in range(int(seconds * rate))]
             camera.write_track(f"{name}.csv", ball_at, times, NOISE, rng, offset)
         if self.spoil:
             edit_track(rng.choice(["a.csv", "b.csv"]), self.spoil, rng)

@@ -73,14 +73,18 @@ class Camera:
                 file.write(f"{time + clock_offset:.6f},{self.see(ball_at(time), noise, rng)}\n")
 
 
+def advance(at, velocity, spin, step):
+    """Returns the next place and velocity, under gravity, drag and the lift of a spin vector."""
+    air = add(cross(spin, velocity), velocity, -0.55)
+    change = add([0, 0, -9.81], air, 0.036 * math.sqrt(dot(velocity, velocity)))
+    return add(at, add(velocity, change, step / 2), step), add(velocity, change, step)
+
+
 def fly(at, velocity, spin, step):
-    """Returns 0.3 s of flight, under gravity, drag and the lift of a spin vector."""
+    """Returns 0.3 s of flight."""
     points = [at]
     for _ in range(600):
-        air = add(cross(spin, velocity), velocity, -0.55)
-        change = add([0, 0, -9.81], air, 0.036 * math.sqrt(dot(velocity, velocity)))
-        at = add(at, add(velocity, change, step / 2), step)
-        velocity = add(velocity, change, step)
+        at, velocity = advance(at, velocity, spin, step)
         points.append(at)
     return points
 
@@ -105,6 +109,39 @@ def deflection(at, before, after):
     points = fly(at, before, [0, 0, 0], -TICK)[::-1] + fly(at, after, [0, 0, 0], TICK)[1:]
     assert all(z > BALL_RADIUS for _, _, z in points), "it touches the ground"
     return path(points)
+
+
+def rally(rng):
+    """Returns the ball's place by time, the times of its bounces, and how many seconds it's known for.
+
+    There are three strokes, from drives to lobs. Some are volleyed, and the last bounces twice.
+    """
+    end = rng.choice([-1, 1])
+    points, bounces = [[rng.uniform(-3, 3), 10 * end, rng.uniform(1, 2.5)]], []
+
+    def play(velocity, spin, seconds=math.inf, down_to=BALL_RADIUS):
+        last = len(points) + seconds / TICK
+        while len(points) < last and (velocity[2] > 0 or points[-1][2] > down_to):
+            at, velocity = advance(points[-1], velocity, spin, TICK)
+            points.append(at)
+        return velocity
+
+    def rebound(velocity):
+        bounces.append((len(points) - 1) * TICK)
+        return [0.6 * velocity[0], 0.6 * velocity[1], -0.75 * velocity[2]]
+
+    for is_last in [False, False, True]:
+        end, seconds = -end, rng.uniform(0.7, 1.5)
+        target = [rng.uniform(-3, 3), end * rng.uniform(6, 10), 4.9 * seconds**2]
+        velocity = [distance / seconds for distance in add(target, points[-1], -1)]
+        spin = add([0, 0, 0], unit([-velocity[1], velocity[0], 0]), rng.uniform(-0.1, 0.2))
+        if is_last:
+            play(rebound(play(rebound(play(velocity, spin)), spin)), spin, 0.2)
+        elif rng.random() < 0.3:
+            play(velocity, spin, down_to=rng.uniform(0.2, 1.5))
+        else:
+            play(rebound(play(velocity, spin)), spin, rng.uniform(0.25, 0.5))
+    return path(points), bounces, (len(points) - 2) * TICK
 
 
 def path(points):

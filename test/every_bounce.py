@@ -1,0 +1,86 @@
+#!/usr/bin/env python3
+"""Films whole rallies, and checks that each bounce gets a call or a NO CALL, however it's hidden."""
+import os
+import random
+import re
+import sys
+
+sys.dont_write_bytecode = True
+import world
+from trials import Filming, hide
+
+TRIALS = int(os.environ.get("TRIALS", 40))
+
+# These see the whole court and the air above it, except for the top of a lob.
+HIGH_VIEW = ([-7, -24, 6], [0, -3, 0], [7, -24, 6], [0, -3, 0], 1450)
+
+# These see the near end, and the second loses the ball soon after the net.
+NEAR_END = ([-7, -24, 6], [0, -3, 0], [16, -9, 5], [0, -9, 0], 1450)
+
+
+def players_in_the_way(rows, rng):
+    for _ in range(3):
+        start = rng.uniform(0, float(rows[-1][0]))
+        hide(rows, start, start + rng.uniform(0.05, 0.8))
+
+
+def patchy(rows, rng):
+    for row in rng.sample(rows, len(rows) // 2):
+        row[1:] = ["", ""]
+
+
+def starts_late_and_stops_early(rows, rng):
+    seconds = float(rows[-1][0])
+    hide(rows, -1, rng.uniform(0, 0.45) * seconds)
+    hide(rows, rng.uniform(0.55, 1) * seconds, seconds + 1)
+
+
+def spans(output):
+    """Returns the first and last time that each call or NO CALL stands for."""
+    found = []
+    for time, words, detail in re.findall(r"At (\S+) s: (.*)\n(.*)", output):
+        if gap := re.search(r"between (\S+) s and (\S+) s", detail):
+            found.append((float(gap[1]) - 0.05, float(gap[2]) + 0.05))
+        elif words != "not a bounce":
+            slack = 0.25 if words == "NO CALL" else 0.02
+            found.append((float(time) - slack, float(time) + slack))
+    return found
+
+
+FILMINGS = {
+    "clean frames": Filming(HIGH_VIEW, (60, 60), 9),
+    "players in the way": Filming(HIGH_VIEW, (60, 60), 9, spoil=players_in_the_way),
+    "players in the way of slow cameras": Filming(HIGH_VIEW, (25, 30), 20, spoil=players_in_the_way),
+    "half of the frames lost": Filming(HIGH_VIEW, (30, 30), 17, spoil=patchy),
+    "one camera starts late and stops early": Filming(HIGH_VIEW, (60, 60), 9, spoil=starts_late_and_stops_early),
+    "cameras that drift out of sync": Filming(HIGH_VIEW, (60, 59.7)),
+    "the far end out of view": Filming(NEAR_END, (60, 60), 9),
+}
+
+failures = []
+for name, filming in FILMINGS.items():
+    rng = random.Random(name)
+    cameras = filming.calibrate(rng)
+    total, lost, needless = 0, 0, 0
+    for _ in range(TRIALS):
+        ball_at, bounces, seconds = world.rally(rng)
+        result = filming.call(cameras, ball_at, "singles", rng, seconds)
+        if not result.stdout:
+            assert "no two frames are within" in result.stderr, result.stderr
+            continue
+
+        listed = spans(result.stdout)
+        missing = [time for time in bounces if not any(first <= time <= last for first, last in listed)]
+        if missing:
+            print(f"{name}: nothing for the bounces at {missing}", result.stdout, sep="\n")
+        total += len(bounces)
+        lost += len(missing)
+        needless += sum(not any(first <= time <= last for time in bounces) for first, last in listed)
+
+    print(f"{name}: {lost} of {total} bounces lost, and {needless} listed where there was none.")
+
+    # A gap can leave it open whether the ball bounced, but clean frames can't.
+    if lost or needless > (0 if name == "clean frames" else 0.1 * total):
+        failures.append(name)
+
+assert not failures, failures
