@@ -45,6 +45,7 @@ The camera file has the position (metres), pan, tilt and roll (degrees), the foc
 A track is a CSV file with the columns `time,x,y`: the frame's time in seconds, on a clock that both
 cameras share, and the pixel at the ball's centre. It needs 4 pairs of frames in the 0.2 s before a
 bounce, and 2 in the 0.2 s after, or more for a distant ball. Every bounce in the track is called.
+If the ball may have bounced while one camera or both missed it, that time is listed as `NO CALL`.
 
 | Option | Default | Meaning |
 |-|-|-|

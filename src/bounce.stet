@@ -7,7 +7,8 @@ import ./calibration
 import ./court { Micrometres }
 import ./ellipse { Ellipse, Spread }
 import ./flight { Flight }
-import ./pairing { Pair }
+import ./gaps
+import ./pairing { Pair, Period }
 import ./strays { Miss }
 import ./triangulation { Rig, pixel_variance, shared_variance }
 import ./valleys { Height }
@@ -39,7 +40,7 @@ const longest_contact = 0.008  // In seconds. A tennis ball stays down for about
 const most_slowing = 0.5
 const most_kick = 6.0
 
-// Why a low point in the ball's path can't be called.
+// Why a low point in the ball's path, or a gap in it, can't be called.
 pub type Doubt =
   | in_the_air
   | too_few_before
@@ -49,6 +50,7 @@ pub type Doubt =
   | no_fall
   | no_rebound
   | maybe_struck
+  | unseen(Period)
 
 // `pair_count` is how many pairs of frames the ellipse comes from.
 pub data Landing { ellipse: Ellipse, pair_count: Int }
@@ -56,8 +58,9 @@ pub data Landing { ellipse: Ellipse, pair_count: Int }
 pub type Outcome = landed(Landing) | doubtful(Doubt)
 pub data Event { time: Duration, outcome: Outcome }
 
-// Returns what happened at each low point of the ball's path, in order.
-pub fn find_bounces(rig: Rig, pairs: [Pair]) -> List<Event> {
+// Returns what happened at each low point of the ball's path, and each gap that may hide one, in
+// order. `filmed` is the period in which either camera saw the ball.
+pub fn find_bounces(rig: Rig, pairs: [Pair], filmed: Period) -> List<Event> {
   (usable, heights) = sightings(rig, pairs)
   var events = List<Event>()
   for lowest in valleys.valleys(heights) {
@@ -69,7 +72,37 @@ pub fn find_bounces(rig: Rig, pairs: [Pair]) -> List<Event> {
     add_event(edit events, event)
   }
 
-  events
+  unseen = gaps.hiding_bounces(heights, filmed, resting_height)
+    .filter(gap => not events.any(event => accounts_for(event, gap)))
+  for gap in joined(unseen) {
+    events.push(Event { time: gap.middle(), outcome: :doubtful(:unseen(gap)) })
+  }
+
+  events.sorted_by(event => event.time)
+}
+
+// Whether a gap needs no report of its own. A ball in play doesn't bounce twice within the window,
+// and one NO CALL is enough for a bounce at the edge of a short gap.
+fn accounts_for(event: Event, gap: Period) -> Bool {
+  match event.outcome {
+    :landed(_) => event.time - window <= gap.start and gap.end <= event.time + window
+    :doubtful(:in_the_air) => false
+    :doubtful(_) => (event.time - gap.middle()).abs() <= window
+  }
+}
+
+// Gaps with only a glimpse of the ball between them are reported as one.
+fn joined(periods: [Period]) -> List<Period> {
+  var result = List<Period>()
+  for period in periods {
+    if edit result.last() is some(last) and period.start - last.end <= window {
+      last.end = period.end
+    } else {
+      result.push(period)
+    }
+  }
+
+  result
 }
 
 // Returns the pairs that show the ball, and its height in each.
@@ -79,6 +112,7 @@ fn sightings(rig: Rig, pairs: [Pair]) -> (List<Pair>, List<Height>) {
     fix = rig.triangulate(pair, Vec3.zero()) else continue
     crossing.push(pair)
     heights.push(Height {
+      time: pair.time(),
       metres: fix.position.z.v,
       deviation: pixel_variance(fix.position.z).sqrt(),
     })

@@ -10,8 +10,13 @@ fn exact_rig(clock_error: Duration = 0s) -> Rig {
   Rig(scene.exact(scene.left), scene.exact(scene.right), 0.5, clock_error)
 }
 
-fn events_of(tracks: (Track, Track), rig: Rig = exact_rig()) -> List<Event> {
-  find_bounces(rig, pairing.pair_frames(tracks.0, tracks.1, 5ms))
+fn events_of(
+  tracks: (Track, Track),
+  rig: Rig = exact_rig(),
+  tolerance: Duration = 5ms,
+) -> List<Event> {
+  period = pairing.period_filmed(tracks.0, tracks.1) else panic("there are frames")
+  find_bounces(rig, pairing.pair_frames(tracks.0, tracks.1, tolerance), period)
 }
 
 fn filmed(path: fn(F64) -> Vec3<F64>, noise: F64 = 0.5, per_second: Int = 120) -> (Track, Track) {
@@ -54,7 +59,7 @@ test "exact pixels give the touchdown's place, even if the gap within a pair kee
   (shot, start) = (Shot(1.0, -11.0, drive), each(0..8) * 5ms)
   first = scene.film(scene.left, scene.frame_times(13, 25, start), 0.0, edit rng, t => shot.at(t))
   second = scene.film(scene.right, scene.frame_times(17, 30), 0.0, edit rng, t => shot.at(t))
-  ellipse = only_ellipse(find_bounces(exact_rig(), pairing.pair_frames(first, second, 20ms)))
+  ellipse = only_ellipse(events_of((first, second), tolerance: 20ms))
 
   // Even frames that are in step leave 2% at this rate, since so few can't show how the path bends.
   expect F64(ellipse.x - 1_000_000).hypot(F64(ellipse.y + 11_000_000)) < 0.05 * ellipse.axes().long
@@ -170,7 +175,15 @@ test "the frames have to show both sides of the bounce" {
     == [some(Doubt.too_few_after)]
   expect doubts(events_of((first.filter(frame => frame.time > 280ms), second)))
     == [some(Doubt.too_few_before)]
-  expect events_of((first.filter(frame => frame.time > 310ms), second)).is_empty()
+  late = first.filter(frame => frame.time > 310ms)
+  expect doubts(events_of((late, second))) is [some(:unseen(_))]
+  expect events_of((late, second.filter(frame => frame.time > 310ms))).is_empty()
+}
+
+test "a short gap doesn't stop a bounce in it from being called" {
+  (first, second) = filmed_drive()
+  events = events_of((first.filter(frame => not (260ms < frame.time < 340ms)), second))
+  expect covers(only_ellipse(events), 1.0, -11.0)
 }
 
 test "pixels that are far noisier than was said get no call" {

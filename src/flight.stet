@@ -7,7 +7,7 @@ import vectors { Vec3, vec3 }
 import ./matrix { Cholesky }
 import ./triangulation { Fix, clock_source, pixel_sources, pixel_variance, shift, source_count }
 
-const gravity = 9.81
+pub const gravity = 9.81
 
 // Standard deviations, in metres and seconds. Drag slows a fast serve by about 40 m/s^2, and that
 // eases by about 70 m/s^3.

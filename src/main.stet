@@ -95,7 +95,7 @@ fn CallOptions.radius(self) -> Radius {
 fn call(a: Source, b: Source, options: CallOptions) {
   // Only frames that are within the tolerance that was asked for are triangulated.
   claim before pairing.pair_frames(_, _, tolerance) { tolerance == options.sync_tolerance }
-  claim before bounce.find_bounces(_, pairs) {
+  claim before bounce.find_bounces(_, pairs, _) {
     every pair in pairs {
       pairing.are_in_sync(pair.first, pair.second, options.sync_tolerance)
     }
@@ -107,7 +107,7 @@ fn call(a: Source, b: Source, options: CallOptions) {
   claim before write_result(out, text) {
     out is none
       and court.parse_lines(options.lines) is some(lines)
-      and any bounce.find_bounces(_, _) returned events {
+      and any bounce.find_bounces(_, _, _) returned events {
         any report.pairing_summary(_, _, _) returned summary {
           text == summary + report.describe_events(events, lines, options.radius())
         }
@@ -116,7 +116,7 @@ fn call(a: Source, b: Source, options: CallOptions) {
 
   // It succeeds only if that was printed, and has a call, and no bounce went without one.
   claim if succeeds {
-    write_result returned _ and every bounce.find_bounces(_, _) returned events {
+    write_result returned _ and every bounce.find_bounces(_, _, _) returned events {
       events.any(event => event.outcome is :landed(_))
         and every event in events { event.outcome is :landed(_) | :doubtful(:in_the_air) }
     }
@@ -138,7 +138,8 @@ fn call(a: Source, b: Source, options: CallOptions) {
   }
 
   rig = Rig(camera_a, camera_b, options.pixel_error, options.clock_error)
-  events = bounce.find_bounces(rig, pairs)
+  filmed = pairing.period_filmed(track_a, track_b) else panic("there's a pair")
+  events = bounce.find_bounces(rig, pairs, filmed)
   summary = report.pairing_summary(pairs.size, track_a.size, track_b.size)
   write_result(none, summary + report.describe_events(events, lines, options.radius()))
 

@@ -178,7 +178,7 @@ test "a bounce that one camera missed isn't passed over for the next one" with s
     expect result.stdout.lines()[2..4].join("\n")
       == "At 0.313 s: NO CALL\n"
         + "  The ball may have bounced between 0.175 s and 0.450 s, when no pair of frames shows it."
-    expect result.stdout.lines()[5].starts_with("At 1.220 s: OUT by ")
+    expect result.stdout.lines()[5].starts_with("At 1.221 s: OUT by ")
   })
 }
 

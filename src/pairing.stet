@@ -6,6 +6,16 @@ pub data Frame { time: Duration, pixel: Vec2<F64> }
 
 pub type Track = List<Frame> where every i in 1..it.size { it[i - 1].time < it[i].time }
 
+pub data Period { start: Duration, end: Duration }
+
+pub fn Period.middle(self) -> Duration { @start + (@end - @start) / 2 }
+
+// From the first frame that's in either track to the last. Returns none if both are empty.
+pub fn period_filmed(first: Track, second: Track) -> Period? {
+  times = first.map(frame => frame.time) + second.map(frame => frame.time)
+  Period { start: try times.min(), end: try times.max() }
+}
+
 // Only this module can make a Pair, and triangulation takes nothing else.
 pub type Pair {
   pub readonly first: Frame,

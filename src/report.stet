@@ -43,7 +43,9 @@ pub fn describe_events(events: [Event], lines: Lines, radius: Radius) -> Text {
   text
 }
 
-fn timestamp(event: Event) -> Text { "At {event.time.float_seconds().to_fixed(3)} s: " }
+fn timestamp(event: Event) -> Text { "At {seconds(event.time)}: " }
+
+fn seconds(time: Duration) -> Text { "{time.float_seconds().to_fixed(3)} s" }
 
 fn describe_outcome(outcome: Outcome, lines: Lines, radius: Radius) -> Text {
   // Nobody reads IN for a ball that may have been out, or OUT for one that may have been in.
@@ -161,5 +163,6 @@ fn describe_doubt(doubt: Doubt) -> Text {
     :no_fall => "The ball wasn't seen above the ground before this, so it may have been rolling."
     :no_rebound => "The paths down and up don't meet on the ground. Check the calibration."
     :maybe_struck => "The ball may have come off a racket or the net, without touching the ground."
+    :unseen(gap) => "The ball may have bounced between {seconds(gap.start)} and {seconds(gap.end)}, when no pair of frames shows it."
   }
 }

@@ -1,7 +1,7 @@
 // Finds the places where a falling ball turns upward.
 
 // `deviation` is the standard deviation of the noise in `metres`.
-pub data Height { metres: F64, deviation: F64 }
+pub data Height { time: Duration, metres: F64, deviation: F64 }
 
 // Returns the index of the lowest point of each dip that's too deep to be noise. If the heights end
 // before they rise again, the last dip counts too.
@@ -33,7 +33,11 @@ fn is_clearly_above(high: Height, low: Height) -> Bool {
 }
 
 fn dips(millimetres: [Int]) -> List<Int> {
-  valleys(millimetres.map(each => Height { metres: F64(each) / 1000.0, deviation: 0.005 }))
+  valleys(List.filled_by(millimetres.size, i => Height {
+    time: i * 10ms,
+    metres: F64(millimetres[i]) / 1000.0,
+    deviation: 0.005,
+  }))
 }
 
 test "a dip counts if it's deeper than the noise" {

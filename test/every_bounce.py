@@ -63,7 +63,7 @@ for name, filming in FILMINGS.items():
     cameras = filming.calibrate(rng)
     total, lost, needless = 0, 0, 0
     for _ in range(TRIALS):
-        ball_at, bounces, seconds = world.rally(rng)
+        ball_at, bounces, strokes, seconds = world.rally(rng)
         result = filming.call(cameras, ball_at, "singles", rng, seconds)
         if not result.stdout:
             assert "no two frames are within" in result.stderr, result.stderr
@@ -75,12 +75,13 @@ for name, filming in FILMINGS.items():
             print(f"{name}: nothing for the bounces at {missing}", result.stdout, sep="\n")
         total += len(bounces)
         lost += len(missing)
-        needless += sum(not any(first <= time <= last for time in bounces) for first, last in listed)
 
-    print(f"{name}: {lost} of {total} bounces lost, and {needless} listed where there was none.")
+        # A stroke that's hidden can't be told from a bounce.
+        turns = bounces if name == "clean frames" else bounces + strokes
+        needless += sum(not any(first <= time <= last for time in turns) for first, last in listed)
 
-    # A gap can leave it open whether the ball bounced, but clean frames can't.
-    if lost or needless > (0 if name == "clean frames" else 0.1 * total):
+    print(f"{name}: {lost} of {total} bounces lost, and {needless} listed for no reason.")
+    if lost or needless > (0 if name == "clean frames" else 0.05 * total):
         failures.append(name)
 
 assert not failures, failures

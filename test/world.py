@@ -112,12 +112,12 @@ def deflection(at, before, after):
 
 
 def rally(rng):
-    """Returns the ball's place by time, the times of its bounces, and how many seconds it's known for.
+    """Returns the ball's place by time, the times of its bounces and strokes, and how many seconds it's known for.
 
     There are three strokes, from drives to lobs. Some are volleyed, and the last bounces twice.
     """
     end = rng.choice([-1, 1])
-    points, bounces = [[rng.uniform(-3, 3), 10 * end, rng.uniform(1, 2.5)]], []
+    points, bounces, strokes = [[rng.uniform(-3, 3), 10 * end, rng.uniform(1, 2.5)]], [], []
 
     def play(velocity, spin, seconds=math.inf, down_to=BALL_RADIUS):
         last = len(points) + seconds / TICK
@@ -131,6 +131,7 @@ def rally(rng):
         return [0.6 * velocity[0], 0.6 * velocity[1], -0.75 * velocity[2]]
 
     for is_last in [False, False, True]:
+        strokes.append((len(points) - 1) * TICK)
         end, seconds = -end, rng.uniform(0.7, 1.5)
         target = [rng.uniform(-3, 3), end * rng.uniform(6, 10), 4.9 * seconds**2]
         velocity = [distance / seconds for distance in add(target, points[-1], -1)]
@@ -141,7 +142,7 @@ def rally(rng):
             play(velocity, spin, down_to=rng.uniform(0.2, 1.5))
         else:
             play(rebound(play(velocity, spin)), spin, rng.uniform(0.25, 0.5))
-    return path(points), bounces, (len(points) - 2) * TICK
+    return path(points), bounces, strokes, (len(points) - 2) * TICK
 
 
 def path(points):

@@ -1,0 +1,67 @@
+// Finds the gaps between pairs of frames in which the ball may have bounced unseen.
+import ./flight { gravity }
+import ./pairing { Period }
+import ./valleys { Height }
+
+// A bounce in a shorter gap leaves a valley near the ground. This is a frame at 20 a second.
+const shortest_gap = 50ms
+
+// The ball's climb at a gap's edge is measured over at least this long.
+const shortest_baseline = 30ms
+
+// In metres a second. A lob comes down at about the first. The second allows for drag, spin and
+// the error in a measured climb.
+const steep_descent = 12.0
+const climb_error = 1.5
+
+// `filmed` is the period in which either camera saw the ball, so there can be a gap at each end.
+// `ground` is the height of a ball that touches it.
+pub fn hiding_bounces(heights: [Height], filmed: Period, ground: F64) -> List<Period> {
+  var found = List<Period>()
+  for i in 0..=heights.size {
+    (before, after) = (heights[..i], heights[i..])
+    gap = Period {
+      start: before.last()?.time else filmed.start,
+      end: after.first()?.time else filmed.end,
+    }
+
+    if gap.end - gap.start <= shortest_gap { continue }
+    entry = before.last().map(at => edge(at, before.last_where(other => is_baseline(other, at))))
+    exit = after.first().map(at => edge(at, after.first_where(other => is_baseline(other, at))))
+    if may_bounce(entry, exit, (gap.end - gap.start).float_seconds(), ground) { found.push(gap) }
+  }
+
+  found
+}
+
+// The ball at one edge of a gap. `climb` is toward the gap, so at its end time runs backward.
+// Gravity bends a path the same way in either direction.
+data Edge { metres: F64, climb: F64? }
+
+fn is_baseline(other: Height, at: Height) -> Bool {
+  (other.time - at.time).abs() >= shortest_baseline
+}
+
+fn edge(at: Height, other: Height?) -> Edge {
+  climb = other.map(from => {
+    seconds = (at.time - from.time).abs().float_seconds()
+    (at.metres - from.metres) / seconds - gravity * seconds / 2.0
+  })
+
+  Edge { metres: at.metres, climb }
+}
+
+fn may_bounce(entry: Edge?, exit: Edge?, seconds: F64, ground: F64) -> Bool {
+  // A bounce pushes the ball upward, so there was none if gravity explains its change of climb.
+  if entry?.climb is some(first) and exit?.climb is some(last) {
+    if gravity * seconds - first - last < 2.0 * climb_error { return false }
+  }
+
+  // A stroke may be hidden too, so the ball is followed into the gap from both sides.
+  [entry, exit].any(side => side is some(known) and known.lowest(seconds) <= ground)
+}
+
+fn Edge.lowest(self, seconds: F64) -> F64 {
+  climb = @climb.map(measured => measured - climb_error) else -steep_descent
+  @metres + (climb - gravity * seconds / 2.0) * seconds
+}
