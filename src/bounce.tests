@@ -99,6 +99,18 @@ test "a racket just before or just after the bounce doesn't move it" {
   expect covers(only_ellipse(events_of(half_volleyed)), 1.0, -11.0)
 }
 
+// It was heading for a spot about 0.13 m short of where it lands, which was in.
+test "a ball that's grazed just before it lands isn't placed where it was heading" {
+  shot = Shot(1.0, -11.95, drive)
+  tracks = filmed(t => shot.at(t) + vec3(-3.0, 1.0, -2.0) * min(t - 0.28, 0.0))
+  events = events_of(tracks)
+  expect events.size == 1
+  match events[0].outcome {
+    :landed(landing) => expect covers(landing.ellipse, 1.0, -11.95)
+    :doubtful(doubt) => expect doubt is not :in_the_air
+  }
+}
+
 test "a volley isn't a bounce" {
   shot = Shot(1.0, -11.0, drive)
   height = each(0.05, 0.2, 0.4)
