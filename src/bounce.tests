@@ -34,13 +34,15 @@ fn only_ellipse(events: [Event]) -> Ellipse {
   landing.ellipse
 }
 
-// Whether the point, in metres, is in the ellipse.
-fn covers(ellipse: Ellipse, x: F64, y: F64) -> Bool {
+fn covers(ellipse: Ellipse, x: F64, y: F64) -> Bool { radii(ellipse, x, y) <= 1.0 }
+
+// How far out a point in metres is, where the ellipse's edge is at 1.
+fn radii(ellipse: Ellipse, x: F64, y: F64) -> F64 {
   axes = ellipse.axes()
   angle = -axes.degrees.to_radians()
   offset = vectors.vec2(x * 1e6 - F64(ellipse.x), y * 1e6 - F64(ellipse.y))
     .rotate(vectors.vec2(angle.cos(), angle.sin()))
-  (offset.x / axes.long).hypot(offset.y / axes.short) <= 1.0
+  (offset.x / axes.long).hypot(offset.y / axes.short)
 }
 
 fn doubts(events: [Event]) -> List<Doubt?> {
@@ -107,6 +109,18 @@ test "a ball that's grazed just before it lands isn't placed where it was headin
   expect events.size == 1
   match events[0].outcome {
     :landed(landing) => expect covers(landing.ellipse, 1.0, -11.95)
+    :doubtful(doubt) => expect doubt is not :in_the_air
+  }
+}
+
+// A turn too slight to be told from spin or noise still bends the fit, so this allows 2 radii.
+test "a ball that's turned aside on its way down is never called far from where it landed" {
+  (turned, aside) = (each(0.2, 0.24, 0.26, 0.27, 0.28, 0.29), each(-0.3, -0.06, 0.06, 0.3))
+  (shot, kick) = (Shot(1.0, -11.0, drive), vec3(aside / (shots.touchdown - turned), 0.0, 0.0))
+  tracks = filmed(t => shot.at(t) + kick * min(t - turned, 0.0), 0.5, each(30, 60, 120))
+  [event] = events_of(tracks) else panic("there's one bounce")
+  match event.outcome {
+    :landed(landing) => expect radii(landing.ellipse, 1.0, -11.0) < 2.0
     :doubtful(doubt) => expect doubt is not :in_the_air
   }
 }
