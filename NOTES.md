@@ -55,6 +55,8 @@
 - A turn at the ground gets `NO CALL` unless the frames show that the ball's velocity along the ground
   changed by no more than a court can change it: half its speed, plus 6 m/s for spin. So a half volley
   is called only if 2 pairs of frames show the ball rising before the racket meets it.
+- A bounce gets `NO CALL` unless the paths down and up pass through the same place, as they don't if
+  the ball was touched just before it landed.
 - A ball gets `NO CALL` unless 2 pairs of frames show it clear of the ground beforehand, since it may
   have been rolling.
 - Of two turns within 0.2 s, one is reported: a bounce that can be called if there is one, and

@@ -99,5 +99,5 @@ cover a run that panics. These are only tested:
   volleys is still called.
 
 Checked on every call: that the frames fit a smooth flight, that the two cameras' rays meet, that the
-ball was seen in the air, and that it comes back up from the ground as it would from a court and not
+ball was seen in the air, and that it comes back up from where it landed, as it would from a court and not
 from a racket. A camera that has moved, or a clock that's off, is often caught this way, but not always.

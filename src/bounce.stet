@@ -50,6 +50,7 @@ pub type Doubt =
   | no_fall
   | no_rebound
   | maybe_struck
+  | paths_apart
   | unseen(Period)
 
 // `pair_count` is how many pairs of frames the ellipse comes from.
@@ -272,6 +273,11 @@ fn check_departure(rig: Rig, incoming: Flight, after: [Pair], origin: Duration, 
   outgoing = smooth_flight(rig, after, origin)
   check_rebound(incoming, outgoing, t)
   if may_be_struck(incoming, outgoing, t) { fail Doubt.maybe_struck }
+
+  // If the ball was turned just before it landed, the incoming flight is one that it had left.
+  if flight.meeting_time(incoming, outgoing, t, window.float_seconds()) is none {
+    fail Doubt.paths_apart
+  }
 }
 
 // Traced back to the touchdown, the rising ball has to be on the ground, or below it by what it

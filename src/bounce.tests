@@ -105,12 +105,7 @@ test "a racket just before or just after the bounce doesn't move it" {
 test "a ball that's grazed just before it lands isn't placed where it was heading" {
   shot = Shot(1.0, -11.95, drive)
   tracks = filmed(t => shot.at(t) + vec3(-3.0, 1.0, -2.0) * min(t - 0.28, 0.0))
-  events = events_of(tracks)
-  expect events.size == 1
-  match events[0].outcome {
-    :landed(landing) => expect covers(landing.ellipse, 1.0, -11.95)
-    :doubtful(doubt) => expect doubt is not :in_the_air
-  }
+  expect doubts(events_of(tracks)) == [some(Doubt.paths_apart)]
 }
 
 // A turn too slight to be told from spin or noise still bends the fit, so this allows 2 radii.

@@ -14,6 +14,14 @@ pub const gravity = 9.81
 const acceleration_deviation = 30.0
 const jerk_deviation = 60.0
 
+// In seconds. A court needn't slow the ball at just the same moment as it turns it upward.
+const skid_deviation = 0.001
+
+// Two flights that do meet miss by more than this, in squared standard deviations, once in 20,000.
+const most_apart = 20.0
+
+const axes = [vec3(1.0, 0.0, 0.0), vec3(0.0, 1.0, 0.0), vec3(0.0, 0.0, 1.0)]
+
 // The unknowns are the position, velocity, acceleration and jerk at `origin`, each as x, y and z.
 const unknowns = 12
 
@@ -146,15 +154,56 @@ pub fn Flight.quantile(self, miss_rate: F64) -> F64 {
 
 // Returns the covariance of u . position(t) and v . position(t), from every source of error.
 pub fn Flight.covariance(self, t: F64, u: Vec3<F64>, v: Vec3<F64>) -> F64 {
-  (gain_u, gain_v) =
-    (@curvature.solve(spread(u, powers(t))), @curvature.solve(spread(v, powers(t))))
-  var total = math.dot(gain_u, spread(v, powers(t))) * @scatter() * @scatter()
-  for source in pixel_sources..source_count {
-    pull = weighted_sum(@fixes, @origin, fix => shift(fix.position, source))
-    total += math.dot(gain_u, pull) * math.dot(gain_v, pull)
+  @pixel_covariance(t, u, v) + @shared_shifts(t).sum(moved => moved.dot(u) * moved.dot(v))
+}
+
+fn Flight.pixel_covariance(self, t: F64, u: Vec3<F64>, v: Vec3<F64>) -> F64 {
+  math.dot(@curvature.solve(spread(u, powers(t))), spread(v, powers(t))) * @scatter() * @scatter()
+}
+
+// Returns how far each source of error that the fixes share would move position(t).
+fn Flight.shared_shifts(self, t: F64) -> List<Vec3<F64>> {
+  [x, y, z] = axes.map(axis => @curvature.solve(spread(axis, powers(t)))) else panic("there are 3")
+  List.filled_by(source_count - pixel_sources, i => {
+    pull = weighted_sum(@fixes, @origin, fix => shift(fix.position, pixel_sources + i))
+    vec3(math.dot(x, pull), math.dot(y, pull), math.dot(z, pull))
+  })
+}
+
+// Returns when two flights with the same origin pass through the same place, or none if they miss
+// each other by more than their errors allow. The search starts at `guess`, and stays within
+// `reach` seconds of the origin.
+pub fn meeting_time(first: Flight, second: Flight, guess: F64, reach: F64) -> F64? {
+  var t = guess
+  for _ in 0..3 {
+    errors = try separation_errors(first, second, t)
+    (apart, closing) =
+      (second.position(t) - first.position(t), second.velocity(t) - first.velocity(t))
+    step = weigh(errors, closing, apart) / weigh(errors, closing, closing)
+    if step.is_nan() { break }
+    t = (t - step).clamp(-reach, reach)
   }
 
-  total
+  apart = second.position(t) - first.position(t)
+  if weigh(try separation_errors(first, second, t), apart, apart) <= most_apart { t } else { none }
+}
+
+// Returns the covariance of the vector between two flights. The errors that they share move both
+// alike, and mostly cancel.
+fn separation_errors(first: Flight, second: Flight, t: F64) -> Cholesky? {
+  (a, b) = (first.shared_shifts(t), second.shared_shifts(t))
+  skid = (second.velocity(t) - first.velocity(t)) * skid_deviation
+  shifts = List.filled_by(a.size, i => b[i] - a[i]) + [vec3(skid.x, skid.y, 0.0)]
+  Cholesky.of(axes.map(u => axes.map(v => {
+    first.pixel_covariance(t, u, v)
+      + second.pixel_covariance(t, u, v)
+      + shifts.sum(moved => moved.dot(u) * moved.dot(v))
+  })))
+}
+
+// The dot product of two vectors that are measured in standard deviations.
+fn weigh(errors: Cholesky, u: Vec3<F64>, v: Vec3<F64>) -> F64 {
+  math.dot(errors.solve([u.x, u.y, u.z]), [v.x, v.y, v.z])
 }
 
 // Returns the standard deviation of u . velocity(t). The errors that all fixes share are left out,

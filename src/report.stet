@@ -163,6 +163,7 @@ fn describe_doubt(doubt: Doubt) -> Text {
     :no_fall => "The ball wasn't seen above the ground before this, so it may have been rolling."
     :no_rebound => "The paths down and up don't meet on the ground. Check the calibration."
     :maybe_struck => "The ball may have come off a racket or the net, without touching the ground."
+    :paths_apart => "The ball doesn't leave from where it was heading. It may have been touched, or mistaken for something else."
     :unseen(gap) => "The ball may have bounced between {seconds(gap.start)} and {seconds(gap.end)}, when no pair of frames shows it."
   }
 }
