@@ -57,11 +57,17 @@ fn may_bounce(entry: Edge?, exit: Edge?, seconds: F64, ground: F64) -> Bool {
     if gravity * seconds - first - last < 2.0 * climb_error { return false }
   }
 
-  // A stroke may be hidden too, so the ball is followed into the gap from both sides.
-  [entry, exit].any(side => side is some(known) and known.lowest(seconds) <= ground)
+  // A stroke may be hidden too, so the ball is followed into the gap from each side that allows it.
+  edges = [entry, exit].filter_map(side => side)
+  if edges.all(side => side.climb is none) {
+    return edges.any(side => side.height_after(seconds, -steep_descent) <= ground)
+  }
+
+  edges.any(
+    side => side.climb is some(climb) and side.height_after(seconds, climb - climb_error) <= ground
+  )
 }
 
-fn Edge.lowest(self, seconds: F64) -> F64 {
-  climb = @climb.map(measured => measured - climb_error) else -steep_descent
+fn Edge.height_after(self, seconds: F64, climb: F64) -> F64 {
   @metres + (climb - gravity * seconds / 2.0) * seconds
 }

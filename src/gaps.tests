@@ -30,8 +30,9 @@ test "the time between a slow camera's frames isn't a gap" {
   expect hidden([(0, 300), (50, 100)], [(101, 100), (150, 300)]) == (50, 101)
 }
 
-test "a ball whose climb isn't known may have been coming down fast" {
-  expect hidden([(500, 1000)], [(600, 1000), (640, 1000)]) == (500, 600)
+test "a ball whose climb isn't known on either side may have been coming down fast" {
+  expect hidden([(500, 1000)], [(600, 1000)]) == (500, 600)
+  expect hidden([(500, 1000)], [(600, 1000), (640, 1000)]) is none
   expect hidden([(500, 2000)], [(600, 2000)]) is none
 }
 
