@@ -171,8 +171,16 @@ test "a bounce that one camera missed isn't passed over for the next one" with s
     times = scene.frame_times(180, 120)
     a = scene.film(scene.left, times, 0.5, edit rng, winner)
     b = scene.film(scene.right, times, 0.5, edit rng, winner)
-    write_cameras_and_tracks(a.filter(frame => not (175ms < frame.time < 450ms)), b)
 
+    // The tracker leaves the frames out, or writes 0,0 for them.
+    stand_in: vectors.Vec2<F64>? = each(none, vectors.vec2(0.0, 0.0))
+    blocked = a.filter_map(frame => if 175ms < frame.time < 450ms {
+      pairing.Frame { ..frame, pixel: try stand_in }
+    } else {
+      frame
+    })
+
+    write_cameras_and_tracks(blocked, b)
     result = run_call("--lines singles")
     expect result.exit_code == 1
     expect result.stdout.lines()[2..4].join("\n")
