@@ -7,7 +7,7 @@ import sys
 
 sys.dont_write_bytecode = True
 import world
-from trials import Filming, hide
+from trials import PICTURE, Filming, hide
 
 TRIALS = int(os.environ.get("TRIALS", 40))
 
@@ -35,6 +35,19 @@ def starts_late_and_stops_early(rows, rng):
     hide(rows, rng.uniform(0.55, 1) * seconds, seconds + 1)
 
 
+def lost_by_the_tracker(stand_in):
+    """Three times, the tracker gives `stand_in` of the last pixel for up to half a second."""
+
+    def spoil(rows, rng):
+        for _ in range(3):
+            last = rng.randrange(len(rows))
+            pixel = stand_in(rows[last][1:], rng)
+            for row in rows[last + 1 : last + rng.randrange(4, 30)]:
+                row[1:] = pixel
+
+    return Filming(HIGH_VIEW, (60, 60), 9, spoil=spoil)
+
+
 def spans(output):
     """Returns the first and last time that each call or NO CALL stands for."""
     found = []
@@ -55,6 +68,11 @@ FILMINGS = {
     "one camera starts late and stops early": Filming(HIGH_VIEW, (60, 60), 9, spoil=starts_late_and_stops_early),
     "cameras that drift out of sync": Filming(HIGH_VIEW, (60, 59.7)),
     "the far end out of view": Filming(NEAR_END, (60, 60), 9),
+    "a tracker that writes 0,0": lost_by_the_tracker(lambda last, rng: ["0", "0"]),
+    "a tracker that sticks": lost_by_the_tracker(lambda last, rng: last),
+    "a tracker that picks something else": lost_by_the_tracker(
+        lambda last, rng: [f"{rng.uniform(0, size):.2f}" for size in PICTURE]
+    ),
 }
 
 failures = []
