@@ -46,12 +46,15 @@
   in which a camera saw something else. A stray whose rays happen to meet can still add a `NO CALL`
   or a "not a bounce".
 - A turn upward is reported only if the ball was seen within 0.5 m of the ground. One that's in the
-  air is listed as "not a bounce", and doesn't affect the exit code. A track that ends while the ball
-  is falling below that height gets `NO CALL` there.
+  air is listed as "not a bounce", and doesn't affect the exit code, but it gets `NO CALL` unless the
+  paths down and up meet clear of the ground. A track that ends while the ball is falling below that
+  height gets `NO CALL` there.
 - A gap of more than 50 ms between pairs gets `NO CALL` if the ball could have fallen to the ground
   in it, or risen from there, unless it's still in the same fall afterward. That includes the time
   at either end when only one camera saw the ball. A hidden stroke often gets one too. Gaps within
   0.2 s of each other are listed as one, and a short one beside a listed bounce isn't listed.
+- Pairs whose rays pass far apart, or in which a camera repeats a pixel exactly, count as part of a
+  gap.
 - A turn at the ground gets `NO CALL` unless the frames show that the ball's velocity along the ground
   changed by no more than a court can change it: half its speed, plus 6 m/s for spin. So a half volley
   is called only if 2 pairs of frames show the ball rising before the racket meets it.

@@ -10,7 +10,7 @@ import ./flight { Flight }
 import ./gaps
 import ./pairing { Pair, Period }
 import ./strays { Miss }
-import ./triangulation { Rig, pixel_variance, shared_variance }
+import ./triangulation { Fix, Rig, pixel_variance, shared_variance }
 import ./valleys { Height }
 
 pub const ball_radius = 33_500  // In micrometres.
@@ -62,7 +62,8 @@ pub data Event { time: Duration, outcome: Outcome }
 // Returns what happened at each low point of the ball's path, and each gap that may hide one, in
 // order. `filmed` is the period in which either camera saw the ball.
 pub fn find_bounces(rig: Rig, pairs: [Pair], filmed: Period) -> List<Event> {
-  (usable, heights) = sightings(rig, pairs)
+  fixes = without_strays(pairs.filter_map(pair => rig.triangulate(pair, Vec3.zero())))
+  (usable, heights) = (fixes.map(fix => fix.pair), fixes.map(height_of))
   var events = List<Event>()
   for lowest in valleys.valleys(heights) {
     if heights[lowest].metres > highest_valley { continue }
@@ -73,7 +74,7 @@ pub fn find_bounces(rig: Rig, pairs: [Pair], filmed: Period) -> List<Event> {
     add_event(edit events, event)
   }
 
-  unseen = gaps.hiding_bounces(heights, filmed, resting_height)
+  unseen = gaps.hiding_bounces(followed_heights(rig, fixes), filmed, resting_height)
     .filter(gap => not events.any(event => accounts_for(event, gap)))
   for gap in joined(unseen) {
     events.push(Event { time: gap.middle(), outcome: :doubtful(:unseen(gap)) })
@@ -106,27 +107,37 @@ fn joined(periods: [Period]) -> List<Period> {
   result
 }
 
-// Returns the pairs that show the ball, and its height in each.
-fn sightings(rig: Rig, pairs: [Pair]) -> (List<Pair>, List<Height>) {
-  var crossing = List<Pair>(), heights = List<Height>(), misses = List<Miss>()
-  for pair in pairs {
-    fix = rig.triangulate(pair, Vec3.zero()) else continue
-    crossing.push(pair)
-    heights.push(Height {
-      time: pair.time(),
-      metres: fix.position.z.v,
-      deviation: pixel_variance(fix.position.z).sqrt(),
-    })
+fn without_strays(fixes: [Fix]) -> List<Fix> {
+  misses = fixes.map(fix => Miss {
+    metres: fix.miss.v,
+    deviation: pixel_variance(fix.miss).sqrt(),
+    lag: fix.pair.lag(),
+  })
 
-    misses.push(Miss {
-      metres: fix.miss.v,
-      deviation: pixel_variance(fix.miss).sqrt(),
-      lag: pair.lag(),
-    })
+  List.filled_by(fixes.size, i => i).filter(i => not strays.is_stray(misses, i)).map(i => fixes[i])
+}
+
+fn height_of(fix: Fix) -> Height {
+  Height {
+    time: fix.pair.time(),
+    metres: fix.position.z.v,
+    deviation: pixel_variance(fix.position.z).sqrt(),
+  }
+}
+
+// Returns the heights from when both cameras were following the ball. A tracker that has lost it
+// repeats a pixel, or follows something that the other camera's ray passes far from.
+fn followed_heights(rig: Rig, fixes: [Fix]) -> List<Height> {
+  var heights = List<Height>()
+  for i, fix in fixes {
+    is_repeat =
+      [i - 1, i + 1].any(j => fixes.get(j) is some(other) and fix.pair.repeats(other.pair))
+    travel = strays.fastest_ball * (fix.pair.lag() + 3.0 * rig.clock_error.float_seconds())
+    allowed = 10.0 * (pixel_variance(fix.miss) + shared_variance(fix.miss)).sqrt() + travel
+    if not is_repeat and fix.miss.v.abs() <= allowed { heights.push(height_of(fix)) }
   }
 
-  kept = List.filled_by(misses.size, i => i).filter(i => not strays.is_stray(misses, i))
-  (kept.map(i => crossing[i]), kept.map(i => heights[i]))
+  heights
 }
 
 // A stray frame near a bounce makes a second valley, which isn't an event of its own. Of
@@ -154,12 +165,22 @@ fn examine(rig: Rig, pairs: [Pair], lowest: Int) -> Event {
   if before.size < fewest_before { fail Doubt.too_few_before }
   if after.size < fewest_after { fail Doubt.too_few_after }
 
+  find_landing(rig, before, pairs[lowest], after) catch doubt {
+    if doubt is :in_the_air { check_turn_in_the_air(rig, before, after, origin) }
+    fail doubt
+  }
+}
+
+// `before` runs back in time from the lowest pair, and `after` runs on from it.
+fn find_landing(rig: Rig, before: [Pair], lowest: Pair, after: [Pair]) -> Event {
+  origin = lowest.time()
+
   // The lowest pair may be on either side of the bounce, and so may its neighbours. A first fit
   // without it shows which pairs were surely taken before the ball landed.
   rough = smooth_flight(rig, before, origin)
   rough_time = touchdown_time(rough)
   cutoff = rough_time - 3.0 * time_deviation(rough, rough_time)
-  falling = ([pairs[lowest]] + before).filter(pair => rough.seconds(pair.end()) < cutoff)
+  falling = ([lowest] + before).filter(pair => rough.seconds(pair.end()) < cutoff)
   if falling.size < fewest_before { fail Doubt.too_few_before }
   incoming = smooth_flight(rig, since_the_cord(falling, rough), origin)
   check_rays_meet(incoming)
@@ -184,6 +205,16 @@ fn examine(rig: Rig, pairs: [Pair], lowest: Int) -> Event {
 
   offset = Duration.from_float_seconds(t) else panic("the touchdown is within the window")
   Event { time: origin + offset, outcome: :landed(landing) }
+}
+
+// Wrong pixels can make a real bounce look as if it never reached the ground. So a turn is only
+// dismissed if the paths down and up meet, at a point that's clear of the ground.
+fn check_turn_in_the_air(rig: Rig, before: [Pair], after: [Pair], origin: Duration) {
+  (incoming, outgoing) = (smooth_flight(rig, before, origin), smooth_flight(rig, after, origin))
+  t = flight.meeting_time(incoming, outgoing, 0.0, window.float_seconds())
+    else fail Doubt.paths_apart
+  clearance = incoming.position(t).z - resting_height
+  if not (clearance > 3.0 * incoming.covariance(t, up, up).sqrt()) { fail Doubt.maybe_struck }
 }
 
 // The net's cord can turn a ball too slightly for the fit to notice, and still bend the fit. So if

@@ -93,6 +93,24 @@ test "strays that are anywhere in the picture don't lose the bounce, or add anyt
   expect covers(only_ellipse(events_of(tracks)), 1.0, -11.0)
 }
 
+test "a bounce isn't lost while one camera follows something else" {
+  (a, b) = filmed_drive()
+  distracted = b.map(frame => if 175ms < frame.time < 450ms {
+    pairing.Frame { ..frame, pixel: vectors.vec2(900.0 + frame.time.float_seconds() * 50.0, 60.0) }
+  } else {
+    frame
+  })
+
+  expect doubts(events_of((a, distracted))) is [some(:unseen(_))]
+}
+
+test "a bounce isn't taken for a volley because the tracker jumps to a ball on the ground" {
+  (shot, start) = (Shot(1.0, -11.0, drive), each(0.27, 0.28, 0.29, 0.3, 0.31))
+  (length, spare) = (each(0.03, 0.06, 0.09), vec3(-2.0, each(-7.0, -12.0), resting_height))
+  events = events_of(filmed(t => if start < t < start + length { spare } else { shot.at(t) }))
+  expect events.any(event => event.outcome is not :doubtful(:in_the_air))
+}
+
 test "a racket just before or just after the bounce doesn't move it" {
   shot = Shot(1.0, -11.0, drive)
   smashed = filmed(t => shot.at(t) + vec3(0.0, 30.0, 4.0) * min(t - 0.22, 0.0))

@@ -7,8 +7,8 @@
 // deviation of its noise. `lag` is the seconds between the pair's frames.
 pub data Miss { metres: F64, deviation: F64, lag: F64 }
 
-const neighbours = 5       // On each side. A longer run of strays than this isn't found.
-const fastest_ball = 75.0  // In metres a second.
+const neighbours = 5           // On each side. A longer run of strays than this isn't found.
+pub const fastest_ball = 75.0  // In metres a second.
 
 pub fn is_stray(misses: [Miss], index: Int) -> Bool {
   count = min(2 * neighbours + 1, misses.size)

@@ -27,7 +27,7 @@ pub type Rig {
   first: Camera<Uncertain>,
   second: Camera<Uncertain>,
   pixel_error: PixelError,
-  clock_error: Duration,
+  pub readonly clock_error: Duration,
 }
 
 // `clock_error` is the standard deviation of the offset between the cameras' clocks.

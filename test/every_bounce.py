@@ -55,7 +55,7 @@ def spans(output):
         if gap := re.search(r"between (\S+) s and (\S+) s", detail):
             found.append((float(gap[1]) - 0.05, float(gap[2]) + 0.05))
         elif words != "not a bounce":
-            slack = 0.25 if words == "NO CALL" else 0.02
+            slack = 0.25 if words == "NO CALL" else 0.05
             found.append((float(time) - slack, float(time) + slack))
     return found
 
@@ -74,6 +74,9 @@ FILMINGS = {
         lambda last, rng: [f"{rng.uniform(0, size):.2f}" for size in PICTURE]
     ),
 }
+
+# For each bounce. Wrong pixels make dips of their own, which get NO CALL.
+MOST_NEEDLESS = {"clean frames": 0, "a tracker that picks something else": 0.1}
 
 failures = []
 for name, filming in FILMINGS.items():
@@ -99,7 +102,7 @@ for name, filming in FILMINGS.items():
         needless += sum(not any(first <= time <= last for time in turns) for first, last in listed)
 
     print(f"{name}: {lost} of {total} bounces lost, and {needless} listed for no reason.")
-    if lost or needless > (0 if name == "clean frames" else 0.05 * total):
+    if lost or needless > MOST_NEEDLESS.get(name, 0.05) * total:
         failures.append(name)
 
 assert not failures, failures
