@@ -190,6 +190,17 @@ test "a bounce that one camera missed isn't passed over for the next one" with s
   })
 }
 
+test "a serve into one of two boxes that were both named isn't called out" with scenarios {
+  with_tool(() => {
+    write_drive(2.0, -4.0)
+    expect headline("--lines near-deuce").contains("IN by")
+    expect run_call("--lines near-deuce,near-ad") == refusal(
+      2,
+      "--lines takes only one area, since the ball has to be inside all that it names",
+    )
+  })
+}
+
 test "call refuses bad options and files" with scenarios {
   with_tool(() => {
     write_drive(1.0, -11.0)
