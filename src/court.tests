@@ -36,3 +36,28 @@ test "names can be combined, and an unknown one is refused" {
   expect parse_lines("singles,far-baseline") == parse_lines("singles")
   expect parse_lines(each("", "singles,", "baseline", "singles,tramline")) is none
 }
+
+// Places a metre apart all over the court, none of which is near a line.
+fn places_inside(lines: [Line]) -> List<(Int, Int)> {
+  List
+    .filled_by(10 * 24, i => (i % 10 * 1_000_000 - 4_500_000, i / 10 * 1_000_000 - 11_500_000))
+    .filter(((x, y)) => lines.all(line => line.overshoot(x, y) < 0))
+}
+
+fn accepted(names: Str) -> List<Line>? { parse_lines(names) }
+
+test "whatever names are accepted together, there's somewhere that a ball is in" {
+  labels = Area.all.map(area => area.label) + Line.all.map(line => line.label)
+  for first in labels {
+    for second in labels {
+      if accepted("{first},{second}") is some(lines) { expect not places_inside(lines).is_empty() }
+    }
+  }
+}
+
+test "naming a second area never puts a ball that's in the first out" {
+  (first, second) = (each(Area.all), each(Area.all))
+  if accepted("{first.label},{second.label}") is some(lines) {
+    expect places_inside(lines) == places_inside(first.lines)
+  }
+}
