@@ -37,7 +37,8 @@
 - A track's rows may be in any order, and one whose x and y are blank is skipped. Two frames with the
   same time, or a pixel outside the picture, make the file invalid.
 - Columns are found by name, in any order or case, and others are ignored.
-- A line that's chosen by itself runs on without end.
+- A line that's chosen by itself runs on without end. Two areas are refused, and so are lines that
+  leave no room between them.
 - A serve that bounces on the server's side is out, measured from the ground under the net.
 - A bounce's place comes from at most 64 pairs of frames in the 0.2 s before it. Stray frames, and
   those from before a racket's hit, are left out. So are those from before the net, if the ball

@@ -49,7 +49,7 @@ If the ball may have bounced while one camera or both missed it, that time is li
 
 | Option | Default | Meaning |
 |-|-|-|
-| `--lines` | required | areas or lines, with commas between |
+| `--lines` | required | an area, lines or both, with commas between. The ball has to be inside them all |
 | `--sync-tolerance` | `5ms` | the most that two paired frames' timestamps may differ by |
 | `--pixel-error` | `1` | the standard deviation of a pixel's x or y |
 | `--clock-error` | `0ms` | the standard deviation of the offset between the two clocks. Set it unless they're locked together: a drive moves 25 mm in 1 ms |

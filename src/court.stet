@@ -44,18 +44,37 @@ pub table Area | label: Str   | lines: [Line; 4] {
 
 pub type Lines = List<Line> where it.size > 0
 
-// Reads the names of areas and lines, separated by commas. Returns none if a name is unknown.
-pub fn parse_lines(names: Str) -> Lines? {
-  var lines = List<Line>()
+pub type Problem = unknown_name | two_areas | no_room(Line, Line)
+
+const line_width = 50_000  // In micrometres.
+
+// Reads the names of areas and lines, separated by commas. A ball has to be inside all of them, so
+// this refuses those that could only have been meant as a choice.
+pub fn parse_lines(names: Str) -> Lines {
+  var lines = List<Line>(), areas = Set<Area>()
   for name in names.split(',') {
     if Area.all.first_where(area => area.label == name) is some(area) {
+      areas.add(area)
       for line in area.lines { lines.push_unique(line) }
     } else {
-      lines.push_unique(try Line.all.first_where(line => line.label == name))
+      lines.push_unique(
+        Line.all.first_where(line => line.label == name) else fail Problem.unknown_name
+      )
     }
   }
 
-  Lines.of(lines)
+  if areas.size > 1 { fail Problem.two_areas }
+  for line in lines {
+    if lines.first_where(other => leave_no_room(line, other)) is some(other) {
+      fail Problem.no_room(line, other)
+    }
+  }
+
+  Lines.of(lines) else panic("there's always a first name")
+}
+
+fn leave_no_room(a: Line, b: Line) -> Bool {
+  a.axis == b.axis and a.outward != b.outward and a.offset + b.offset <= line_width
 }
 
 pub fn names() -> Text {

@@ -31,10 +31,13 @@ test "each line and area is chosen by its own name" {
   }
 }
 
-test "names can be combined, and an unknown one is refused" {
+test "names can be combined, unless one is unknown or they conflict" {
   expect parse_lines("far-baseline,left-singles") == [Line.far_baseline, :left_singles].list()
   expect parse_lines("singles,far-baseline") == parse_lines("singles")
-  expect parse_lines(each("", "singles,", "baseline", "singles,tramline")) is none
+  expect parse_lines(each("", "singles,", "baseline", "singles,tramline")) fails :unknown_name
+  expect parse_lines("far-deuce,singles") fails :two_areas
+  expect parse_lines("far-ad,near-box-net") fails :no_room(:far_box_net, :near_box_net)
+  expect parse_lines("left-singles,right-singles,far-box-net").size == 3
 }
 
 // Places a metre apart all over the court, none of which is near a line.
@@ -44,7 +47,9 @@ fn places_inside(lines: [Line]) -> List<(Int, Int)> {
     .filter(((x, y)) => lines.all(line => line.overshoot(x, y) < 0))
 }
 
-fn accepted(names: Str) -> List<Line>? { parse_lines(names) }
+fn accepted(names: Str) -> List<Line>? {
+  some(parse_lines(names)) catch _ { none }
+}
 
 test "whatever names are accepted together, there's somewhere that a ball is in" {
   labels = Area.all.map(area => area.label) + Line.all.map(line => line.label)

@@ -26,7 +26,8 @@ data CalibrateOptions {
 }
 
 data CallOptions {
-  lines: Text,  // areas or lines, with commas between, such as singles, far-deuce or near-baseline
+  // an area or lines, with commas between, such as singles, far-deuce or near-baseline
+  lines: Text,
   sync_tolerance: Span = 5ms,  // the most that two paired frames' timestamps may differ by
   pixel_error: PixelError = 1.0,  // the standard deviation of the ball's x or y
   clock_error: Span = 0ms,  // the standard deviation of the offset between the cameras' clocks
@@ -105,13 +106,13 @@ fn call(a: Source, b: Source, options: CallOptions) {
   claim never uses Stdout except [write_result]
   claim write_result.calls.size <= 1
   claim before write_result(out, text) {
-    out is none
-      and court.parse_lines(options.lines) is some(lines)
-      and any bounce.find_bounces(_, _, _) returned events {
+    out is none and any court.parse_lines(names) returned lines {
+      names == options.lines and any bounce.find_bounces(_, _, _) returned events {
         any report.pairing_summary(_, _, _) returned summary {
           text == summary + report.describe_events(events, lines, options.radius())
         }
       }
+    }
   }
 
   // It succeeds only if that was printed, and has a call, and no bounce went without one.
@@ -122,8 +123,10 @@ fn call(a: Source, b: Source, options: CallOptions) {
     }
   }
 
-  lines = court.parse_lines(options.lines)
-    else fail Stop { exit_code: bad_input, message: "--lines takes these names: {court.names()}" }
+  lines = court.parse_lines(options.lines) catch problem {
+    fail Stop { exit_code: bad_input, message: report.lines_problem(problem) }
+  }
+
   camera_a = load(a.camera, formats.read_camera)
   track_a = load(a.track, text => formats.read_track(text, camera_a.picture))
   camera_b = load(b.camera, formats.read_camera)

@@ -25,6 +25,14 @@ pub fn calibration_problem(problem: calibration.Problem) -> Text {
   }
 }
 
+pub fn lines_problem(problem: court.Problem) -> Text {
+  match problem {
+    :unknown_name => "--lines takes these names: {court.names()}"
+    :two_areas => "--lines takes only one area, since the ball has to be inside all that it names"
+    :no_room(a, b) => "--lines leaves no room between {a.label} and {b.label}"
+  }
+}
+
 pub fn pairing_summary(pairs: Int, frames_a: Int, frames_b: Int) -> Text {
   "Paired {pairs} of camera A's {frames_a} frames and camera B's {frames_b}.\n"
 }

@@ -6,7 +6,7 @@ import ./court
 
 const ball = 33_500
 
-fn lines(names: Str) -> court.Lines { court.parse_lines(names) else panic("those are lines") }
+fn lines(names: Str) -> court.Lines { court.parse_lines(names) }
 
 fn circle(x: Int, y: Int, radius: Int) -> Ellipse {
   Ellipse { x, y, xx: radius * radius, xy: 0, yy: radius * radius }
