@@ -59,3 +59,8 @@ test track_error {
   "1,,2"                       => "line 2: x and y must be numbers"
   "1,1921,2"                   => "line 2: the pixel is outside the 1920 x 1080 picture"
 }
+
+test "a spreadsheet's empty row, or its spare columns with one name, don't spoil a track" {
+  text = each("time,x,y\n1,2,3\n,,\n", "time,x,y,note,note\n1,2,3,a,b\n")
+  expect read_track(text, picture) == read_track("time,x,y\n1,2,3\n", picture)
+}
