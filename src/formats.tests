@@ -64,3 +64,23 @@ test "a spreadsheet's empty row, or its spare columns with one name, don't spoil
   text = each("time,x,y\n1,2,3\n,,\n", "time,x,y,note,note\n1,2,3,a,b\n")
   expect read_track(text, picture) == read_track("time,x,y\n1,2,3\n", picture)
 }
+
+test "empty rows and spare columns change nothing, wherever they are" {
+  (at, empty) = (each(1, 2, 3), each(",,,,", " , , , , ", ""))
+  spare = each("a,b", "a,a", "a,A", ",")
+  var track: List<Text> = ["{spare},time,x,y", "7,8,1,2,3", "7,8,4,5,6"]
+  var marks: List<Text> = [
+    "{spare},mark,x,y",
+    "7,8,far-service/centre,2,3",
+    "7,8,near-service/centre,5,6",
+  ]
+  track.insert(at, empty)
+  marks.insert(at, empty)
+  expect read_track(track.join("\n"), picture) == read_track("time,x,y\n1,2,3\n4,5,6", picture)
+  expect read_marks(marks.join("\n"), picture)
+    == read_marks("mark,x,y\nfar-service/centre,2,3\nnear-service/centre,5,6", picture)
+}
+
+test "a column that's needed can't be given twice" {
+  expect read_track("time,x,y,X\n1,2,3,4\n", picture) fails Invalid { .. }
+}
