@@ -36,7 +36,7 @@
   the tolerance are paired.
 - A track's rows may be in any order, and one whose x and y are blank is skipped. Two frames with the
   same time, or a pixel outside the picture, make the file invalid.
-- Columns are found by name, in any order or case, and others are ignored.
+- Columns are found by name, in any order or case, and others are ignored. So are empty rows.
 - A line that's chosen by itself runs on without end. Two areas are refused, and so are lines that
   leave no room between them.
 - A serve that bounces on the server's side is out, measured from the ground under the net.

@@ -10,29 +10,31 @@ import ./pairing { Frame, Track }
 pub data Invalid { message: Text }
 
 // Passes each row's line number and cells to `handle`. The header has to name these three columns,
-// in any order, and it may have others.
+// in any order, and it may have others. A row in which all three are blank is skipped.
 fn each_row(text: Str, columns: [Str; 3], handle: fn(Int, [Str; 3]) fails Invalid) {
   {
-    var reader = csv.named_reader(text, ',')
-    reader.rename_columns(name => name.trim().lower_ascii())
-    if not columns.all(column => reader.names.any(name => name == column)) {
-      fail Invalid { message: "the first line must name the columns {columns.join(",")}" }
+    // A reader that's given the names would refuse two spare columns that have the same one.
+    var reader = csv.reader(text, ',')
+    names = if reader.next() { reader.row.map(name => name.trim().lower_ascii()) } else { [] }
+    [a, b, c] = columns.filter_map(column => names.find_where(name => name == column))
+      else fail Invalid { message: "the first line must name the columns {columns.join(",")}" }
+    if columns.first_where(column => names.count(name => name == column) > 1) is some(column) {
+      fail Invalid { message: "two columns are named {column}" }
     }
 
     while reader.next() {
-      handle(reader.line, [
-        cell(reader, columns[0]),
-        cell(reader, columns[1]),
-        cell(reader, columns[2]),
-      ])
+      if reader.row.size != names.size {
+        fail Invalid {
+          message: "a row has a different number of cells than the header, on line {reader.line}",
+        }
+      }
+
+      cells = [reader.row[a].trim(), reader.row[b].trim(), reader.row[c].trim()]
+      if cells.any(cell => cell != "") { handle(reader.line, cells) }
     }
   } catch csv.ParseError(e) {
     fail Invalid { message: "{e}" }
   }
-}
-
-fn cell(reader: csv.Reader, column: Str) -> Str {
-  (reader.get(column) else panic("it's in the header")).trim()
 }
 
 fn invalid_row(line: Int, message: Str) -> Invalid { Invalid { message: "line {line}: {message}" } }

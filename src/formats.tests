@@ -82,5 +82,7 @@ test "empty rows and spare columns change nothing, wherever they are" {
 }
 
 test "a column that's needed can't be given twice" {
-  expect read_track("time,x,y,X\n1,2,3,4\n", picture) fails Invalid { .. }
+  expect read_track("time,x,y,X\n1,2,3,4\n", picture) fails Invalid {
+    message: "two columns are named x",
+  }
 }
