@@ -54,8 +54,8 @@
   in it, or risen from there, unless it's still in the same fall afterward. That includes the time
   at either end when only one camera saw the ball. A hidden stroke often gets one too. Gaps within
   0.2 s of each other are listed as one, and a short one beside a listed bounce isn't listed.
-- Pairs whose rays pass far apart, or in which a camera repeats a pixel exactly, count as part of a
-  gap.
+- Pairs whose rays pass far apart, or in which a camera gives exactly the same pixel for 30 ms or
+  more, count as part of a gap.
 - A turn at the ground gets `NO CALL` unless the frames show that the ball's velocity along the ground
   changed by no more than a court can change it: half its speed, plus 6 m/s for spin. So a half volley
   is called only if 2 pairs of frames show the ball rising before the racket meets it.

@@ -9,9 +9,9 @@ import ./ellipse { Ellipse, Spread }
 import ./flight { Flight }
 import ./gaps
 import ./pairing { Pair, Period }
-import ./strays { Miss }
-import ./triangulation { Fix, Rig, pixel_variance, shared_variance }
-import ./valleys { Height }
+import ./sightings
+import ./triangulation { Rig, pixel_variance, shared_variance }
+import ./valleys
 
 pub const ball_radius = 33_500  // In micrometres.
 const resting_height = F64(ball_radius) / 1e6
@@ -62,8 +62,8 @@ pub data Event { time: Duration, outcome: Outcome }
 // Returns what happened at each low point of the ball's path, and each gap that may hide one, in
 // order. `filmed` is the period in which either camera saw the ball.
 pub fn find_bounces(rig: Rig, pairs: [Pair], filmed: Period) -> List<Event> {
-  fixes = without_strays(pairs.filter_map(pair => rig.triangulate(pair, Vec3.zero())))
-  (usable, heights) = (fixes.map(fix => fix.pair), fixes.map(height_of))
+  seen = sightings.find(rig, pairs)
+  (usable, heights) = (seen.map(each => each.pair), seen.map(each => each.height))
   var events = List<Event>()
   for lowest in valleys.valleys(heights) {
     if heights[lowest].metres > highest_valley { continue }
@@ -74,7 +74,7 @@ pub fn find_bounces(rig: Rig, pairs: [Pair], filmed: Period) -> List<Event> {
     add_event(edit events, event)
   }
 
-  unseen = gaps.hiding_bounces(followed_heights(rig, fixes), filmed, resting_height)
+  unseen = gaps.hiding_bounces(sightings.followed_heights(seen), filmed, resting_height)
     .filter(gap => not events.any(event => accounts_for(event, gap)))
   for gap in joined(unseen) {
     events.push(Event { time: gap.middle(), outcome: :doubtful(:unseen(gap)) })
@@ -105,39 +105,6 @@ fn joined(periods: [Period]) -> List<Period> {
   }
 
   result
-}
-
-fn without_strays(fixes: [Fix]) -> List<Fix> {
-  misses = fixes.map(fix => Miss {
-    metres: fix.miss.v,
-    deviation: pixel_variance(fix.miss).sqrt(),
-    lag: fix.pair.lag(),
-  })
-
-  List.filled_by(fixes.size, i => i).filter(i => not strays.is_stray(misses, i)).map(i => fixes[i])
-}
-
-fn height_of(fix: Fix) -> Height {
-  Height {
-    time: fix.pair.time(),
-    metres: fix.position.z.v,
-    deviation: pixel_variance(fix.position.z).sqrt(),
-  }
-}
-
-// Returns the heights from when both cameras were following the ball. A tracker that has lost it
-// repeats a pixel, or follows something that the other camera's ray passes far from.
-fn followed_heights(rig: Rig, fixes: [Fix]) -> List<Height> {
-  var heights = List<Height>()
-  for i, fix in fixes {
-    is_repeat =
-      [i - 1, i + 1].any(j => fixes.get(j) is some(other) and fix.pair.repeats(other.pair))
-    travel = strays.fastest_ball * (fix.pair.lag() + 3.0 * rig.clock_error.float_seconds())
-    allowed = 10.0 * (pixel_variance(fix.miss) + shared_variance(fix.miss)).sqrt() + travel
-    if not is_repeat and fix.miss.v.abs() <= allowed { heights.push(height_of(fix)) }
-  }
-
-  heights
 }
 
 // A stray frame near a bounce makes a second valley, which isn't an event of its own. Of

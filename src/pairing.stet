@@ -37,11 +37,6 @@ pub fn Pair.end(self) -> Duration { max(@first.time, @second.time) }
 // The seconds between the two frames.
 pub fn Pair.lag(self) -> F64 { (@end() - @start()).float_seconds() }
 
-// Whether either camera gives exactly the same pixel in both pairs.
-pub fn Pair.repeats(self, other: Pair) -> Bool {
-  @first.pixel == other.first.pixel or @second.pixel == other.second.pixel
-}
-
 // Pairs each frame with the other camera's nearest free frame, if that's within the tolerance.
 pub fn pair_frames(first: Track, second: Track, tolerance: Duration) -> List<Pair> {
   claim every pair in result { are_in_sync(pair.first, pair.second, tolerance) }

@@ -62,6 +62,7 @@ def spans(output):
 
 FILMINGS = {
     "clean frames": Filming(HIGH_VIEW, (60, 60), 9),
+    "whole pixels from fast cameras": Filming(HIGH_VIEW, (240, 240), whole_pixels=True),
     "players in the way": Filming(HIGH_VIEW, (60, 60), 9, spoil=players_in_the_way),
     "players in the way of slow cameras": Filming(HIGH_VIEW, (25, 30), 20, spoil=players_in_the_way),
     "half of the frames lost": Filming(HIGH_VIEW, (30, 30), 17, spoil=patchy),
@@ -75,8 +76,10 @@ FILMINGS = {
     ),
 }
 
+CLEAN = ["clean frames", "whole pixels from fast cameras"]
+
 # For each bounce. Wrong pixels make dips of their own, which get NO CALL.
-MOST_NEEDLESS = {"clean frames": 0, "a tracker that picks something else": 0.1}
+MOST_NEEDLESS = {**dict.fromkeys(CLEAN, 0), "a tracker that picks something else": 0.1}
 
 failures = []
 for name, filming in FILMINGS.items():
@@ -98,7 +101,7 @@ for name, filming in FILMINGS.items():
         lost += len(missing)
 
         # A stroke that's hidden can't be told from a bounce.
-        turns = bounces if name == "clean frames" else bounces + strokes
+        turns = bounces if name in CLEAN else bounces + strokes
         needless += sum(not any(first <= time <= last for time in turns) for first, last in listed)
 
     print(f"{name}: {lost} of {total} bounces lost, and {needless} listed for no reason.")

@@ -21,6 +21,7 @@ class Filming:
     tolerance: int = 5  # In milliseconds.
     clock_error: float = 0  # The standard deviation of the offset between the clocks, in milliseconds.
     spoil: Callable = None  # Changes the rows of one camera's track.
+    whole_pixels: bool = False  # Whether the tracks' only error is that they're rounded.
 
     def calibrate(self, rng):
         """Returns two fresh cameras, and saves their calibrations."""
@@ -34,7 +35,9 @@ class Filming:
         for name, camera, rate, offset in zip("ab", cameras, self.rates, offsets):
             phase = rng.random()
             times = [round((frame + phase) / rate, 6) for frame in range(int(seconds * rate))]
-            camera.write_track(f"{name}.csv", ball_at, times, NOISE, rng, offset)
+            camera.write_track(f"{name}.csv", ball_at, times, 0 if self.whole_pixels else NOISE, rng, offset)
+            if self.whole_pixels:
+                edit_track(f"{name}.csv", round_pixels, rng)
         if self.spoil:
             edit_track(rng.choice(["a.csv", "b.csv"]), self.spoil, rng)
         options = f"--lines {lines} --pixel-error {NOISE} --sync-tolerance {self.tolerance}ms"
@@ -47,6 +50,11 @@ def edit_track(path, edit, rng):
     edit(rows, rng)
     with open(path, "w") as file:
         file.writelines(",".join(row) + "\n" for row in [header, *rows])
+
+
+def round_pixels(rows, rng):
+    for row in rows:
+        row[1:] = [cell and str(round(float(cell))) for cell in row[1:]]
 
 
 def hide(rows, start, end):
