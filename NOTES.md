@@ -11,6 +11,15 @@
   that any two free-running cameras at 100 frames a second or more can be paired.
 - **Can the timestamps be trusted?** The spec carries only the pixels' and the calibration's error
   into the ellipse, so by default they are. `--clock-error` adds an offset between the clocks.
+  Most cheap cameras also take a picture's rows at different times, which isn't modelled and acts
+  like such an offset. The alternative is a default of a few milliseconds, with wider ellipses.
+- **Do the cameras stay put?** The spec calibrates them once, so the program assumes so. A small knock
+  gives confident wrong calls. The alternative is to check a few marks again with each rally.
+- **May a tracker fill in frames that it missed?** The program assumes not. A straight line drawn
+  across a bounce looks like a volley, and can be listed as "not a bounce".
+- **What if the ball is touched just before it lands?** A clear change of path gets `NO CALL`. One of
+  a few centimetres can't be seen, and the ball is called near where it was heading. A touch by a
+  player ends the point anyway.
 - **How sure is the ellipse?** The spec gives no figure. It's drawn to hold the true bounce 99 times
   in 100.
 - **Is a turn at the ground a bounce or a very low volley?** Within a few centimetres, its height can't

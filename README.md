@@ -43,14 +43,15 @@ The camera file has the position (metres), pan, tilt and roll (degrees), the foc
 ## Calling
 
 A track is a CSV file with the columns `time,x,y`: the frame's time in seconds, on a clock that both
-cameras share, and the pixel at the ball's centre. It needs 4 pairs of frames in the 0.2 s before a
-bounce, and 2 in the 0.2 s after, or more for a distant ball. Every bounce in the track is called.
-If the ball may have bounced while one camera or both missed it, that time is listed as `NO CALL`.
+cameras share, and the pixel at the ball's centre. Leave the pixel blank where the ball can't be
+seen, and don't guess it. It needs 4 pairs of frames in the 0.2 s before a bounce, and 2 in the 0.2
+s after, or more for a distant ball. Every bounce in the track is called. If the ball may have
+bounced while one camera or both missed it, that time is listed as `NO CALL`.
 
 | Option | Default | Meaning |
 |-|-|-|
 | `--lines` | required | an area, lines or both, with commas between. The ball has to be inside them all |
-| `--sync-tolerance` | `5ms` | the most that two paired frames' timestamps may differ by |
+| `--sync-tolerance` | `5ms` | the most that two paired frames' timestamps may differ by. Below 100 frames a second, raise it to half a frame |
 | `--pixel-error` | `1` | the standard deviation of a pixel's x or y |
 | `--clock-error` | `0ms` | the standard deviation of the offset between the two clocks. Set it unless they're locked together: a drive moves 25 mm in 1 ms |
 | `--contact-radius` | `33.5` | the radius of the ball's footprint, in millimetres |
@@ -91,13 +92,26 @@ cover a run that panics. These are only tested:
 - That the ellipse holds the true bounce. The simulated shots have drag, spin and skid. They land at
   both ends and in each service box, some off the net cord, and are seen from four camera layouts at 25
   to 240 frames a second, some with clocks that are off, strays or long gaps. It missed in under 1% of
-  them. With cameras at 30 frames a second, it misses 2% to 4% if the pixels are two or three times
-  as noisy as `--pixel-error` says, and 2% if one frame in 8 is a few pixels off. It hasn't been tried
-  on real footage.
+  them. It hasn't been tried on real footage.
 - That there's no call without a bounce, for simulated volleys down to 1 mm above the ground, balls that
-  clip or hit the net, and balls that roll. With one frame in 8 a stray, about 1 in 1,000 of the lowest
-  volleys is still called.
+  clip or hit the net, and balls that roll.
+- That every bounce of a simulated rally gets a call or a `NO CALL`, even if players hide it, frames are
+  lost, the cameras drift out of sync or a tracker loses the ball.
 
 Checked on every call: that the frames fit a smooth flight, that the two cameras' rays meet, that the
-ball was seen in the air, and that it comes back up from where it landed, as it would from a court and not
-from a racket. A camera that has moved, or a clock that's off, is often caught this way, but not always.
+ball was seen in the air, and that it comes back up from where it landed, as it would from a court and
+not from a racket.
+
+## Where it can be wrong
+
+These figures come from simulations that were run by hand. The ellipse should miss 1% of the time.
+
+| If | Then |
+|-|-|
+| a camera is turned by 0.1° after it's calibrated | it's hardly ever noticed, and the ellipse misses 66%. At 0.3°, 1 call in 14 is wrong |
+| the clocks are 1 ms apart, or the shutters roll over 8 ms, and `--clock-error` isn't set | some bounces get `NO CALL`, and the ellipse misses 5% to 12% of the rest |
+| the pixels are two or three times as noisy as `--pixel-error` says | it misses 2% to 4% at 30 frames a second |
+| a camera is calibrated from 6 marks that are twice as noisy as was said | it misses about 5% |
+| one frame in 8 is a few pixels off | it misses 2% at 30 frames a second, and about 1 in 1,000 of the lowest volleys is called |
+| the ball is touched in its last 0.1 s | it may get `NO CALL`. If not, it can be up to about 4 times as far out as the ellipse's edge |
+| one tracker follows something else for a while, or the cameras are nearly in line with the ball | a bounce is occasionally not listed at all |
