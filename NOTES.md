@@ -1,46 +1,35 @@
 # Notes
 
 ## Open questions about the spec
-- **Which sport?** The spec says "court" and "rally". The program assumes a regulation tennis court
-  with 50 mm centre lines.
-- **How much of the ball touches the ground?** The program takes a disc as wide as the ball
-  (33.5 mm in radius), centred where the ball first touches down. A real mark is narrower, so this
-  favours "in". A real ball also skids forward, which isn't counted: a ball that lands outside and
-  skids onto the line is out.
-- **What is the sync tolerance?** The spec gives no figure. It's an option, and 5 ms by default, so
-  that any two free-running cameras at 100 frames a second or more can be paired.
-- **Can the timestamps be trusted?** The spec carries only the pixels' and the calibration's error
-  into the ellipse, so by default they are. `--clock-error` adds an offset between the clocks.
-  Most cheap cameras also take a picture's rows at different times, which isn't modelled and acts
-  like such an offset. The alternative is a default of a few milliseconds, with wider ellipses.
-- **Do the cameras stay put?** The spec calibrates them once, so the program assumes so. A small knock
-  gives confident wrong calls. The alternative is to check a few marks again with each rally.
-- **May a tracker fill in frames that it missed?** The program assumes not. A straight line drawn
-  across a bounce looks like a volley, and can be listed as "not a bounce".
-- **What if the ball is touched just before it lands?** A clear change of path gets `NO CALL`. One of
-  a few centimetres can't be seen, and the ball is called near where it was heading. A touch by a
-  player ends the point anyway.
-- **How sure is the ellipse?** The spec gives no figure. It's drawn to hold the true bounce 99 times
-  in 100.
-- **Is a turn at the ground a bounce or a very low volley?** Within a few centimetres, its height can't
-  tell. The program goes by how the ball leaves, and gives `NO CALL` if that could be off a racket. So
-  it declines a real bounce too if the racket comes within 2 frames, or the few frames after it are
-  too rough. A racket that lifts the ball at ground level and lets it run on would be called a bounce.
-- **Which bounce of a rally is disputed?** The program can't know, so it calls every bounce that it
-  finds, each with its time.
+None.
 
 ## Rules that must always hold
 1. A ball that touches the line with any part of itself counts as in.
 2. A ball is called in or out only when the whole ellipse is on that side. Any other call is
    flagged as too close, and its ellipse is given.
 3. Two frames whose timestamps differ by more than the sync tolerance are never triangulated
-   together.
+   together, whatever the clock error.
 4. The ellipse is honest: it holds the true bounce as often as it says, counting the error in the
    calibration as well as in the pixels.
 5. There's no call without a bounce. A volley, or frames that don't show the ball landing, get none.
 6. No bounce is passed over in silence. One that can't be called, or wasn't seen, gets `NO CALL`.
+7. With the default clock error, clocks 1 ms apart or shutters that roll over 8 ms make the ellipse
+   miss about 2 times in 100 at worst.
+8. `check` says `IN PLACE` only when the marks are within 2.5 times the pixel error of where the
+   saved camera expects them, as a root mean square and before rounding.
 
 ## Other rules
+- The court is a regulation tennis court, with 50 mm centre lines.
+- The ball's footprint is a disc as wide as the ball (33.5 mm in radius, by default), centred where
+  it first touches down. Skid isn't counted: a ball that lands outside and skids onto the line is out.
+- The sync tolerance is 5 ms by default, and the clock error is 2 ms. A rolling shutter isn't
+  modelled, and is allowed for only as part of the clock error.
+- The ellipse is drawn to hold the true bounce 99 times in 100.
+- Every bounce that's found is called, each with its time, whichever one is disputed.
+- A tracker must not fill in frames that it missed.
+- A ball that's touched just before it lands gets `NO CALL` if its path clearly changes. A change of a
+  few centimetres can't be seen, and the ball is called near where it was heading.
+- A turn at the ground that could be off a racket gets `NO CALL`, half volleys included.
 - Timestamps are rounded to the microsecond before they're compared. Frames that differ by exactly
   the tolerance are paired.
 - A track's rows may be in any order, and one whose x and y are blank is skipped. Two frames with the
@@ -79,3 +68,6 @@
 - Calibration assumes an ordinary lens: its centre is within about 2% of the width from the picture's
   middle, and it isn't a fisheye. The court is taken to be flat, and painted to size.
 - `calibrate` replaces the file that `--out` names, unless that's the marks file.
+- `check` takes any 4 or more marks, and refuses one that would be behind the camera. If several
+  would be, it names the first in the file. Marks that are exactly at the limit are `IN PLACE`.
+- `check` writes no file, and `call` doesn't require it.
