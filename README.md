@@ -17,13 +17,13 @@ Calibrate each camera once. Then give it each camera with its track of the ball:
 ```
 Paired 48 of camera A's 48 frames and camera B's 48.
 
-At 12.300 s: OUT by 72.1 mm
+At 12.300 s: OUT by 63.0 mm
   Line:     near-baseline, at its corner with right-singles
-  Bounce:   x = 4217.1 mm, y = -11911.8 mm, from 24 pairs of frames
-  Ellipse:  ±56.7 mm by ±10.9 mm, long axis at -78.2° (99% confidence)
+  Bounce:   x = 4210.8 mm, y = -11896.2 mm, from 23 pairs of frames
+  Ellipse:  ±175.2 mm by ±14.1 mm, long axis at -75.8° (99% confidence)
 ```
 
-With `--lines doubles`, the same ball is `TOO CLOSE to call (margin +6.7 mm)`. The margin runs from
+With `--lines doubles`, the same ball is `TOO CLOSE to call (margin +22.3 mm)`. The margin runs from
 the edge of the ball's footprint to the outside edge of the line, and is positive for a ball that's
 in. A call is in or out only if it would be the same anywhere in the ellipse.
 
@@ -53,7 +53,7 @@ bounced while one camera or both missed it, that time is listed as `NO CALL`.
 | `--lines` | required | an area, lines or both, with commas between. The ball has to be inside them all |
 | `--sync-tolerance` | `5ms` | the most that two paired frames' timestamps may differ by. Below 100 frames a second, raise it to half a frame |
 | `--pixel-error` | `1` | the standard deviation of a pixel's x or y |
-| `--clock-error` | `0ms` | the standard deviation of the offset between the two clocks. Set it unless they're locked together: a drive moves 25 mm in 1 ms |
+| `--clock-error` | `2ms` | the standard deviation of the offset between the two clocks. The default allows for ordinary cameras, whose clocks are a little apart and whose shutters roll. `0ms` gives a shorter ellipse, and is for cameras that are locked together and take the whole picture at once |
 | `--contact-radius` | `33.5` | the radius of the ball's footprint, in millimetres |
 
 - **Areas:** `singles`, `doubles`, and the service boxes `far-deuce`, `far-ad`, `near-deuce` and `near-ad`.

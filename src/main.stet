@@ -30,7 +30,7 @@ data CallOptions {
   lines: Text,
   sync_tolerance: Span = 5ms,  // the most that two paired frames' timestamps may differ by
   pixel_error: PixelError = 1.0,  // the standard deviation of the ball's x or y
-  clock_error: Span = 0ms,  // the standard deviation of the offset between the cameras' clocks
+  clock_error: Span = 2ms,  // the standard deviation of the offset between the cameras' clocks
   contact_radius: ContactRadius = 33.5,  // the radius of the ball's footprint, in millimetres
 }
 

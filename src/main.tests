@@ -94,6 +94,9 @@ fn run_call(options: Str) -> CommandResult {
 
 fn headline(options: Str) -> Text { run_call(options).stdout.lines()[2] }
 
+// The scene's cameras keep perfect time.
+const locked = "--clock-error 0ms"
+
 // The footprint's edge is really 1.5 mm outside the line.
 test "a close call is flagged, with its ellipse" with scenarios {
   with_tool(() => {
@@ -107,7 +110,7 @@ test "a close call is flagged, with its ellipse" with scenarios {
         Ellipse:  ±38.2 mm by ±9.0 mm, long axis at -80.5° (99% confidence)
 
       """
-    expect run_call("--lines singles") == CommandResult { stdout }
+    expect run_call("--lines singles {locked}") == CommandResult { stdout }
   })
 }
 
@@ -115,18 +118,28 @@ test "a close call is flagged, with its ellipse" with scenarios {
 test "a clear call is in or out, by the lines and the footprint that were chosen" with scenarios {
   with_tool(() => {
     write_drive(4.33, -11.8)
-    expect headline("--lines doubles") == "At 0.301 s: IN by 100.2 mm"
-    expect headline("--lines singles") == "At 0.301 s: OUT by 188.0 mm"
-    expect headline("--lines near-service") == "At 0.301 s: OUT by 5384.8 mm"
-    expect headline("--lines singles --contact-radius 13.5") == "At 0.301 s: OUT by 208.0 mm"
+    expect headline("--lines doubles {locked}") == "At 0.301 s: IN by 100.2 mm"
+    expect headline("--lines singles {locked}") == "At 0.301 s: OUT by 188.0 mm"
+    expect headline("--lines near-service {locked}") == "At 0.301 s: OUT by 5384.8 mm"
+    expect headline("--lines singles --contact-radius 13.5 {locked}")
+      == "At 0.301 s: OUT by 208.0 mm"
   })
 }
 
-test "frames that are out of sync get no call" with scenarios {
+test "the clock error is 2 ms unless it's given" with scenarios {
+  with_tool(() => {
+    write_drive(4.33, -11.8)
+    expect run_call("--lines doubles") == run_call("--lines doubles --clock-error 2ms")
+    expect headline("--lines doubles") == "At 0.301 s: TOO CLOSE to call (margin +88.4 mm)"
+  })
+}
+
+test "frames that are out of sync get no call, whatever the clock error" with scenarios {
   with_tool(() => {
     write_drive(1.0, -11.0)
-    expect run_call("--lines singles --sync-tolerance 1ms").exit_code == 0
-    expect run_call("--lines singles --sync-tolerance 999us")
+    option = each("", locked, "--clock-error 5ms")
+    expect run_call("--lines singles --sync-tolerance 1ms {option}").exit_code == 0
+    expect run_call("--lines singles --sync-tolerance 999us {option}")
       == refusal(1, "no two frames are within the sync tolerance of 0.999ms")
   })
 }
@@ -181,12 +194,13 @@ test "a bounce that one camera missed isn't passed over for the next one" with s
     })
 
     write_cameras_and_tracks(blocked, b)
-    result = run_call("--lines singles")
+    (option, second_bounce) = each((locked, "1.221"), ("", "1.220"))
+    result = run_call("--lines singles {option}")
     expect result.exit_code == 1
     expect result.stdout.lines()[2..4].join("\n")
       == "At 0.313 s: NO CALL\n"
         + "  The ball may have bounced between 0.175 s and 0.450 s, when no pair of frames shows it."
-    expect result.stdout.lines()[5].starts_with("At 1.221 s: OUT by ")
+    expect result.stdout.lines()[5].starts_with("At {second_bounce} s: OUT by ")
   })
 }
 

@@ -27,9 +27,26 @@ grep '^    out/linecall ' "$project/README.md" > commands
 (cd readme && sh -e ../commands) > printed
 awk '/^```/ { inside = !inside; next } inside' "$project/README.md" | diff - printed
 
-expect_exit 0 "$PROGRAM" call readme/left.json readme/example/left-track.csv \
-  readme/right.json readme/example/right-track.csv --lines doubles --pixel-error 0.5
+call_example() {
+  expect_exit 0 "$PROGRAM" call readme/left.json readme/example/left-track.csv \
+    readme/right.json readme/example/right-track.csv --pixel-error 0.5 "$@"
+}
+
+call_example --lines doubles
+expect_text out 'TOO CLOSE to call (margin +22.3 mm)'
+
+call_example --lines doubles --clock-error 0ms
 expect_text out 'TOO CLOSE to call (margin +6.7 mm)'
+
+call_example --lines singles --clock-error 0ms
+diff - out <<'END'
+Paired 48 of camera A's 48 frames and camera B's 48.
+
+At 12.300 s: OUT by 72.1 mm
+  Line:     near-baseline, at its corner with right-singles
+  Bounce:   x = 4217.1 mm, y = -11911.8 mm, from 24 pairs of frames
+  Ellipse:  ±56.7 mm by ±10.9 mm, long axis at -78.2° (99% confidence)
+END
 
 expect_exit 0 "$PROGRAM" marks
 mv out marks.csv
