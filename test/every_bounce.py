@@ -7,7 +7,7 @@ import sys
 
 sys.dont_write_bytecode = True
 import world
-from trials import PICTURE, Filming, hide
+from trials import ORDINARY, PICTURE, Filming, hide
 
 TRIALS = int(os.environ.get("TRIALS", 40))
 
@@ -63,8 +63,10 @@ def spans(output):
 FILMINGS = {
     "clean frames": Filming(HIGH_VIEW, (60, 60), 9),
     "whole pixels from fast cameras": Filming(HIGH_VIEW, (240, 240), whole_pixels=True),
+    "ordinary cameras": Filming(HIGH_VIEW, (60, 60), 9, timing=ORDINARY),
     "players in the way": Filming(HIGH_VIEW, (60, 60), 9, spoil=players_in_the_way),
     "players in the way of slow cameras": Filming(HIGH_VIEW, (25, 30), 20, spoil=players_in_the_way),
+    "players in the way of ordinary cameras": Filming(HIGH_VIEW, (60, 60), 9, timing=ORDINARY, spoil=players_in_the_way),
     "half of the frames lost": Filming(HIGH_VIEW, (30, 30), 17, spoil=patchy),
     "one camera starts late and stops early": Filming(HIGH_VIEW, (60, 60), 9, spoil=starts_late_and_stops_early),
     "cameras that drift out of sync": Filming(HIGH_VIEW, (60, 59.7)),
@@ -76,7 +78,7 @@ FILMINGS = {
     ),
 }
 
-CLEAN = ["clean frames", "whole pixels from fast cameras"]
+CLEAN = ["clean frames", "whole pixels from fast cameras", "ordinary cameras"]
 
 # For each bounce. Wrong pixels make dips of their own, which get NO CALL.
 MOST_NEEDLESS = {**dict.fromkeys(CLEAN, 0), "a tracker that picks something else": 0.1}

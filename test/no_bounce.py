@@ -7,7 +7,7 @@ import sys
 
 sys.dont_write_bytecode = True
 import world
-from trials import WHOLE_COURT, Filming, cut_short, long_gap, near_strays, wild_strays
+from trials import ORDINARY, WHOLE_COURT, Filming, cut_short, long_gap, near_strays, wild_strays
 
 RIGS, TRIALS = int(os.environ.get("RIGS", 4)), 20
 
@@ -61,6 +61,8 @@ FILMINGS = {
     "a track that's cut short": Filming(WHOLE_COURT, (240, 240), spoil=cut_short),
     "strays near the ball": Filming(WHOLE_COURT, spoil=near_strays),
     "strays anywhere": Filming(WHOLE_COURT, spoil=wild_strays),
+    "ordinary cameras": Filming(WHOLE_COURT, timing=ORDINARY),
+    "strays near the ball, with ordinary cameras": Filming(WHOLE_COURT, timing=ORDINARY, spoil=near_strays),
 }
 
 failures = []

@@ -15,11 +15,23 @@ WHOLE_COURT = ([-7, -19, 6], [0, -5, 0], [7, -19, 6], [0, -5, 0], 1450)
 
 
 @dataclass
+class Timing:
+    """How ordinary cameras keep time, in milliseconds."""
+
+    apart: float = 0  # Either clock may be the one that's ahead.
+    roll: float = 0  # From each picture's top row to its bottom one.
+
+
+ORDINARY = Timing(apart=1, roll=8)
+
+
+@dataclass
 class Filming:
     rig: tuple = BEHIND
     rates: tuple = (120, 120)  # Each camera's frames a second.
     tolerance: int = 5  # In milliseconds.
     clock_error: float = 0  # The standard deviation of the offset between the clocks, in milliseconds.
+    timing: Timing = None  # Replaces `clock_error`, and the program is left to use its default.
     spoil: Callable = None  # Changes the rows of one camera's track.
     whole_pixels: bool = False  # Whether the tracks' only error is that they're rounded.
 
@@ -31,17 +43,21 @@ class Filming:
         return cameras
 
     def call(self, cameras, ball_at, lines, rng, seconds=0.55):
-        offsets = [0, rng.gauss(0, self.clock_error / 1000) if self.clock_error else 0]
-        for name, camera, rate, offset in zip("ab", cameras, self.rates, offsets):
+        options = f"--lines {lines} --pixel-error {NOISE} --sync-tolerance {self.tolerance}ms"
+        if self.timing:
+            apart, roll = rng.choice([-1, 1]) * self.timing.apart / 1000, self.timing.roll / 1000
+        else:
+            apart, roll = rng.gauss(0, self.clock_error / 1000) if self.clock_error else 0, 0
+            options += f" --clock-error {self.clock_error}ms"
+        for name, camera, rate, offset in zip("ab", cameras, self.rates, [0, apart]):
             phase = rng.random()
-            times = [round((frame + phase) / rate, 6) for frame in range(int(seconds * rate))]
-            camera.write_track(f"{name}.csv", ball_at, times, 0 if self.whole_pixels else NOISE, rng, offset)
+            times = [round((frame + phase) / rate, 6) for frame in range(int((seconds - roll) * rate))]
+            camera.write_track(f"{name}.csv", ball_at, times, 0 if self.whole_pixels else NOISE, rng, offset, roll)
             if self.whole_pixels:
                 edit_track(f"{name}.csv", round_pixels, rng)
         if self.spoil:
             edit_track(rng.choice(["a.csv", "b.csv"]), self.spoil, rng)
-        options = f"--lines {lines} --pixel-error {NOISE} --sync-tolerance {self.tolerance}ms"
-        return world.run(f"call a.json a.csv b.json b.csv {options} --clock-error {self.clock_error}ms")
+        return world.run(f"call a.json a.csv b.json b.csv {options}")
 
 
 def edit_track(path, edit, rng):

@@ -47,16 +47,20 @@ class Camera:
         self.centre = (WIDTH / 2 + rng.gauss(0, 20), HEIGHT / 2 + rng.gauss(0, 20))
         self.k1, self.k2 = rng.uniform(-0.2, 0.05), rng.uniform(0, 0.05)
 
-    def see(self, point, noise, rng):
-        """Returns the point's x and y cells, which are blank if it's out of view."""
+    def project(self, point):
+        """Returns the point's exact x and y, and whether it's where the lens can see it."""
         offset = add(point, self.at, -1)
         depth = dot(offset, self.forward)
         u, v = dot(offset, self.right) / depth, dot(offset, self.down) / depth
         r2 = u * u + v * v
         scale = self.focal * (1 + self.k1 * r2 + self.k2 * r2 * r2)
-        x = self.centre[0] + u * scale + rng.gauss(0, noise)
-        y = self.centre[1] + v * scale + rng.gauss(0, noise)
-        return f"{x:.2f},{y:.2f}" if depth > 0 and r2 < 1 and 0 <= x <= WIDTH and 0 <= y <= HEIGHT else ","
+        return self.centre[0] + u * scale, self.centre[1] + v * scale, depth > 0 and r2 < 1
+
+    def see(self, point, noise, rng):
+        """Returns the point's x and y cells, which are blank if it's out of view."""
+        x, y, is_ahead = self.project(point)
+        x, y = x + rng.gauss(0, noise), y + rng.gauss(0, noise)
+        return f"{x:.2f},{y:.2f}" if is_ahead and 0 <= x <= WIDTH and 0 <= y <= HEIGHT else ","
 
     def write_marks(self, path, noise, rng):
         with open(path, "w") as file:
@@ -66,11 +70,14 @@ class Camera:
                     if "baseline" in across or "doubles" not in along:
                         file.write(f"{across}/{along},{self.see([x, y, 0], noise, rng)}\n")
 
-    def write_track(self, path, ball_at, times, noise, rng, clock_offset=0):
+    def write_track(self, path, ball_at, times, noise, rng, clock_offset=0, roll=0):
+        """The shutter takes the top row at each of the times, and the bottom one `roll` seconds later."""
         with open(path, "w") as file:
             file.write("time,x,y\n")
             for time in times:
-                file.write(f"{time + clock_offset:.6f},{self.see(ball_at(time), noise, rng)}\n")
+                row = self.project(ball_at(time))[1]
+                taken = time + roll * row / HEIGHT if 0 <= row <= HEIGHT else time
+                file.write(f"{time + clock_offset:.6f},{self.see(ball_at(taken), noise, rng)}\n")
 
 
 def advance(at, velocity, spin, step):
