@@ -7,6 +7,7 @@ import ./calibration { Picture, PixelError, Pixels }
 import ./court
 import ./formats
 import ./pairing
+import ./placement
 import ./report
 import ./triangulation { Rig }
 import ./verdict { Radius }
@@ -15,6 +16,8 @@ import ./verdict { Radius }
 type Command =
   | marks                                         // print a marks file to fill in
   | calibrate(marks: cli.File, CalibrateOptions)  // work out a camera from the court's marks
+  // tell from fresh marks whether a camera has moved
+  | check(camera: cli.File, marks: cli.File, CheckOptions)
   // call each bounce in the two cameras' tracks
   | call(camera_a: cli.File, track_a: cli.File, camera_b: cli.File, track_b: cli.File, CallOptions)
 
@@ -23,6 +26,10 @@ data CalibrateOptions {
   height: Pixels,                 // of the camera's picture, in pixels
   pixel_error: PixelError = 1.0,  // the standard deviation of a mark's x or y
   out: cli.File?,                 // where to save the camera, in place of printing it
+}
+
+data CheckOptions {
+  pixel_error: PixelError = 1.0,  // the standard deviation of a mark's x or y
 }
 
 data CallOptions {
@@ -85,6 +92,19 @@ fn calibrate(marks_file: cli.File, options: CalibrateOptions) {
 
   write_result(options.out?.path(), formats.write_camera(found.calibration))
   io.print_error(report.calibration_summary(found))
+}
+
+fn check(camera_file: cli.File, marks_file: cli.File, options: CheckOptions) {
+  saved = load(camera_file, formats.read_camera)
+  sightings = load(marks_file, text => formats.read_marks(text, saved.picture))
+  found = placement.check(saved, sightings, options.pixel_error) catch problem {
+    fail Stop { exit_code: bad_input, message: report.placement_problem(problem) }
+  }
+
+  write_result(none, report.describe_placement(found))
+  if not found.is_in_place {
+    fail Stop { exit_code: no_result, message: "calibrate the camera again, since it has moved" }
+  }
 }
 
 data Source { camera: cli.File, track: cli.File }
@@ -163,6 +183,7 @@ fn run(command: Command) {
   match command {
     :marks => write_result(none, formats.blank_marks())
     :calibrate(marks_file, options) => calibrate(marks_file, options)
+    :check(camera_file, marks_file, options) => check(camera_file, marks_file, options)
     :call(camera_a, track_a, camera_b, track_b, options) => call(
       Source { camera: camera_a, track: track_a },
       Source { camera: camera_b, track: track_b },

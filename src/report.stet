@@ -5,6 +5,7 @@ import ./camera { Camera }
 import ./court { Lines }
 import ./ellipse { Axes }
 import ./margin { Margin }
+import ./placement { Placement }
 import ./verdict { Radius, Verdict, is_in }
 
 pub fn calibration_summary(found: Calibrated) -> Text {
@@ -22,6 +23,18 @@ pub fn calibration_problem(problem: calibration.Problem) -> Text {
     :mirrored =>
       "the marks show the court's mirror image; left and right are as seen from the near end"
     :marks_disagree(worst, pixels) => "the marks disagree by far more than --pixel-error; the worst is {worst.label()}, by {pixels.to_fixed(1)} px"
+  }
+}
+
+pub fn describe_placement(found: Placement) -> Text {
+  "{if found.is_in_place { "IN PLACE" } else { "MOVED" }}: {found.mark_count} marks are "
+    + "{found.rms_pixels.to_fixed(2)} px from where the camera expects them (root mean square).\n"
+}
+
+pub fn placement_problem(problem: placement.Problem) -> Text {
+  match problem {
+    :too_few_marks => "it takes at least {placement.fewest_marks} marks"
+    :behind(mark) => "{mark.label()} would be behind the camera"
   }
 }
 

@@ -48,6 +48,11 @@ At 12.300 s: OUT by 72.1 mm
   Ellipse:  ±56.7 mm by ±10.9 mm, long axis at -78.2° (99% confidence)
 END
 
+# Lost output has its own code, whether the camera has moved or not.
+for camera in left right; do
+  expect_exit 3 sh -c '"$@" > /dev/full' - "$PROGRAM" check readme/$camera.json readme/example/left-marks.csv
+done
+
 expect_exit 0 "$PROGRAM" marks
 mv out marks.csv
 expect_exit 1 "$PROGRAM" calibrate marks.csv --width 1920 --height 1080
