@@ -95,6 +95,21 @@ fn calibrate(marks_file: cli.File, options: CalibrateOptions) {
 }
 
 fn check(camera_file: cli.File, marks_file: cli.File, options: CheckOptions) {
+  // It prints once: what was found with the pixel error that was asked for. It saves nothing.
+  claim never uses Stdout except [write_result]
+  claim never uses files except [files.read, write_result]
+  claim write_result.calls.size <= 1
+  claim before write_result(out, text) {
+    out is none and any placement.check(_, _, pixel_error) returned found {
+      pixel_error == options.pixel_error and text == report.describe_placement(found)
+    }
+  }
+
+  // It succeeds only if that was printed, and the camera is in place.
+  claim if succeeds {
+    write_result returned _ and every placement.check(_, _, _) returned found { found.is_in_place }
+  }
+
   saved = load(camera_file, formats.read_camera)
   sightings = load(marks_file, text => formats.read_marks(text, saved.picture))
   found = placement.check(saved, sightings, options.pixel_error) catch problem {

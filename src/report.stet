@@ -27,6 +27,9 @@ pub fn calibration_problem(problem: calibration.Problem) -> Text {
 }
 
 pub fn describe_placement(found: Placement) -> Text {
+  claim result.starts_with("IN PLACE: ") == found.is_in_place
+  claim result.starts_with("MOVED: ") == not found.is_in_place
+
   "{if found.is_in_place { "IN PLACE" } else { "MOVED" }}: {found.mark_count} marks are "
     + "{found.rms_pixels.to_fixed(2)} px from where the camera expects them (root mean square).\n"
 }
