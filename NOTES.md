@@ -1,7 +1,9 @@
 # Notes
 
 ## Open questions about the spec
-None.
+- **Does rule 7 cover two cameras of different kinds?** It's taken to mean that both shutters roll
+  alike. If only one rolls, and its frames are timed at their top row, its clock is in effect about
+  4 ms off. That takes a larger `--clock-error` than the default of 2 ms.
 
 ## Rules that must always hold
 1. A ball that touches the line with any part of itself counts as in.

@@ -40,6 +40,35 @@ of two lines across the court. More marks, spread over the picture, give a small
 The camera file has the position (metres), pan, tilt and roll (degrees), the focal length and centre
 (pixels), two terms of radial distortion, and the covariance of those 11 numbers in that order.
 
+## Checking that the cameras haven't moved
+
+**Check both cameras before you rely on a call.** A camera that has been knocked gives confident
+wrong calls, and `call` seldom notices. For each camera, fill in a new marks file from a picture
+taken around the time of the disputed rally:
+
+    linecall check left.json left-marks-now.csv --pixel-error 0.5
+
+It prints one line, such as one of these:
+
+    IN PLACE: 14 marks are 0.52 px from where the camera expects them (root mean square).
+    MOVED: 4 marks are 7.41 px from where the camera expects them (root mean square).
+
+The camera has moved if that figure is more than 2.5 times `--pixel-error`, which is 1 by default.
+If so, calibrate it again. Any 4 or more marks will do, but more are surer, and they should be spread
+over the picture. A camera that hadn't moved got `MOVED` about 3 times in 100 with 4 marks, and under
+1 in 100 with all that it saw.
+
+`check` can miss a small turn. These figures are from simulation, with a focal length of about 1,500
+pixels. A wider lens or a larger pixel error hides a larger turn, in proportion.
+
+| `--pixel-error` | A pan or tilt that it misses half the time or more | One that it nearly always finds |
+|-|-|-|
+| 0.5 | 0.03° | 0.07° |
+| 1 | 0.06° | 0.13° |
+
+A roll about the lens's axis has to be about 4 times as large to be found. After a turn that `check`
+missed, the ellipse missed up to about 4 times in 100.
+
 ## Calling
 
 A track is a CSV file with the columns `time,x,y`: the frame's time in seconds, on a clock that both
@@ -61,8 +90,10 @@ bounced while one camera or both missed it, that time is listed as `NO CALL`.
   `right-singles`, `left-doubles` and `right-doubles`. A service box's other edges are
   `left-box-centre`, `right-box-centre`, `far-box-net` and `near-box-net`.
 
-The exit code is 0 if every bounce was judged, even as too close. It's 1 if there was no bounce, one
-got `NO CALL`, or the marks gave no camera; 2 for a bad option or file; and 3 if output was lost.
+The exit code is 0 if every bounce was judged, even as too close, or `check` says `IN PLACE`. It's 1
+if there was no bounce, one got `NO CALL`, the marks gave no camera, or `check` says `MOVED`. It's 2
+for a bad option or file, which for `check` includes fewer than 4 marks or one that would be behind
+the camera. It's 3 if output was lost.
 
 ## What's proved, and what's tested
 
@@ -77,11 +108,16 @@ Proved, for every input:
   to the nearest 0.1 mm. It's judged by the lines and the footprint that were asked for. Every turn
   that was found is printed, in order, and a doubtful one is never printed as a call.
 - `call` succeeds only if it has printed at least one call, and no `NO CALL`.
-- Frames that are further apart than `--sync-tolerance` are never paired, and triangulation takes
-  only pairs. No frame is used twice, and there's a pair whenever any two frames are in sync.
+- Frames that are further apart than `--sync-tolerance` are never paired, whatever the clock error,
+  and triangulation takes only pairs. No frame is used twice, and there's a pair whenever any two
+  frames are in sync.
+- `check` prints `IN PLACE` only if the root mean square of all the marks' distances, in floating point
+  and before rounding, is at most 2.5 times `--pixel-error`. It succeeds only if it has printed that,
+  and it writes no file. Any 4 or more marks can be judged, unless one is behind the camera.
 
-The proofs start from the ellipse, and from the options and tracks as they were read. They don't
+The proofs start from the ellipse, and from the options and files as they were read. They don't
 cover a run that panics. These are only tested:
+- Where a camera expects a mark, whether it's behind the camera, and the numbers that `check` prints.
 - That a ball is out, and not too close, when its ellipse only clears a corner. That's to 5
   micrometres, or a thousandth of the ellipse's long half-axis if that's more.
 - The printed name of the line, and the ellipse's printed axes and angle. Those are worked out from
@@ -93,6 +129,8 @@ cover a run that panics. These are only tested:
   both ends and in each service box, some off the net cord, and are seen from four camera layouts at 25
   to 240 frames a second, some with clocks that are off, strays or long gaps. It missed in under 1% of
   them. It hasn't been tried on real footage.
+- That with the default clock error, it misses about 2 times in 100 at worst if the clocks are 1 ms
+  apart, or both shutters roll over 8 ms.
 - That there's no call without a bounce, for simulated volleys down to 1 mm above the ground, balls that
   clip or hit the net, and balls that roll.
 - That every bounce of a simulated rally gets a call or a `NO CALL`, even if players hide it, frames are
@@ -104,14 +142,19 @@ not from a racket.
 
 ## Where it can be wrong
 
-These figures come from simulations that were run by hand. The ellipse should miss 1% of the time.
+These figures come from simulations of close shots that were run by hand. They're for the default
+clock error, unless a row says otherwise. The ellipse should miss 1% of the time.
 
 | If | Then |
 |-|-|
-| a camera is turned by 0.1° after it's calibrated | it's hardly ever noticed, and the ellipse misses 66%. At 0.3°, 1 call in 14 is wrong |
-| the clocks are 1 ms apart, or the shutters roll over 8 ms, and `--clock-error` isn't set | some bounces get `NO CALL`, and the ellipse misses 5% to 12% of the rest |
-| the pixels are two or three times as noisy as `--pixel-error` says | it misses 2% to 4% at 30 frames a second |
-| a camera is calibrated from 6 marks that are twice as noisy as was said | it misses about 5% |
-| one frame in 8 is a few pixels off | it misses 2% at 30 frames a second, and about 1 in 1,000 of the lowest volleys is called |
-| the ball is touched in its last 0.1 s | it may get `NO CALL`. If not, it can be up to about 4 times as far out as the ellipse's edge |
+| a camera is turned by 0.1° after it's calibrated, and isn't checked | `call` hardly ever notices, and the ellipse misses 28%. At 0.3°, it misses 82%, and 1 in 6 of the INs and OUTs is wrong |
+| the shutters roll over 16 ms or more, or the clocks are 5 ms apart | it misses up to 6% at 16 ms, a third at 30 ms, and 9% for those clocks. `--clock-error 5ms` brought the last two under 1% |
+| one camera's shutter rolls over 8 ms from the frame's time, and the other's doesn't roll | it misses up to 8% |
+| `--clock-error 0ms` is given, but the clocks are 1 ms apart or the shutters roll over 8 ms | many bounces get `NO CALL`, and it misses 8% to 15% of the rest, or more for serves and cameras that face each other |
+| the pixels are two or three times as noisy as `--pixel-error` says | it misses about 2% at 30 frames a second |
+| the cameras are calibrated from 6 marks that are twice as noisy as was said | it misses about 3% |
+| one frame in 8 is a few pixels off | it misses 2% at 30 frames a second, and about 1 in 4,000 low volleys is called |
+| the ball is touched in its last 0.1 s | it may get `NO CALL`. If not, it can be up to about 5 times as far out as the ellipse's edge |
+| a racket slowly scoops the ball up within 5 cm of the ground | it's called as a bounce about 3 times in 10 |
+| a tracker fills in the frames that it missed around a bounce | the bounce can be listed as "not a bounce". It usually is if both trackers do so |
 | one tracker follows something else for a while, or the cameras are nearly in line with the ball | a bounce is occasionally not listed at all |
