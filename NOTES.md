@@ -1,24 +1,28 @@
 # Notes
 
 ## Open questions about the spec
-- **Does rule 7 cover two cameras of different kinds?** It's taken to mean that both shutters roll
-  alike. If only one rolls, and its frames are timed at their top row, its clock is in effect about
-  4 ms off. That takes a larger `--clock-error` than the default of 2 ms.
+- **How much drift is plain?** It's taken to be a change of more than 3 ms in the offset, between the
+  start and the end of what both cameras saw or at any one moment, that's far beyond the errors.
 
 ## Rules that must always hold
 1. A ball that touches the line with any part of itself counts as in.
 2. A ball is called in or out only when the whole ellipse is on that side. Any other call is
    flagged as too close, and its ellipse is given.
-3. Two frames whose timestamps differ by more than the sync tolerance are never triangulated
-   together, whatever the clock error.
+3. No call uses two frames whose times differ by more than the sync tolerance, once the clock offset
+   is taken off B's, whatever the clock error. The search for an offset isn't bound by that, and gives
+   a call nothing but the offset and its "give or take".
 4. The ellipse is honest: it holds the true bounce as often as it says, counting the error in the
-   calibration as well as in the pixels.
+   calibration as well as in the pixels. That goes for `--clock-offset auto` too.
 5. There's no call without a bounce. A volley, or frames that don't show the ball landing, get none.
 6. No bounce is passed over in silence. One that can't be called, or wasn't seen, gets `NO CALL`.
-7. With the default clock error, clocks 1 ms apart or shutters that roll over 8 ms make the ellipse
-   miss about 2 times in 100 at worst.
+7. With the default clock error, clocks 1 ms apart or two shutters that roll alike over 8 ms make
+   the ellipse miss about 2 times in 100 at worst.
 8. `check` says `IN PLACE` only when the marks are within 2.5 times the pixel error of where the
    saved camera expects them, as a root mean square and before rounding.
+9. A found offset is honest: 99 times in 100, the true one is within 3 times its "give or take".
+10. An offset is never guessed. There's none if no offset fits, if clearly different ones fit about
+    equally well, if the tracks can't give it to 10 ms, or if the clocks plainly drift or jump.
+11. A call with a clock offset is exactly that of a track B that was rewritten by hand.
 
 ## Other rules
 - The court is a regulation tennis court, with 50 mm centre lines.
@@ -73,3 +77,5 @@
 - `check` takes any 4 or more marks, and refuses one that would be behind the camera. If several
   would be, it names the first in the file. Marks that are exactly at the limit are `IN PLACE`.
 - `check` writes no file, and `call` doesn't require it.
+- `--clock-offset auto` calls with the offset as it's printed. Its clock error is the printed "give or
+  take" or `--clock-error`, whichever is larger. Its line is printed even if no frames then pair.
