@@ -2,6 +2,7 @@
 import cli
 import io
 import system
+import time
 import ./bounce
 import ./calibration { Picture, PixelError, Pixels }
 import ./court
@@ -35,8 +36,10 @@ data CheckOptions {
 data CallOptions {
   // an area or lines, with commas between, such as singles, far-deuce or near-baseline
   lines: Text,
-  sync_tolerance: Span = 5ms,  // the most that two paired frames' timestamps may differ by
+  sync_tolerance: Span = 5ms,     // the most that two paired frames' timestamps may differ by
   pixel_error: PixelError = 1.0,  // the standard deviation of the ball's x or y
+  // how far B's clock is ahead of A's, such as 1.234s or -250ms
+  clock_offset: ClockOffset = ClockOffset { given: 0s },
   clock_error: Span = 2ms,  // the standard deviation of the offset between the cameras' clocks
   contact_radius: ContactRadius = 33.5,  // the radius of the ball's footprint, in millimetres
 }
@@ -44,8 +47,25 @@ data CallOptions {
 type Span = Duration where it >= 0s, "can't be negative"
 type ContactRadius = F64 where 0.0 <= it <= 100.0, "must be from 0 to 100"
 
+// An option that's a plain Duration can't be negative.
+data ClockOffset { given: Duration }
+
+ClockOffset is Shown {
+  fn text(self) -> Text { "{@given}" }
+}
+
+ClockOffset is FromText {
+  misfit = "must be a length of time, such as 1.234s or -250ms"
+
+  fn read(text: Str) -> ClockOffset? { ClockOffset { given: try time.parse_duration(text) } }
+}
+
 Command is cli.Cli
-CallOptions is cli.Cli { lines as "--lines NAMES" }
+
+CallOptions is cli.Cli {
+  lines as "--lines NAMES", clock_offset as "--clock-offset TIME"
+}
+
 CalibrateOptions is cli.Cli { out as "-o --out FILE" }
 
 // Why a run stopped early.
@@ -165,7 +185,11 @@ fn call(a: Source, b: Source, options: CallOptions) {
   camera_a = load(a.camera, formats.read_camera)
   track_a = load(a.track, text => formats.read_track(text, camera_a.picture))
   camera_b = load(b.camera, formats.read_camera)
-  track_b = load(b.track, text => formats.read_track(text, camera_b.picture))
+  recorded_b = load(b.track, text => formats.read_track(text, camera_b.picture))
+  track_b = pairing.corrected(recorded_b, options.clock_offset.given) else fail Stop {
+    exit_code: bad_input,
+    message: "the clock offset puts camera B's times out of range",
+  }
 
   pairs = pairing.pair_frames(track_a, track_b, options.sync_tolerance)
   if pairs.is_empty() {

@@ -3,7 +3,7 @@ import random
 import vectors { Vec3, vec3 }
 import server/scenarios { CommandResult, read_file, run_command, write_file }
 import ./camera { Camera }
-import ./pairing { Track }
+import ./pairing { Frame, Track }
 import ./scene
 import ./shots { Shot }
 
@@ -298,7 +298,7 @@ test "a bounce that one camera missed isn't passed over for the next one" with s
     // The tracker leaves the frames out, or writes 0,0 for them.
     stand_in: vectors.Vec2<F64>? = each(none, vectors.vec2(0.0, 0.0))
     blocked = a.filter_map(frame => if 175ms < frame.time < 450ms {
-      pairing.Frame { ..frame, pixel: try stand_in }
+      Frame { ..frame, pixel: try stand_in }
     } else {
       frame
     })
@@ -335,6 +335,9 @@ test "call refuses bad options and files" with scenarios {
       "--lines tramline",
       "--lines singles --sync-tolerance -1ms",
       "--lines singles --contact-radius 101",
+      "--lines singles --clock-offset 1.5",
+      "--lines singles --clock-offset soon",
+      "--lines singles --clock-offset -1152921504606.8s",
     ] {
       expect run_call(options) is CommandResult { exit_code: 2, stdout: "", .. }
     }
@@ -344,5 +347,26 @@ test "call refuses bad options and files" with scenarios {
     write_file("b.csv", "time,x,y\n1,2\n")
     expect run_call("--lines singles")
       == refusal(2, "b.csv: a row has a different number of cells than the header, on line 2")
+  })
+}
+
+fn later(track: Track, by: Duration) -> Track {
+  track.map(frame => Frame { ..frame, time: frame.time + by })
+}
+
+test "a call with a clock offset is that of a track that was rewritten by hand" with scenarios {
+  with_tool(() => {
+    shot = Shot(4.33, -11.8, vec3(4.0, -22.0, -6.0))
+    var rng = random.new(1)
+    (a, b) = shots.film(t => shot.at(t), edit rng)
+    write_cameras_and_tracks(a, b)
+    by_hand = run_call("--lines singles")
+    expect by_hand.exit_code == 0 and run_call("--lines singles --clock-offset 0s") == by_hand
+
+    offset = each(1us, 1.234s, -250ms, 1799330000.317s)
+    write_cameras_and_tracks(a, later(b, offset))
+    expect run_call("--lines singles --clock-offset {offset}") == by_hand
+    expect run_call("--lines singles --clock-offset {offset} --sync-tolerance 1ms").exit_code == 0
+    expect run_call("--lines singles --clock-offset {offset} --sync-tolerance 999us").exit_code == 1
   })
 }

@@ -1,10 +1,28 @@
 // Matches up the frames that the two cameras took at about the same time.
 import vectors { Vec2 }
 
-// Where one camera saw the ball's centre. The time counts from a zero that both cameras share.
+// Where one camera saw the ball's centre. The time is by that camera's clock until it's corrected.
 pub data Frame { time: Duration, pixel: Vec2<F64> }
 
 pub type Track = List<Frame> where every i in 1..it.size { it[i - 1].time < it[i].time }
+
+// Takes `offset` off each frame's time. Returns none if that leaves the range of a Duration.
+pub fn corrected(track: Track, offset: Duration) -> Track? {
+  claim if result is some(moved) { is_corrected(moved, track, offset) }
+
+  if track.any(frame => (frame.time - offset).micros() != frame.time.micros() - offset.micros()) {
+    return none
+  }
+
+  track.map(frame => Frame { ..frame, time: frame.time - offset })
+}
+
+pub spec fn is_corrected(moved: [Frame], track: [Frame], offset: Duration) -> Bool {
+  moved.size == track.size and every i in 0..track.size {
+    moved[i].time.micros() == track[i].time.micros() - offset.micros()
+      and identical(moved[i].pixel, track[i].pixel)
+  }
+}
 
 pub data Period { start: Duration, end: Duration }
 

@@ -46,3 +46,9 @@ test "frames that are each other's only nearest are paired if they're in sync" (
     expect track(first).has(pair.first) and track(second).has(pair.second)
   }
 }
+
+test "a correction moves the times alone, and refuses to leave their range" {
+  expect corrected(track([5, 9]), 7us)
+    == [Frame { time: -2us, pixel: vec2(5.0, 0.0) }, Frame { time: 2us, pixel: vec2(9.0, 0.0) }]
+  expect corrected(track([5, 9]), (8 - (1 << 60)) * 1us) is none
+}
