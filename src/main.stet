@@ -193,9 +193,10 @@ fn call(a: Source, b: Source, options: CallOptions) {
 
   pairs = pairing.pair_frames(track_a, track_b, options.sync_tolerance)
   if pairs.is_empty() {
+    nearest = pairing.nearest_gap(track_a, track_b)
     fail Stop {
       exit_code: no_result,
-      message: "no two frames are within the sync tolerance of {options.sync_tolerance}",
+      message: report.pairing_problem(options.sync_tolerance, nearest),
     }
   }
 

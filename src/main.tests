@@ -244,13 +244,35 @@ test "the clock error is 2 ms unless it's given" with scenarios {
   })
 }
 
+fn unpaired(tolerance: Str, nearest: Str) -> CommandResult {
+  refusal(
+    1,
+    "no two frames are within the sync tolerance of {tolerance}; the nearest are {nearest} ms apart. "
+      + "Clocks that differ need --clock-offset auto, and slow cameras a larger --sync-tolerance",
+  )
+}
+
 test "frames that are out of sync get no call, whatever the clock error" with scenarios {
   with_tool(() => {
     write_drive(1.0, -11.0)
     option = each("", locked, "--clock-error 5ms")
     expect run_call("--lines singles --sync-tolerance 1ms {option}").exit_code == 0
-    expect run_call("--lines singles --sync-tolerance 999us {option}")
-      == refusal(1, "no two frames are within the sync tolerance of 0.999ms")
+    expect run_call("--lines singles --sync-tolerance 999us {option}") == unpaired("0.999ms", "1.0")
+  })
+}
+
+test "the nearest two frames' gap is rounded up, and isn't given for an empty track"
+    with scenarios {
+  with_tool(() => {
+    write_drive(1.0, -11.0)
+    expect run_call("--lines singles --sync-tolerance 2ms --clock-offset -2ms")
+      == unpaired("2ms", "3.0")
+    expect run_call("--lines singles --sync-tolerance 2ms --clock-offset 4.001ms")
+      == unpaired("2ms", "3.1")
+
+    write_file(each("a.csv", "b.csv"), "time,x,y\n0.1,,\n")
+    expect run_call("--lines singles")
+      == refusal(1, "no two frames are within the sync tolerance of 5ms")
   })
 }
 

@@ -96,6 +96,18 @@ pub fn pair_frames(first: Track, second: Track, tolerance: Duration) -> List<Pai
   pairs
 }
 
+// Returns the microseconds between the two tracks' nearest frames, or none if either has no frames.
+pub fn nearest_gap(first: Track, second: Track) -> Int? {
+  first
+    .filter_map(frame => {
+      next = second.partition_point(other => other.time < frame.time)
+      (second[..next].last_items(1) + second[next..].first_items(1))
+        .map(other => gap(frame, other))
+        .min()
+    })
+    .min()
+}
+
 spec fn is_before(a: Pair, b: Pair) -> Bool {
   a.first.time < b.first.time and a.second.time < b.second.time
 }

@@ -52,3 +52,10 @@ test "a correction moves the times alone, and refuses to leave their range" {
     == [Frame { time: -2us, pixel: vec2(5.0, 0.0) }, Frame { time: 2us, pixel: vec2(9.0, 0.0) }]
   expect corrected(track([5, 9]), (8 - (1 << 60)) * 1us) is none
 }
+
+test "the nearest gap is the least of all the gaps" (xs: List<u8>, ys: List<u8>) {
+  (first, second) =
+    (Set.of(xs.map(x => Int(x))).keys().sorted(), Set.of(ys.map(y => Int(y))).keys().sorted())
+  expect nearest_gap(track(first), track(second))
+    == first.flat_map(a => second.map(b => (a - b).abs())).min()
+}

@@ -49,6 +49,15 @@ pub fn lines_problem(problem: court.Problem) -> Text {
   }
 }
 
+// `nearest` is the microseconds between the nearest two frames, if both tracks have any.
+pub fn pairing_problem(tolerance: Duration, nearest: Int?) -> Text {
+  problem = "no two frames are within the sync tolerance of {tolerance}"
+  micros = nearest else return problem
+  tenths = micros.ceil_div(100)
+  "{problem}; the nearest are {tenths / 10}.{tenths % 10} ms apart. "
+    + "Clocks that differ need --clock-offset auto, and slow cameras a larger --sync-tolerance"
+}
+
 pub fn pairing_summary(pairs: Int, frames_a: Int, frames_b: Int) -> Text {
   "Paired {pairs} of camera A's {frames_a} frames and camera B's {frames_b}.\n"
 }
