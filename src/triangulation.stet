@@ -24,8 +24,8 @@ fn with_error(value: F64, source: Int, deviation: F64) -> Uncertain {
 }
 
 pub type Rig {
-  first: Camera<Uncertain>,
-  second: Camera<Uncertain>,
+  pub readonly first: Camera<Uncertain>,
+  pub readonly second: Camera<Uncertain>,
   pixel_error: PixelError,
   pub readonly clock_error: Duration,
 }
@@ -107,7 +107,7 @@ pub fn Rig.triangulate(self, pair: Pair, velocity: Vec3<F64>) -> Fix? {
   }
 }
 
-fn Rig.uncertain_pixel(self, pixel: Vec2<F64>, source: Int) -> Vec2<Uncertain> {
+pub fn Rig.uncertain_pixel(self, pixel: Vec2<F64>, source: Int) -> Vec2<Uncertain> {
   vec2(with_error(pixel.x, source, @pixel_error), with_error(pixel.y, source + 1, @pixel_error))
 }
 
