@@ -4,6 +4,7 @@ import vectors { Vec3, vec3 }
 import server/scenarios { CommandResult, read_file, run_command, write_file }
 import ./camera { Camera }
 import ./pairing { Frame, Track }
+import ./points { later }
 import ./scene
 import ./shots { Shot }
 
@@ -370,10 +371,6 @@ test "call refuses bad options and files" with scenarios {
     expect run_call("--lines singles")
       == refusal(2, "b.csv: a row has a different number of cells than the header, on line 2")
   })
-}
-
-fn later(track: Track, by: Duration) -> Track {
-  track.map(frame => Frame { ..frame, time: frame.time + by })
 }
 
 test "a call with a clock offset is that of a track that was rewritten by hand" with scenarios {
