@@ -18,8 +18,11 @@ const shortest_arc = 50ms
 const longest_arc = 350ms
 const longest_gap = 130ms
 
-const jerk_deviation = 50_000.0  // In pixels and seconds.
-const least_travel = 10.0        // In pixel errors.
+// In pixels and seconds. With much more, the cubic through a slow camera's frames could hide a
+// bounce.
+const jerk_deviation = 20_000.0
+
+const least_travel = 10.0  // In pixel errors.
 
 // A good frame adds more than this to an arc's cost once in 3,000 times.
 const most_added_cost = 16.0
