@@ -10,6 +10,8 @@ import ./formats
 import ./pairing
 import ./placement
 import ./report
+import ./sweep { View }
+import ./sync { Offset }
 import ./triangulation { Rig }
 import ./verdict { Radius }
 
@@ -19,6 +21,8 @@ type Command =
   | calibrate(marks: cli.File, CalibrateOptions)  // work out a camera from the court's marks
   // tell from fresh marks whether a camera has moved
   | check(camera: cli.File, marks: cli.File, CheckOptions)
+  // find how far camera B's clock is ahead of camera A's
+  | sync(camera_a: cli.File, track_a: cli.File, camera_b: cli.File, track_b: cli.File, SyncOptions)
   // call each bounce in the two cameras' tracks
   | call(camera_a: cli.File, track_a: cli.File, camera_b: cli.File, track_b: cli.File, CallOptions)
 
@@ -31,6 +35,10 @@ data CalibrateOptions {
 
 data CheckOptions {
   pixel_error: PixelError = 1.0,  // the standard deviation of a mark's x or y
+}
+
+data SyncOptions {
+  pixel_error: PixelError = 1.0,  // the standard deviation of the ball's x or y
 }
 
 data CallOptions {
@@ -144,6 +152,24 @@ fn check(camera_file: cli.File, marks_file: cli.File, options: CheckOptions) {
 
 data Source { camera: cli.File, track: cli.File }
 
+fn Source.load(self) -> View {
+  camera = load(@camera, formats.read_camera)
+  View { camera, track: load(@track, text => formats.read_track(text, camera.picture)) }
+}
+
+fn print_offset(a: View, b: View, pixel_error: PixelError) -> Offset {
+  found = sync.find(a, b, pixel_error) catch problem {
+    fail Stop { exit_code: no_result, message: report.sync_problem(problem) }
+  }
+
+  write_result(none, report.describe_offset(found))
+  found
+}
+
+fn synchronize(a: Source, b: Source, options: SyncOptions) {
+  _ = print_offset(a.load(), b.load(), options.pixel_error)
+}
+
 fn CallOptions.radius(self) -> Radius {
   (@contact_radius * 1000.0).round().to_int() else panic("it's in range")
 }
@@ -182,11 +208,9 @@ fn call(a: Source, b: Source, options: CallOptions) {
     fail Stop { exit_code: bad_input, message: report.lines_problem(problem) }
   }
 
-  camera_a = load(a.camera, formats.read_camera)
-  track_a = load(a.track, text => formats.read_track(text, camera_a.picture))
-  camera_b = load(b.camera, formats.read_camera)
-  recorded_b = load(b.track, text => formats.read_track(text, camera_b.picture))
-  track_b = pairing.corrected(recorded_b, options.clock_offset.given) else fail Stop {
+  (view_a, view_b) = (a.load(), b.load())
+  track_a = view_a.track
+  track_b = pairing.corrected(view_b.track, options.clock_offset.given) else fail Stop {
     exit_code: bad_input,
     message: "the clock offset puts camera B's times out of range",
   }
@@ -200,7 +224,7 @@ fn call(a: Source, b: Source, options: CallOptions) {
     }
   }
 
-  rig = Rig(camera_a, camera_b, options.pixel_error, options.clock_error)
+  rig = Rig(view_a.camera, view_b.camera, options.pixel_error, options.clock_error)
   filmed = pairing.period_filmed(track_a, track_b) else panic("there's a pair")
   events = bounce.find_bounces(rig, pairs, filmed)
   summary = report.pairing_summary(pairs.size, track_a.size, track_b.size)
@@ -224,6 +248,11 @@ fn run(command: Command) {
     :marks => write_result(none, formats.blank_marks())
     :calibrate(marks_file, options) => calibrate(marks_file, options)
     :check(camera_file, marks_file, options) => check(camera_file, marks_file, options)
+    :sync(camera_a, track_a, camera_b, track_b, options) => synchronize(
+      Source { camera: camera_a, track: track_a },
+      Source { camera: camera_b, track: track_b },
+      options,
+    )
     :call(camera_a, track_a, camera_b, track_b, options) => call(
       Source { camera: camera_a, track: track_a },
       Source { camera: camera_b, track: track_b },

@@ -389,3 +389,44 @@ test "a call with a clock offset is that of a track that was rewritten by hand" 
     expect run_call("--lines singles --clock-offset {offset} --sync-tolerance 999us").exit_code == 1
   })
 }
+
+fn write_point(offset: Duration, seed_b: u64 = 1) {
+  write_cameras_and_tracks(
+    points.film(scene.left, 1, 0s, 2600ms),
+    later(points.film(scene.right, seed_b, 2ms, 2600ms), offset),
+  )
+}
+
+fn run_sync(options: Str = "--pixel-error 0.5") -> CommandResult {
+  run_command("sync a.json a.csv b.json b.csv {options}")
+}
+
+fn offset_line(offset: Str) -> Text {
+  "Camera B's clock is {offset} camera A's, give or take 1 ms.\n"
+}
+
+test "sync prints the offset" with scenarios {
+  with_tool(() => {
+    (offset, words) = each(
+      (1.034s, "1.034 s ahead of"),
+      (-1799330000.317s, "1799330000.317 s behind"),
+      (-200us, "0.000 s ahead of"),
+    )
+    write_point(offset)
+    expect run_sync() == CommandResult { stdout: offset_line(words) }
+  })
+}
+
+test "sync says why there's no offset, and refuses bad options and files" with scenarios {
+  with_tool(() => {
+    write_point(1s, seed_b: 2)
+    expect run_sync() == refusal(
+      1,
+      "no clock offset: none clearly fits; check that both tracks show the same bounce or point, "
+        + "and that neither camera has moved",
+    )
+    expect run_sync("--pixel-error 0") is CommandResult { exit_code: 2, stdout: "", .. }
+    write_file("b.csv", "time,x,y\n1,1921,5\n")
+    expect run_sync() == refusal(2, "b.csv: line 2: the pixel is outside the 1920 x 1080 picture")
+  })
+}

@@ -6,6 +6,7 @@ import ./court { Lines }
 import ./ellipse { Axes }
 import ./margin { Margin }
 import ./placement { Placement }
+import ./sync { Offset }
 import ./verdict { Radius, Verdict, is_in }
 
 pub fn calibration_summary(found: Calibrated) -> Text {
@@ -46,6 +47,22 @@ pub fn lines_problem(problem: court.Problem) -> Text {
     :unknown_name => "--lines takes these names: {court.names()}"
     :two_areas => "--lines takes only one area, since the ball has to be inside all that it names"
     :no_room(a, b) => "--lines leaves no room between {a.label} and {b.label}"
+  }
+}
+
+pub fn describe_offset(found: Offset) -> Text {
+  size = found.ahead_ms.abs()
+  "Camera B's clock is {size / 1000}.{(size % 1000).zero_pad(3)} s "
+    + "{if found.ahead_ms < 0 { "behind" } else { "ahead of" }} camera A's, "
+    + "give or take {found.give_or_take_ms} ms.\n"
+}
+
+pub fn sync_problem(problem: sync.Problem) -> Text {
+  "no clock offset: " + match problem {
+    :scattered => "the frames scatter by far more than --pixel-error"
+    :no_fit => "none clearly fits; check that both tracks show the same bounce or point, and that neither camera has moved"
+    :ambiguous(one, other) => "{seconds(one)} and {seconds(other)} fit about equally well; a track may show the same shot twice"
+    :vague => "the tracks don't show enough of the ball's flight to give it to {sync.vaguest_ms} ms"
   }
 }
 

@@ -1,0 +1,69 @@
+// Finds how far camera B's clock is ahead of camera A's, from the ball's flight. It never guesses.
+import ./alignment { Alignment }
+import ./calibration { PixelError, max_scatter }
+import ./search
+import ./sweep { Sweep, View }
+
+pub const vaguest_ms = 10
+
+// Both are in whole milliseconds, as they're printed.
+pub type Offset { pub readonly ahead_ms: Int, pub readonly give_or_take_ms: Int }
+  claim 1 <= @give_or_take_ms <= 10
+
+pub type Problem = scattered | no_fit | ambiguous(Duration, Duration) | vague
+
+// In pixel errors. The right offset leaves about 0.5, since the frames have been smoothed.
+const most_misfit = 1.5
+
+// How much evidence an offset needs, beyond what's used up by all the ways to line two tracks up.
+const least_evidence = 7.0
+
+pub fn find(a: View, b: View, pixel_error: PixelError) -> Offset {
+  (first, second) = sweep.sweeps(a, b, pixel_error)
+  for each in [first, second] {
+    if each.noise > max_scatter * pixel_error { fail Problem.scattered }
+    if not each.swings.any(swing => swing.any(search.is_moving)) { fail Problem.vague }
+  }
+
+  candidates = close_alignments(first, second)
+  best = candidates
+      .filter(each => is_undisputed(each) and is_convincing(each, first, second))
+      .max_by(each => each.length())
+    else fail Problem.no_fit
+  found = rounded(best.offset, best.deviation()) else fail Problem.vague
+  for other in candidates {
+    if is_rival(other, best) and (is_undisputed(other) or is_convincing(other, first, second)) {
+      fail Problem.ambiguous(best.offset, other.offset)
+    }
+  }
+
+  found
+}
+
+fn close_alignments(a: Sweep, b: Sweep) -> List<Alignment> {
+  search.leads(a, b)
+    .filter_map(lead => alignment.refine(a, b, lead.offset))
+    .filter(each => each.misfit() <= most_misfit)
+}
+
+// A tracker may follow something else for a while, but not for more than a third of the time.
+fn is_undisputed(candidate: Alignment) -> Bool { candidate.disputed * 2 <= candidate.length() }
+
+fn is_convincing(candidate: Alignment, a: Sweep, b: Sweep) -> Bool {
+  candidate.evidence() >= least_evidence + F64(a.swings.size * b.swings.size).ln()
+}
+
+fn is_rival(other: Alignment, best: Alignment) -> Bool {
+  apart = (other.offset - best.offset).abs()
+  apart > search.reach
+    and apart.float_seconds() > 3.0 * best.deviation()
+    and other.length() * 2 >= best.length()
+}
+
+// `deviation` is in seconds. Returns none if the offset is too vague.
+fn rounded(offset: Duration, deviation: F64) -> Offset? {
+  // Rounding to a whole number adds a variance of a twelfth.
+  give_or_take_ms =
+    try ((1000.0 * deviation).powi(2) + 1.0 / 12.0).sqrt().ceil().to_int(1, vaguest_ms)
+  Offset { ahead_ms: (offset.micros() + 500).floor_div(1000), give_or_take_ms }
+}
