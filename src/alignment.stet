@@ -18,6 +18,10 @@ const shortest_stretch = 30ms
 // In standard deviations, as a root mean square.
 const furthest_agreeing = 3.0
 
+// In metres. A clock that's off can put a real ball a little way under the ground.
+const deepest = -0.2
+const least_turn = 0.1
+
 // One of A's frames. `residual` is its angle less B's, and `slopes` is how each unknown bears on
 // that.
 data Sample { a: Bearing, b: Bearing, weight: F64 }
@@ -25,6 +29,8 @@ data Sample { a: Bearing, b: Bearing, weight: F64 }
 fn Sample.residual(self) -> F64 { @a.angle - @b.angle }
 
 fn Sample.rate(self) -> F64 { (@a.rate + @b.rate) / 2.0 }
+
+fn Sample.height(self) -> F64? { sweep.height_at(@a.ray, @b.ray) }
 
 fn Sample.slopes(self) -> [F64; unknowns] {
   var slopes = [@rate(); unknowns]
@@ -40,6 +46,7 @@ fn Stretch.length(self) -> Duration { @samples[@samples.size - 1].a.time - @star
 
 // Whether both cameras may be following the same ball, if the offset is right to within `reach`.
 fn Stretch.agrees(self) -> Bool {
+  if not @samples.all(each => each.height() is some(metres) and metres >= deepest) { return false }
   pull = @samples.sum(each => each.weight * each.rate() * each.residual())
   limit = reach.float_seconds()
   delay = (pull / @samples.sum(each => each.weight * each.rate().powi(2))).clamp(-limit, limit)
@@ -74,6 +81,10 @@ fn stretches(a: Sweep, b: Sweep, offset: Duration) -> List<Stretch> {
 
 // `cost` is the sum of the squared misfits, in standard deviations.
 data Fit { solution: List<F64>, curvature: Cholesky, cost: F64 }
+
+fn Fit.misfit(self, sample: Sample) -> F64 {
+  sample.residual() - math.dot(sample.slopes(), @solution)
+}
 
 fn fit(agreed: [Stretch]) -> Fit? {
   var curvature = matrix.zeros(unknowns), pull = [0.0; unknowns], squares = 0.0
@@ -133,14 +144,19 @@ fn Alignment.total(self, term: fn(Sample) -> F64) -> F64 {
 }
 
 // The smoothing leaves each stretch about 3 ways to miss, however many frames it has.
-fn Alignment.freedom(self) -> F64 { F64(@agreed.sum(stretch => min(stretch.samples.size, 3))) }
+fn freedom(agreed: [Stretch]) -> F64 { F64(agreed.sum(stretch => min(stretch.samples.size, 3))) }
 
 // How many times the expected variance the angles miss by. It's never below 1.
-fn Alignment.excess(self) -> F64 { max(@fit.cost / @freedom(), 1.0) }
+fn Alignment.excess(self) -> F64 { max(@fit.cost / freedom(@agreed), 1.0) }
 
-// How far apart the two cameras' angles are, as a root mean square, in their pixels' errors.
+// How far apart the two cameras' angles are, in their pixels' errors. It's the median, since a slow
+// camera's arcs bend to some strays.
 pub fn Alignment.misfit(self) -> F64 {
-  (@fit.cost / @total(each => each.weight * (each.a.variance + each.b.variance))).sqrt()
+  misfits = @agreed.flat_map(stretch => stretch.samples.map(each => {
+    @fit.misfit(each).abs() / (each.a.variance + each.b.variance).sqrt()
+  }))
+
+  misfits.sorted_by(it => it)[misfits.size / 2]
 }
 
 // The offset's standard deviation, in seconds.
@@ -151,20 +167,38 @@ pub fn Alignment.deviation(self) -> F64 {
   if information > 0.0 { (@excess() / information).sqrt() } else { F64.infinity() }
 }
 
+// Whether the ball is seen to come down and go up again. Without that, any two flights look alike.
+pub fn Alignment.has_turn(self) -> Bool {
+  var highest = -F64.infinity(), valley = F64.infinity()
+  for height in @agreed.flat_map(stretch => stretch.samples.filter_map(each => each.height())) {
+    if height >= valley + least_turn { return true }
+    if height <= highest - least_turn { valley = min(valley, height) }
+    highest = max(highest, height)
+  }
+
+  false
+}
+
 // About the logarithm of the odds against an unrelated ball's agreeing this well at some offset.
 //
-// Any two short flights look alike. So this counts each feature that the angles share, by how far
-// it stands above the errors: their slope, their bend, the change in that, and any turns.
+// This counts each feature that the angles share in each second, by how far it stands above the
+// errors: their slope, their bend, the change in that, and any turns. A loose fit counts against
+// it.
 pub fn Alignment.evidence(self) -> F64 {
-  origin = @agreed[0].start()
-  points = @agreed.flat_map(stretch => stretch.samples.map(each => Point {
-    seconds: (each.a.time - origin).float_seconds(),
-    value: each.a.angle,
-    weight: each.weight,
-  }))
+  excess = @excess()
+  var total = -1.5 * excess.ln()
+  for second in @agreed.chunks_by(stretch => (stretch.start() - @agreed[0].start()) / 1s) {
+    angles = second.flat_map(stretch => stretch.samples.map(each => Point {
+      seconds: (each.a.time - second[0].start()).float_seconds(),
+      value: each.a.angle,
+      weight: each.weight,
+    }))
 
-  errors = 3.0 * @freedom() * @excess()
-  [0, 1, 2, 3]
-    .filter_map(degree => curve.fit(points, degree))
-    .sum(smooth => max(smooth.cost / errors, 1.0).ln() / 2.0)
+    errors = 3.0 * freedom(second) * excess
+    total += [0, 1, 2, 3]
+      .filter_map(degree => curve.fit(angles, degree))
+      .sum(smooth => max(smooth.cost / errors, 1.0).ln() / 2.0)
+  }
+
+  total
 }

@@ -1,3 +1,5 @@
+import random
+import vectors { vec3 }
 import ./pairing { Track }
 import ./points { film, later }
 import ./scene { left, right }
@@ -15,8 +17,8 @@ test "a rough offset becomes an exact one, at any frame rates" {
   expect error.abs() < 3.0 * found.deviation() < 0.0015
   expect found.length() > 2.5s and found.misfit() < 1.0
 
-  // At 25 frames a second, an arc can cut the corner of a soft bounce.
-  expect found.disputed <= if rate_b == 25 { 160ms } else { 0s }
+  // A short arc can cut the corner of a soft bounce.
+  expect found.disputed * 10 < found.length()
 }
 
 test "a stretch in which a camera follows another ball is disputed, and left out" {
@@ -30,4 +32,13 @@ test "a point is better evidence than a bounce, and that's better than a short f
     ((start, end)) => aligned(film(left, 1, start, end), film(right, 1, start, end), 0s).evidence()
   ) else panic("there are 3")
   expect point > bounce + 3.0 and bounce > flight + 3.0
+}
+
+test "a ball that would be under the ground is disputed, though the angles agree" {
+  // Moving the ball along the cameras' line leaves its angle as it was.
+  along = vec3(right[0] - left[0], right[1] - left[1], right[2] - left[2])
+  var rng = random.new(1)
+  times = scene.frame_times(120, 60)
+  b = scene.film(right, times, 0.5, edit rng, t => points.ball_at(1, t) + along * 0.1)
+  expect aligned(film(left, 1, 0s, 2s), b, 0s).disputed > 300ms
 }

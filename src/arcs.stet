@@ -12,8 +12,9 @@ pub data Step { time: Duration, pixel: Vec2<F64>, velocity: Vec2<F64> }
 // `noise` is the stated pixel error, or the one that the frames show if that's larger.
 pub data Arcs { steps: List<List<Step>>, noise: F64 }
 
-// A cubic takes 4 frames, and a fifth checks it.
-const fewest_frames = 5
+// These can be checked, since a cubic through them has to have a likely jerk.
+const seed_frames = 4
+
 const shortest_arc = 50ms
 const longest_arc = 350ms
 const longest_gap = 130ms
@@ -28,16 +29,18 @@ const least_travel = 10.0  // In pixel errors.
 const most_added_cost = 16.0
 
 pub fn find(track: Track, pixel_error: PixelError) -> Arcs {
-  // A first look allows for all the scatter that's tolerated, to learn how much there is.
-  misfits =
-    split(track, max_scatter * pixel_error).flat_map(arc => arc.misfits()).sorted_by(it => it)
-  noise = if misfits.is_empty() {
-    pixel_error
-  } else {
-    max(pixel_error, misfits[misfits.size / 2] / 0.6745)  // That's the median of a normal's size.
+  // The first look allows for all the scatter that's tolerated. Its arcs cut corners, which look
+  // like more noise, so each look after it is stricter.
+  var noise = max_scatter * pixel_error
+  for _ in 0..3 {
+    misfits = split(track, noise).flat_map(arc => arc.misfits()).sorted_by(it => it)
+    median = misfits.get(misfits.size / 2) else break
+    noise = max(pixel_error, median / 0.6745)  // That's the median of a standard normal's size.
+    if noise == pixel_error { break }
   }
 
-  Arcs { steps: split(track, noise).map(arc => arc.steps()), noise }
+  moving = split(track, noise).filter(arc => arc.travel() >= least_travel * noise)
+  Arcs { steps: moving.map(arc => arc.steps()), noise }
 }
 
 type Arc { frames: List<Frame>, x: Curve, y: Curve }
@@ -64,6 +67,12 @@ fn Arc.step(self, time: Duration) -> Step {
   Step { time, pixel: vec2(@x.value(t), @y.value(t)), velocity: vec2(@x.rate(t), @y.rate(t)) }
 }
 
+fn Arc.last_time(self) -> Duration { @frames[@frames.size - 1].time }
+
+fn Arc.travel(self) -> F64 {
+  (@step(@last_time()).pixel - @step(@frames[0].time).pixel).length()
+}
+
 fn Arc.steps(self) -> List<Step> { @frames.map(frame => @step(frame.time)) }
 
 // How far each x and y is from the arc, scaled up for what the fit has taken out of the noise.
@@ -78,13 +87,10 @@ fn Arc.misfits(self) -> List<F64> {
 fn split(track: [Frame], noise: F64) -> List<Arc> {
   var arcs = List<Arc>(), next = 0
   while next < track.size {
-    if grow(track[next..], noise) is some(arc) {
-      (first, last) = (arc.frames[0], arc.frames[arc.frames.size - 1])
-      next = track.partition_point(frame => frame.time <= last.time)
-      travel = (arc.step(last.time).pixel - arc.step(first.time).pixel).length()
-      if last.time - first.time >= shortest_arc and travel >= least_travel * noise {
-        arcs.push(arc)
-      }
+    if first_arc(track[next..], noise) is some(arc) {
+      last = arc.last_time()
+      next = track.partition_point(frame => frame.time <= last)
+      if last - arc.frames[0].time >= shortest_arc { arcs.push(arc) }
     } else {
       next += 1
     }
@@ -93,18 +99,27 @@ fn split(track: [Frame], noise: F64) -> List<Arc> {
   arcs
 }
 
-// Returns the arc that starts with the first frames, if they're smooth. It passes over strays, and
-// stops at the third in a row.
-fn grow(frames: [Frame], noise: F64) -> Arc? {
-  seed = frames.first_items(fewest_frames)
-  if seed.size < fewest_frames
-      or not (every i in 1..seed.size { is_in_reach(seed[..i], seed[i]) }) {
+// Returns the arc that starts with the first frame. One of the next few may be a stray.
+fn first_arc(frames: [Frame], noise: F64) -> Arc? {
+  if frames.size <= seed_frames { return grow(frames, [], noise) }
+  if grow(frames[..seed_frames], frames[seed_frames..], noise) is some(arc) { return arc }
+  (start, rest) = (frames[..seed_frames + 1], frames[seed_frames + 1..])
+  List
+    .filled_by(seed_frames - 1, i => i + 1)
+    .filter_map(stray => grow(start[..stray] + start[stray + 1..], rest, noise))
+    .first_where(arc => arc.frames.size > seed_frames)
+}
+
+// Returns none unless the seed is smooth. It passes over later strays, and stops at the third in a
+// row.
+fn grow(seed: [Frame], rest: [Frame], noise: F64) -> Arc? {
+  if seed.size < seed_frames or not (every i in 1..seed.size { is_in_reach(seed[..i], seed[i]) }) {
     return none
   }
 
   var arc = try Arc.of(copy seed, noise), strays = 0
   if not (arc.cost() <= most_added_cost) { return none }
-  for frame in frames[seed.size..] {
+  for frame in rest {
     if strays == 3 or not is_in_reach(arc.frames, frame) { break }
     longer = try Arc.of((copy arc.frames) + [frame], noise)
     if longer.cost() - arc.cost() <= most_added_cost {

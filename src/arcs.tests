@@ -41,10 +41,20 @@ test "strays are left out, and a long gap ends an arc" {
 
 test "a still ball, pure noise and a few frames have no arcs" {
   expect sizes(track_of(_ => vec2(500.0, 500.0), noise: each(0.0, 0.5, 100.0))) == []
-  expect sizes(track_of(bouncing).first_items(each(0, 1, 4))) == []
+  expect sizes(track_of(bouncing).first_items(each(0, 1, 3))) == []
 }
 
 test "the noise is what the frames show, unless that's less than was stated" {
   expect find(track_of(bouncing, 240), 1.0).noise == 1.0
   expect (find(track_of(bouncing, 240, 1.2), 0.5).noise - 1.2).abs() < 0.15
+}
+
+test "a slow camera's arc may have a stray among its first frames" {
+  var track = track_of(bouncing, 25)
+  track[each(1..4)].pixel.y += 30.0
+  expect sizes(track) == [7, 7]
+}
+
+test "a distant ball, which moves only a few pixels, has its arcs" {
+  expect sizes(track_of(t => vec2(500.0 + 30.0 * t, 300.0))).sum() == 36
 }

@@ -59,7 +59,6 @@ pub fn describe_offset(found: Offset) -> Text {
 
 pub fn sync_problem(problem: sync.Problem) -> Text {
   "no clock offset: " + match problem {
-    :scattered => "the frames scatter by far more than --pixel-error"
     :no_fit => "none clearly fits; check that both tracks show the same bounce or point, and that neither camera has moved"
     :ambiguous(one, other) => "{seconds(one)} and {seconds(other)} fit about equally well; a track may show the same shot twice"
     :vague => "the tracks don't show enough of the ball's flight to give it to {sync.vaguest_ms} ms"

@@ -4,7 +4,7 @@
 // camera can measure the plane's angle by itself. So both tracks give the same curve, each by its
 // own clock, and no frames have to be paired to compare them.
 import math { pi }
-import vectors { Vec3, vec2 }
+import vectors { Vec3, vec2, vec3 }
 import ./arcs { Step }
 import ./calibration { Calibration, PixelError }
 import ./camera { Camera }
@@ -13,9 +13,13 @@ import ./triangulation { Rig, Uncertain, clock_source, pixel_sources, pixel_vari
 
 pub const calibration_sources = clock_source - pixel_sources
 
+// `toward` is a unit vector.
+pub data Ray { from: Vec3<F64>, toward: Vec3<F64> }
+
 // Angles are in radians, and times in seconds.
 pub data Bearing {
   time: Duration,
+  ray: Ray,
   angle: F64,
   rate: F64,
   variance: F64,                       // What the pixel error gives one frame's angle.
@@ -41,7 +45,8 @@ fn sweep(rig: Rig, camera: Camera<Uncertain>, view: View, pixel_error: PixelErro
   swings = found.steps.filter_map(steps => {
     var bearings = List<Bearing>()
     for step in steps {
-      angle = try angle_of(rig, try camera.direction(rig.uncertain_pixel(step.pixel, 0)))
+      toward = try camera.direction(rig.uncertain_pixel(step.pixel, 0))
+      angle = try angle_of(rig, toward)
 
       // The angle leaps where it wraps around, or the ball passes close to the cameras' line.
       if bearings.last() is some(last) and (angle.v - last.angle).abs() > pi / 4.0 { return none }
@@ -49,6 +54,7 @@ fn sweep(rig: Rig, camera: Camera<Uncertain>, view: View, pixel_error: PixelErro
       for i, edit shift in shifts { shift = angle.d[pixel_sources + i] }
       bearings.push(Bearing {
         time: step.time,
+        ray: Ray { from: value_of(camera.pose.at), toward: value_of(toward) },
         angle: angle.v,
         rate: vec2(angle.d[0], angle.d[1]).dot(step.velocity),
         variance: pixel_variance(angle) * found.noise * found.noise,
@@ -62,6 +68,8 @@ fn sweep(rig: Rig, camera: Camera<Uncertain>, view: View, pixel_error: PixelErro
 
   Sweep { swings, noise: found.noise }
 }
+
+fn value_of(vector: Vec3<Uncertain>) -> Vec3<F64> { vec3(vector.x.v, vector.y.v, vector.z.v) }
 
 // The angle is 0 toward the middle of the court. Returns none if the cameras are in one place.
 fn angle_of(rig: Rig, ray: Vec3<Uncertain>) -> Uncertain? {
@@ -97,6 +105,7 @@ pub fn bearing_at(swing: Swing, time: Duration) -> Bearing {
   Bearing {
     ..if part < 0.5 { before } else { after },
     time,
+    ray: Ray { ..before.ray, toward: before.ray.toward.mix(after.ray.toward, part) },
     angle: before.angle + (mean + bend * (1.0 - part)) * part * span,
     rate: before.rate + (after.rate - before.rate) * part,
   }
@@ -105,4 +114,16 @@ pub fn bearing_at(swing: Swing, time: Duration) -> Bearing {
 // The variance of the difference between two cameras' angles, from the pixels and the calibrations.
 pub fn difference_variance(a: Bearing, b: Bearing) -> F64 {
   a.variance + b.variance + math.sum_of_pairs(a.shifts, b.shifts, (x, y) => (x - y) * (x - y))
+}
+
+// A rough allowance for the error in a ray's direction, in radians.
+const ray_error = 0.003
+
+// Returns the highest that the ball can be where two rays cross, in metres. Returns none unless
+// they cross in front of the cameras.
+pub fn height_at(a: Ray, b: Ray) -> F64? {
+  normal = a.toward.cross(b.toward)
+  range = (b.from - a.from).cross(b.toward).dot(normal) / normal.length_squared()
+  if not (range > 0.0) { return none }
+  a.from.z + range * (a.toward.z + a.toward.z.abs() * ray_error / normal.length())
 }

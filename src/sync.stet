@@ -1,6 +1,6 @@
 // Finds how far camera B's clock is ahead of camera A's, from the ball's flight. It never guesses.
 import ./alignment { Alignment }
-import ./calibration { PixelError, max_scatter }
+import ./calibration { PixelError }
 import ./search
 import ./sweep { Sweep, View }
 
@@ -10,18 +10,17 @@ pub const vaguest_ms = 10
 pub type Offset { pub readonly ahead_ms: Int, pub readonly give_or_take_ms: Int }
   claim 1 <= @give_or_take_ms <= 10
 
-pub type Problem = scattered | no_fit | ambiguous(Duration, Duration) | vague
+pub type Problem = no_fit | ambiguous(Duration, Duration) | vague
 
-// In pixel errors. The right offset leaves about 0.5, since the frames have been smoothed.
-const most_misfit = 1.5
+// In pixel errors. The right offset leaves about 0.3, since the frames have been smoothed.
+const most_misfit = 1.2
 
 // How much evidence an offset needs, beyond what's used up by all the ways to line two tracks up.
-const least_evidence = 7.0
+const least_evidence = 4.5
 
 pub fn find(a: View, b: View, pixel_error: PixelError) -> Offset {
   (first, second) = sweep.sweeps(a, b, pixel_error)
   for each in [first, second] {
-    if each.noise > max_scatter * pixel_error { fail Problem.scattered }
     if not each.swings.any(swing => swing.any(search.is_moving)) { fail Problem.vague }
   }
 
@@ -50,7 +49,8 @@ fn close_alignments(a: Sweep, b: Sweep) -> List<Alignment> {
 fn is_undisputed(candidate: Alignment) -> Bool { candidate.disputed * 2 <= candidate.length() }
 
 fn is_convincing(candidate: Alignment, a: Sweep, b: Sweep) -> Bool {
-  candidate.evidence() >= least_evidence + F64(a.swings.size * b.swings.size).ln()
+  candidate.has_turn()
+    and candidate.evidence() >= least_evidence + F64(a.swings.size + b.swings.size).ln()
 }
 
 fn is_rival(other: Alignment, best: Alignment) -> Bool {

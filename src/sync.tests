@@ -44,12 +44,15 @@ test "a shot that's shown twice has no offset, unless the rest of the point sett
 test "a still ball or too few frames have no offset" {
   var rng = random.new(1)
   still = scene.film(left, scene.frame_times(240, 60), 0.5, edit rng, _ => vec3(1.0, -9.0, 0.03))
-  a = each(still, film(left, 1, 850ms, 920ms), [])
+  a = each(still, film(left, 1, 850ms, 900ms), [])
   expect offset_of(a, film(right, 1, 0s, 4s)) fails :vague
 }
 
-test "frames may be noisier than was stated, but not by more than three times" {
+test "frames may be noisier than was stated" {
   (a, b) = (film(left, 1, 0s, 4s), film(right, 1, 3ms, 4s))
-  expect offset_of(a, b, 0.2) == (0, 1)
-  expect offset_of(a, b, 0.12) fails :scattered
+  expect offset_of(a, b, each(0.2, 0.12)) == (0, 1)
+}
+
+test "a flight with no turn in it has no offset, since another could look the same" {
+  expect offset_of(film(left, 1, 100ms, 850ms), film(right, 1, 103ms, 850ms)) fails :no_fit
 }
