@@ -7,8 +7,13 @@ import ./matrix { Cholesky, Matrix }
 import ./search { reach }
 import ./sweep { Bearing, Sweep, Swing, calibration_sources }
 
-// The unknowns are the seconds to add to the offset, and then the calibrations' errors.
-const unknowns = 1 + calibration_sources
+// The unknowns are the seconds to add to the offset, the time that the shutters take to roll, and
+// the calibrations' errors. All but the first are in standard deviations.
+const unknowns = 2 + calibration_sources
+const roll_deviation = 0.01  // In seconds.
+
+// Shutters are taken not to roll unless that lowers the cost by this much.
+const plain_roll = 9.0
 
 const most_rounds = 8
 const settled_step = 20us
@@ -34,7 +39,8 @@ fn Sample.height(self) -> F64? { sweep.height_at(@a.ray, @b.ray) }
 
 fn Sample.slopes(self) -> [F64; unknowns] {
   var slopes = [@rate(); unknowns]
-  for i in 0..calibration_sources { slopes[1 + i] = @b.shifts[i] - @a.shifts[i] }
+  slopes[1] *= roll_deviation * (@b.row - @a.row)
+  for i in 0..calibration_sources { slopes[2 + i] = @b.shifts[i] - @a.shifts[i] }
   slopes
 }
 
@@ -86,9 +92,10 @@ fn Fit.misfit(self, sample: Sample) -> F64 {
   sample.residual() - math.dot(sample.slopes(), @solution)
 }
 
-fn fit(agreed: [Stretch]) -> Fit? {
+fn fit(agreed: [Stretch], may_roll: Bool) -> Fit? {
   var curvature = matrix.zeros(unknowns), pull = [0.0; unknowns], squares = 0.0
   for i in 1..unknowns { curvature[i][i] = 1.0 }
+  if not may_roll { curvature[1][1] = 1e12 }
   for stretch in agreed {
     for sample in stretch.samples {
       slopes = sample.slopes()
@@ -123,7 +130,9 @@ pub fn refine(a: Sweep, b: Sweep, guess: Duration) -> Alignment? {
       if stretch.agrees() { agreed.push(stretch) } else { disputed += stretch.length() }
     }
 
-    fitted = try fit(agreed)
+    (plain, rolling) = (try fit(agreed, false), try fit(agreed, true))
+    is_rolling = plain.cost - rolling.cost > plain_roll * excess(rolling, agreed)
+    fitted = if is_rolling { rolling } else { plain }
     step = try Duration.from_float_seconds(fitted.solution[0])
     offset += step
     if step.abs() <= settled_step or round == most_rounds {
@@ -147,7 +156,7 @@ fn Alignment.total(self, term: fn(Sample) -> F64) -> F64 {
 fn freedom(agreed: [Stretch]) -> F64 { F64(agreed.sum(stretch => min(stretch.samples.size, 3))) }
 
 // How many times the expected variance the angles miss by. It's never below 1.
-fn Alignment.excess(self) -> F64 { max(@fit.cost / freedom(@agreed), 1.0) }
+fn excess(fitted: Fit, agreed: [Stretch]) -> F64 { max(fitted.cost / freedom(agreed), 1.0) }
 
 // How far apart the two cameras' angles are, in their pixels' errors. It's the median, since a slow
 // camera's arcs bend to some strays.
@@ -164,7 +173,7 @@ pub fn Alignment.deviation(self) -> F64 {
   // Noise in the rates looks like motion, but says nothing about the time.
   noise = @total(each => each.weight * ((each.a.rate - each.b.rate) / 2.0).powi(2))
   information = 1.0 / @fit.curvature.inverse()[0][0] - noise
-  if information > 0.0 { (@excess() / information).sqrt() } else { F64.infinity() }
+  if information > 0.0 { (excess(@fit, @agreed) / information).sqrt() } else { F64.infinity() }
 }
 
 // Whether the ball is seen to come down and go up again. Without that, any two flights look alike.
@@ -185,8 +194,8 @@ pub fn Alignment.has_turn(self) -> Bool {
 // errors: their slope, their bend, the change in that, and any turns. A loose fit counts against
 // it.
 pub fn Alignment.evidence(self) -> F64 {
-  excess = @excess()
-  var total = -1.5 * excess.ln()
+  looseness = excess(@fit, @agreed)
+  var total = -1.5 * looseness.ln()
   for second in @agreed.chunks_by(stretch => (stretch.start() - @agreed[0].start()) / 1s) {
     angles = second.flat_map(stretch => stretch.samples.map(each => Point {
       seconds: (each.a.time - second[0].start()).float_seconds(),
@@ -194,7 +203,7 @@ pub fn Alignment.evidence(self) -> F64 {
       weight: each.weight,
     }))
 
-    errors = 3.0 * freedom(second) * excess
+    errors = 3.0 * freedom(second) * looseness
     total += [0, 1, 2, 3]
       .filter_map(degree => curve.fit(angles, degree))
       .sum(smooth => max(smooth.cost / errors, 1.0).ln() / 2.0)

@@ -42,3 +42,9 @@ test "a ball that would be under the ground is disputed, though the angles agree
   b = scene.film(right, times, 0.5, edit rng, t => points.ball_at(1, t) + along * 0.1)
   expect aligned(film(left, 1, 0s, 2s), b, 0s).disputed > 300ms
 }
+
+test "shutters that plainly roll don't skew the offset" {
+  a = points.rolled(film(left, 1, 0s, 6s, 120), 25ms)
+  found = aligned(a, points.rolled(film(right, 1, 3ms, 6s, 120), 25ms), 0s)
+  expect found.offset.abs() < 300us and found.misfit() < 0.5
+}

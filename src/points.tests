@@ -38,6 +38,14 @@ pub fn film(
   scene.film(camera, times, 0.5, edit rng, t => ball_at(seed, t))
 }
 
+// Makes the shutter roll. A frame's time is then that of its top row, which is before the ball's.
+pub fn rolled(track: Track, roll: Duration) -> Track {
+  track.map(frame => {
+    row = frame.pixel.y.round().to_int() else panic("it's in the picture")
+    Frame { ..frame, time: frame.time - roll * row / scene.picture.height }
+  })
+}
+
 pub fn retimed(track: Track, clock: fn(Duration) -> Duration) -> Track {
   track.map(frame => Frame { ..frame, time: clock(frame.time) })
 }
