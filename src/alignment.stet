@@ -1,6 +1,8 @@
 // Turns a rough offset into an exact one, by least squares, and measures how well it fits.
 //
 // The errors in the calibrations are fitted along with it, since they can pass for an offset.
+part drift
+
 import math
 import ./curve { Point }
 import ./matrix { Cholesky, Matrix }

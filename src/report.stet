@@ -61,6 +61,7 @@ pub fn sync_problem(problem: sync.Problem) -> Text {
   "no clock offset: " + match problem {
     :no_fit => "none clearly fits; check that both tracks show the same bounce or point, and that neither camera has moved"
     :ambiguous(one, other) => "{seconds(one)} and {seconds(other)} fit about equally well; a track may show the same shot twice"
+    :unsteady => "the clocks drift or jump; check the frame rates and that neither camera has moved, or try a shorter clip"
     :vague => "the tracks don't show enough of the ball's flight to give it to {sync.vaguest_ms} ms"
   }
 }

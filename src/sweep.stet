@@ -30,7 +30,7 @@ pub data Bearing {
 pub type Swing = List<Bearing> where it.size >= 2
 
 // There's a swing for each of the track's arcs, in order.
-pub data Sweep { swings: List<Swing>, noise: F64 }
+pub data Sweep { swings: List<Swing> }
 
 pub data View { camera: Calibration, track: Track }
 
@@ -66,7 +66,7 @@ fn sweep(rig: Rig, camera: Camera<Uncertain>, view: View, pixel_error: PixelErro
     Swing.of(bearings)
   })
 
-  Sweep { swings, noise: found.noise }
+  Sweep { swings }
 }
 
 fn value_of(vector: Vec3<Uncertain>) -> Vec3<F64> { vec3(vector.x.v, vector.y.v, vector.z.v) }

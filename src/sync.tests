@@ -56,3 +56,27 @@ test "frames may be noisier than was stated" {
 test "a flight with no turn in it has no offset, since another could look the same" {
   expect offset_of(film(left, 1, 100ms, 850ms), film(right, 1, 103ms, 850ms)) fails :no_fit
 }
+
+// Films a point of 12 s, with B's clock as it's given.
+fn offset_by(clock: fn(Duration) -> Duration) -> (Int, Int) {
+  offset_of(film(left, 1, 0s, 12s), points.retimed(film(right, 1, 3ms, 12s), clock))
+}
+
+test "clocks that plainly drift have no offset" {
+  (gained, per) = each((1, 1000), (-1, 1000), (1, 2500), (1, 100))
+  expect offset_by(time => time + time * gained / per) fails :unsteady
+}
+
+test "clocks that drift by under 3 ms have the offset from the middle" {
+  expect offset_by(time => time + time / 6000) == (1, 1)
+}
+
+test "a clock that jumps has no offset, whatever the jump's size and time" {
+  (jump, at) = (each(5ms, 17ms, 40ms, 100s), each(1500ms, 6s, 10s))
+  expect offset_by(time => if time < at { time } else { time + jump }) fails :unsteady
+}
+
+test "a tracker that follows another ball for a while isn't a jump" {
+  b = film(right, 1, 0s, 5s) + film(right, 2, 5s, 6s) + film(right, 1, 6s, 12s)
+  expect offset_of(film(left, 1, 0s, 12s), b) == (0, 1)
+}
