@@ -46,8 +46,8 @@ data CallOptions {
   lines: Text,
   sync_tolerance: Span = 5ms,     // the most that two paired frames' timestamps may differ by
   pixel_error: PixelError = 1.0,  // the standard deviation of the ball's x or y
-  // how far B's clock is ahead of A's, such as 1.234s or -250ms
-  clock_offset: ClockOffset = ClockOffset { given: 0s },
+  // how far B's clock is ahead of A's, such as 1.234s or -250ms, or auto to find that as sync does
+  clock_offset: ClockOffset = :given(0s),
   clock_error: Span = 2ms,  // the standard deviation of the offset between the cameras' clocks
   contact_radius: ContactRadius = 33.5,  // the radius of the ball's footprint, in millimetres
 }
@@ -55,17 +55,20 @@ data CallOptions {
 type Span = Duration where it >= 0s, "can't be negative"
 type ContactRadius = F64 where 0.0 <= it <= 100.0, "must be from 0 to 100"
 
-// An option that's a plain Duration can't be negative.
-data ClockOffset { given: Duration }
+type ClockOffset = auto | given(Duration)
 
 ClockOffset is Shown {
-  fn text(self) -> Text { "{@given}" }
+  fn text(self) -> Text {
+    if self is :given(offset) { "{offset}" } else { "auto" }
+  }
 }
 
 ClockOffset is FromText {
-  misfit = "must be a length of time, such as 1.234s or -250ms"
+  misfit = "must be auto, or a length of time such as 1.234s or -250ms"
 
-  fn read(text: Str) -> ClockOffset? { ClockOffset { given: try time.parse_duration(text) } }
+  fn read(text: Str) -> ClockOffset? {
+    if text == "auto" { :auto } else { :given(try time.parse_duration(text)) }
+  }
 }
 
 Command is cli.Cli
@@ -209,8 +212,16 @@ fn call(a: Source, b: Source, options: CallOptions) {
   }
 
   (view_a, view_b) = (a.load(), b.load())
+  (offset, clock_error) = match options.clock_offset {
+    :given(given) => (given, options.clock_error)
+    :auto => {
+      found = print_offset(view_a, view_b, options.pixel_error)
+      (found.ahead_ms * 1ms, max(found.give_or_take_ms * 1ms, options.clock_error))
+    }
+  }
+
   track_a = view_a.track
-  track_b = pairing.corrected(view_b.track, options.clock_offset.given) else fail Stop {
+  track_b = pairing.corrected(view_b.track, offset) else fail Stop {
     exit_code: bad_input,
     message: "the clock offset puts camera B's times out of range",
   }
@@ -224,7 +235,7 @@ fn call(a: Source, b: Source, options: CallOptions) {
     }
   }
 
-  rig = Rig(view_a.camera, view_b.camera, options.pixel_error, options.clock_error)
+  rig = Rig(view_a.camera, view_b.camera, options.pixel_error, clock_error)
   filmed = pairing.period_filmed(track_a, track_b) else panic("there's a pair")
   events = bounce.find_bounces(rig, pairs, filmed)
   summary = report.pairing_summary(pairs.size, track_a.size, track_b.size)
