@@ -1,0 +1,82 @@
+#!/bin/sh
+# Tries the built program, $PROGRAM, on tracks from the example's cameras that share no clock.
+set -eu
+example=$(dirname "$0")/../example
+clips=$(dirname "$0")/clips
+
+for side in left right; do
+  "$PROGRAM" calibrate "$example/$side-marks.csv" --width 1920 --height 1080 --pixel-error 0.5 -o $side.json 2> /dev/null
+done
+
+on_example() {
+  track=$1
+  shift
+  "$PROGRAM" call left.json "$example/left-track.csv" right.json "$example/$track.csv" "$@"
+}
+
+on_clip() {
+  command=$1 clip=$2
+  shift 2
+  "$PROGRAM" "$command" left.json "$clips/$clip-left.csv" right.json "$clips/$clip-right.csv" "$@"
+}
+
+# Checks that a command succeeds, and prints just what's on standard input.
+prints() {
+  "$@" > out
+  diff - out
+}
+
+# Checks that a command prints nothing, and exits with 1 and a message that has these words.
+refuses() {
+  words=$1 code=0
+  shift
+  "$@" > out 2> err || code=$?
+  if [ $code != 1 ] || [ -s out ] || ! grep -q -- "$words" err; then
+    echo "$*: expected exit code 1 and '$words', but got $code: $(cat out err)"
+    exit 1
+  fi
+}
+
+prints on_example right-track-own-clock --lines singles --pixel-error 0.5 --clock-offset -250ms <<'END'
+Paired 48 of camera A's 48 frames and camera B's 48.
+
+At 12.300 s: OUT by 63.0 mm
+  Line:     near-baseline, at its corner with right-singles
+  Bounce:   x = 4210.8 mm, y = -11896.2 mm, from 23 pairs of frames
+  Ellipse:  ±175.2 mm by ±14.1 mm, long axis at -75.8° (99% confidence)
+END
+
+refuses 'the nearest are 3.1 ms apart.*--clock-offset auto' \
+  on_example right-track --lines singles --sync-tolerance 2ms --clock-offset 4.25ms
+
+prints on_clip sync point <<'END'
+Camera B's clock is 1.234 s ahead of camera A's, give or take 1 ms.
+END
+
+prints on_clip sync wall-clock --pixel-error 0.5 <<'END'
+Camera B's clock is 1799330000.317 s behind camera A's, give or take 1 ms.
+END
+
+prints on_clip call fast-point --lines singles --pixel-error 0.5 --clock-offset auto --clock-error 0ms <<'END'
+Camera B's clock is 7.089 s ahead of camera A's, give or take 1 ms.
+Paired 413 of camera A's 413 frames and camera B's 414.
+
+At 0.501 s: IN by 1895.6 mm
+  Line:     right-singles
+  Bounce:   x = 2252.9 mm, y = -5814.5 mm, from 24 pairs of frames
+  Ellipse:  ±103.5 mm by ±15.9 mm, long axis at -77.8° (99% confidence)
+
+At 1.832 s: IN by 2829.5 mm
+  Line:     right-singles
+  Bounce:   x = 1319.0 mm, y = 8094.3 mm, from 24 pairs of frames
+  Ellipse:  ±54.0 mm by ±20.3 mm, long axis at 87.7° (99% confidence)
+
+At 3.299 s: OUT by 161.6 mm
+  Line:     near-baseline
+  Bounce:   x = 1218.0 mm, y = -12080.1 mm, from 24 pairs of frames
+  Ellipse:  ±40.1 mm by ±15.0 mm, long axis at -84.7° (99% confidence)
+END
+
+refuses 'no clock offset: none clearly fits' on_clip call different-points --lines singles --clock-offset auto
+refuses 'no clock offset: .* fit about equally well' on_clip sync shot-twice
+refuses 'no clock offset: the clocks drift' on_clip sync drifting --pixel-error 0.5
