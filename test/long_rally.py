@@ -1,10 +1,11 @@
 #!/usr/bin/env python3
-"""Calls ten minutes of play at 240 frames a second, and then half a minute of pure noise."""
+"""Syncs and calls ten minutes of play at 240 frames a second, and then half a minute of pure noise."""
 import random
 import sys
 
 sys.dont_write_bytecode = True
 import world
+from trials import retime
 
 SHOTS, SHOT_SECONDS, RATE = 1000, 0.6, 240
 
@@ -32,8 +33,15 @@ for (x, y), (verdict, ellipse) in zip(spots, calls):
     assert verdict != ("OUT" if world.margin("singles", x, y) >= 0 else "IN"), (x, y, verdict)
     assert world.ellipse_radii(ellipse, x, y) < 2, (x, y, ellipse)
 
+retime("b.csv", lambda time: time + 3600.25)
+found = world.run(f"{command} --clock-offset auto")
+assert found.stdout == "Camera B's clock is 3600.250 s ahead of camera A's, give or take 1 ms.\n" + result.stdout, found.stderr
+
 for name, camera in cameras.items():
     camera.write_track(f"{name}.csv", lambda _: [0, -10, 0.1], times[: 30 * RATE], 30, rng)
 
 result = world.run(command)
 assert result.returncode == 1 and not world.calls(result.stdout), result.stderr
+
+result = world.run(f"{command} --clock-offset auto")
+assert result.returncode == 1 and "no clock offset" in result.stderr and not result.stdout, result

@@ -32,6 +32,7 @@ class Case:
     speeds: tuple = (12, 30)
     play: Callable = near_end  # Returns the area to call against, the true bounce and the ball's path.
     least_located: float = 0.98
+    least_median: float = 0.25
 
 
 def passes(case):
@@ -57,7 +58,7 @@ def passes(case):
     )
 
     # A true 99% ellipse misses 1%, and has the truth at a median of 0.39. Far less would be timid.
-    is_honest = wrong == 0 and missed <= 0.025 * TRIALS and statistics.median(radii) >= 0.25
+    is_honest = wrong == 0 and missed <= 0.025 * TRIALS and statistics.median(radii) >= case.least_median
     return is_honest and len(radii) >= case.least_located * TRIALS
 
 

@@ -34,6 +34,7 @@ class Filming:
     timing: Timing = None  # Replaces `clock_error`, and the program is left to use its default.
     spoil: Callable = None  # Changes the rows of one camera's track.
     whole_pixels: bool = False  # Whether the tracks' only error is that they're rounded.
+    own_clocks: bool = False  # Whether B's clock is up to a day off too, and `call` has to find that.
 
     def calibrate(self, rng):
         """Returns two fresh cameras, and saves their calibrations."""
@@ -49,6 +50,14 @@ class Filming:
         else:
             apart, roll = rng.gauss(0, self.clock_error / 1000) if self.clock_error else 0, 0
             options += f" --clock-error {self.clock_error}ms"
+        self.film(cameras, ball_at, rng, seconds, apart, roll)
+        if self.own_clocks:
+            ahead = rng.uniform(-86400, 86400)
+            retime("b.csv", lambda time: time + ahead)
+            options += " --clock-offset auto"
+        return world.run(f"call a.json a.csv b.json b.csv {options}")
+
+    def film(self, cameras, ball_at, rng, seconds, apart=0, roll=0):
         for name, camera, rate, offset in zip("ab", cameras, self.rates, [0, apart]):
             phase = rng.random()
             times = [round((frame + phase) / rate, 6) for frame in range(int((seconds - roll) * rate))]
@@ -57,7 +66,6 @@ class Filming:
                 edit_track(f"{name}.csv", round_pixels, rng)
         if self.spoil:
             edit_track(rng.choice(["a.csv", "b.csv"]), self.spoil, rng)
-        return world.run(f"call a.json a.csv b.json b.csv {options}")
 
 
 def edit_track(path, edit, rng):
@@ -66,6 +74,14 @@ def edit_track(path, edit, rng):
     edit(rows, rng)
     with open(path, "w") as file:
         file.writelines(",".join(row) + "\n" for row in [header, *rows])
+
+
+def retime(path, clock):
+    def edit(rows, _):
+        for row in rows:
+            row[0] = f"{clock(float(row[0])):.6f}"
+
+    edit_track(path, edit, None)
 
 
 def round_pixels(rows, rng):
