@@ -61,7 +61,7 @@ fn is_undisputed(candidate: Alignment) -> Bool { candidate.disputed * 2 <= candi
 
 fn is_convincing(candidate: Alignment, a: Sweep, b: Sweep) -> Bool {
   candidate.has_turn()
-    and candidate.evidence() >= least_evidence + F64(a.swings.size + b.swings.size).ln()
+    and candidate.evidence() >= least_evidence + F64(a.swings.size * b.swings.size).ln()
 }
 
 fn are_apart(other: Alignment, best: Alignment, least: Duration) -> Bool {
@@ -70,10 +70,12 @@ fn are_apart(other: Alignment, best: Alignment, least: Duration) -> Bool {
 }
 
 fn is_unsteady(best: Alignment, a: Sweep, b: Sweep) -> Bool {
-  // After a large jump, another offset fits what the best one leaves.
+  // After a large jump, another offset fits what the best one leaves, or a fair share of it if
+  // there were several.
   (rest_a, rest_b) = best.leftovers(a, b)
   best.drifts() or alignments(rest_a, rest_b).any(other => {
     is_close(other)
+      and other.disputed <= other.length() * 4
       and are_apart(other, best, alignment.most_change)
       and (is_convincing(other, rest_a, rest_b) or settles_dispute(other, best))
   })

@@ -80,3 +80,7 @@ test "a tracker that follows another ball for a while isn't a jump" {
   b = film(right, 1, 0s, 5s) + film(right, 2, 5s, 6s) + film(right, 1, 6s, 12s)
   expect offset_of(film(left, 1, 0s, 12s), b) == (0, 1)
 }
+
+test "a clock that jumps several times, late in a point, has no offset" {
+  expect offset_by(time => time + 40ms * max(time / 1s - 8, 0)) fails :unsteady
+}

@@ -99,4 +99,16 @@ for spoil in [another_point, dropped_frame]:
         if sync():
             failures.append(f"{spoil.__name__}, trial {trial}")
 
+# Among hundreds of shots that only one camera saw, some look alike by chance. They aren't a jump.
+rng = random.Random("a short overlap")
+rallies = [world.rally(rng)[0] for _ in range(120)]
+for trial in range(3):
+    rng.shuffle(rallies)
+    cameras = Filming(WHOLE_COURT).calibrate(rng)
+    for name, camera, start in zip("ab", cameras, [0, 114]):
+        times = [start + frame / 120 for frame in range(120 * 120)]
+        camera.write_track(f"{name}.csv", lambda t: rallies[int(t / 2)](t % 2), times, NOISE, rng, -start)
+    if (found := sync()) != (-114, 0.001):
+        failures.append(f"a short overlap, trial {trial}: {found}")
+
 assert not failures and dishonest <= 0.01 * total, (failures, dishonest)
