@@ -161,6 +161,10 @@ fn Source.load(self) -> View {
 }
 
 fn print_offset(a: View, b: View, pixel_error: PixelError) -> Offset {
+  claim if succeeds {
+    write_result(none, report.describe_offset(result)) returned _
+  }
+
   found = sync.find(a, b, pixel_error) catch problem {
     fail Stop { exit_code: no_result, message: report.sync_problem(problem) }
   }
@@ -170,6 +174,18 @@ fn print_offset(a: View, b: View, pixel_error: PixelError) -> Offset {
 }
 
 fn synchronize(a: Source, b: Source, options: SyncOptions) {
+  // It prints once: what was found with the pixel error that was asked for. It saves nothing.
+  claim never uses Stdout except [write_result]
+  claim never uses files except [files.read, write_result]
+  claim write_result.calls.size <= 1
+  claim before write_result(out, text) {
+    out is none and any sync.find(_, _, pixel_error) returned found {
+      pixel_error == options.pixel_error and text == report.describe_offset(found)
+    }
+  }
+
+  claim if succeeds { write_result returned _ }
+
   _ = print_offset(a.load(), b.load(), options.pixel_error)
 }
 
@@ -186,25 +202,61 @@ fn call(a: Source, b: Source, options: CallOptions) {
     }
   }
 
-  // It prints once: what was found, as judged by the lines and the footprint that were asked for.
-  claim never uses Stdout except [write_result]
-  claim write_result.calls.size <= 1
-  claim before write_result(out, text) {
-    out is none and any court.parse_lines(names) returned lines {
-      names == options.lines and any bounce.find_bounces(_, _, _) returned events {
-        any report.pairing_summary(_, _, _) returned summary {
-          text == summary + report.describe_events(events, lines, options.radius())
-        }
+  // Those frames' times are corrected ones. With auto, the offset and the clock error are from what
+  // was printed, and there's no call without that.
+  claim before pairing.pair_frames(_, track_b, _) {
+    any pairing.corrected(_, _) returned moved { identical(moved, track_b) }
+  }
+
+  claim before pairing.corrected(_, offset) {
+    match options.clock_offset {
+      :given(given) => offset == given
+      :auto => any print_offset(_, _, _) returned found { offset == found.ahead_ms * 1ms }
+    }
+  }
+
+  claim before bounce.find_bounces(_, pairs, _) {
+    any pairing.pair_frames(_, _, _) returned paired { identical(paired, pairs) }
+  }
+
+  claim before bounce.find_bounces(rig, _, _) {
+    match options.clock_offset {
+      :given(_) => rig.clock_error == options.clock_error
+      :auto => any print_offset(_, _, _) returned found {
+        rig.clock_error == max(found.give_or_take_ms * 1ms, options.clock_error)
       }
     }
   }
 
+  // It prints once, after the offset if that's auto: what was found, as judged by the lines and the
+  // footprint that were asked for.
+  claim never uses Stdout except [write_result]
+  claim write_result.calls.size <= if options.clock_offset is :auto { 2 } else { 1 }
+  claim before write_result(out, text) {
+    out is none
+      and if bounce.find_bounces never called {
+        options.clock_offset is :auto and any sync.find(_, _, pixel_error) returned found {
+          pixel_error == options.pixel_error and text == report.describe_offset(found)
+        }
+      } else {
+        any court.parse_lines(names) returned lines {
+          names == options.lines and any bounce.find_bounces(_, _, _) returned events {
+            any report.pairing_summary(_, _, _) returned summary {
+              text == summary + report.describe_events(events, lines, options.radius())
+            }
+          }
+        }
+      }
+  }
+
   // It succeeds only if that was printed, and has a call, and no bounce went without one.
   claim if succeeds {
-    write_result returned _ and every bounce.find_bounces(_, _, _) returned events {
-      events.any(event => event.outcome is :landed(_))
-        and every event in events { event.outcome is :landed(_) | :doubtful(:in_the_air) }
-    }
+    write_result.calls.size == (if options.clock_offset is :auto { 2 } else { 1 })
+      and last write_result returned _
+      and every bounce.find_bounces(_, _, _) returned events {
+        events.any(event => event.outcome is :landed(_))
+          and every event in events { event.outcome is :landed(_) | :doubtful(:in_the_air) }
+      }
   }
 
   lines = court.parse_lines(options.lines) catch problem {

@@ -91,6 +91,8 @@ fn settles_dispute(other: Alignment, best: Alignment) -> Bool {
 
 // `deviation` is in seconds. Returns none if the offset is too vague.
 fn rounded(offset: Duration, deviation: F64) -> Offset? {
+  claim if result is some(found) { (found.ahead_ms * 1000 - offset.micros()).abs() <= 500 }
+
   // Rounding to a whole number adds a variance of a twelfth.
   give_or_take_ms =
     try ((1000.0 * deviation).powi(2) + 1.0 / 12.0).sqrt().ceil().to_int(1, vaguest_ms)
