@@ -3,6 +3,9 @@
 ## Open questions about the spec
 - **How much drift is plain?** It's taken to be a change of more than 3 ms in the offset, between the
   start and the end of what both cameras saw or at any one moment, that's far beyond the errors.
+- **Does rule 9 cover rolling shutters?** It's taken not to, since "give or take" counts only the
+  pixels, the calibration and the rounding. A roll is allowed for if the tracks plainly show it, which
+  one bounce seldom does. With a roll of 8 ms, about 3 such clips in 100 are then just outside the rule.
 
 ## Rules that must always hold
 1. A ball that touches the line with any part of itself counts as in.
@@ -79,3 +82,12 @@
 - `check` writes no file, and `call` doesn't require it.
 - `--clock-offset auto` calls with the offset as it's printed. Its clock error is the printed "give or
   take" or `--clock-error`, whichever is larger. Its line is printed even if no frames then pair.
+- An offset needs both cameras to see the ball fall and rise again, by 0.1 m. So a single flight gets
+  none, since another could look the same. The longer the tracks, the more of them has to match.
+- There's no offset if the cameras follow different things for over a third of the time that both see
+  something move. A ball that's still, or would be well under the ground, doesn't count as a match.
+- A second offset fits "about equally well" if it matches closely for at least half as long as the best.
+- Frames that scatter by more than `--pixel-error` widen the "give or take". `sync` doesn't refuse
+  them at three times that, as `call` does.
+- With rolling shutters that the tracks plainly show, the offset is between the times of the top rows.
+- A `--clock-offset` that puts one of B's times beyond about 36,000 years exits with 2.

@@ -69,10 +69,81 @@ pixels. A wider lens or a larger pixel error hides a larger turn, in proportion.
 A roll about the lens's axis has to be about 4 times as large to be found. After a turn that `check`
 missed, the ellipse missed up to about 4 times in 100.
 
+## From two clocks
+
+Two cameras seldom share a clock, but the ball's flight gives the offset between them. Calibrate them
+as above. Then **check both cameras first**, since a knocked one skews the offset:
+
+    linecall check left.json left-marks-now.csv --pixel-error 0.5
+    linecall check right.json right-marks-now.csv --pixel-error 0.5
+
+Leave each track's times as its camera gave them, and call with `--clock-offset auto`:
+
+    out/linecall call left.json example/left-track.csv right.json example/right-track-own-clock.csv --lines singles --pixel-error 0.5 --clock-offset auto
+
+```
+Camera B's clock is 0.250 s behind camera A's, give or take 1 ms.
+Paired 48 of camera A's 48 frames and camera B's 48.
+
+At 12.300 s: OUT by 63.0 mm
+  Line:     near-baseline, at its corner with right-singles
+  Bounce:   x = 4210.8 mm, y = -11896.2 mm, from 23 pairs of frames
+  Ellipse:  ±175.2 mm by ±14.1 mm, long axis at -75.8° (99% confidence)
+```
+
+Times are on camera A's clock. The call allows for the "give or take", or for `--clock-error` if that's
+larger. `sync` prints just the first line, which you can pass on as `--clock-offset -250ms`:
+
+    out/linecall sync left.json example/left-track.csv right.json example/right-track-own-clock.csv --pixel-error 0.5
+
+```
+Camera B's clock is 0.250 s behind camera A's, give or take 1 ms.
+```
+
+"Give or take" is a standard deviation that counts the pixels, the calibrations and the rounding. The
+offset may be of any size, and the cameras may differ in frame rate and in when they start and stop.
+Both have to see the ball come down and go up again, and a whole point is better than one bounce. Two
+minutes at 240 frames a second take about a second.
+
+There's `no clock offset` if none clearly fits, if clearly different ones fit about equally well, if
+the tracks can't give it to 10 ms, or if the clocks plainly drift or jump.
+
+### Its limits
+
+These figures are from simulation, at 60 frames a second with a pixel error of 0.5.
+
+**Drift.** A change of up to 3 ms over the time that both cameras saw goes unnoticed, and so can a
+larger one if the tracks are short or poor.
+
+| If | Then |
+|-|-|
+| 59.94 frames a second is taken for 60, which is 1 ms a second | it's noticed in half of the points of 4 s, and nearly always by 8 s. Where it wasn't, the ellipse still missed under 1% |
+| the clocks drift by 5 ms over a clip of half a second | it's hardly ever noticed |
+| a clock jumps in the middle of a point | 4 ms is noticed 9 times in 10, and 8 ms or more nearly always |
+| a clock jumps within a second of either end | it's missed up to about a third of the time, or more if it jumps by seconds. The offset is then right for the rest, and wrong for that end |
+
+**Layouts.** The offset comes from how fast the ball swings around the line that joins the two cameras.
+A ball that flies along that line, or straight away from it, says little.
+
+| The cameras are | Clips of one bounce that get an offset | "Give or take" |
+|-|-|-|
+| behind one baseline, facing each other across the court, or at right angles | 97% or more | 1 ms, or up to 3 ms at the far end |
+| both along one side | 94% | up to 2 ms |
+| at opposite ends, in line or on a diagonal | 89% | up to 3 ms |
+| one above the other | 79% | up to 4 ms |
+
+With a pixel error of 1, those last three rows fall to between 45% and 70%. A whole point nearly always
+gets an offset from any of them.
+
+**A clip of one bounce** is easier to fool than a point. A camera that had tilted by 0.15° put the
+offset more than 3 times its "give or take" off in 6% of the clips that got one, and at 0.3° they were
+refused. Shutters that roll over 8 ms did so in about 3%, though the ellipse held. Up to 1 in 400 clips
+of two different shots to the same line were so alike that they got an offset.
+
 ## Calling
 
-A track is a CSV file with the columns `time,x,y`: the frame's time in seconds, on a clock that both
-cameras share, and the pixel at the ball's centre. Leave the pixel blank where the ball can't be
+A track is a CSV file with the columns `time,x,y`: the frame's time in seconds, by that camera's
+clock, and the pixel at the ball's centre. Leave the pixel blank where the ball can't be
 seen, and don't guess it. It needs 4 pairs of frames in the 0.2 s before a bounce, and 2 in the 0.2
 s after, or more for a distant ball. Every bounce in the track is called. If the ball may have
 bounced while one camera or both missed it, that time is listed as `NO CALL`.
@@ -80,8 +151,9 @@ bounced while one camera or both missed it, that time is listed as `NO CALL`.
 | Option | Default | Meaning |
 |-|-|-|
 | `--lines` | required | an area, lines or both, with commas between. The ball has to be inside them all |
-| `--sync-tolerance` | `5ms` | the most that two paired frames' timestamps may differ by. Below 100 frames a second, raise it to half a frame |
+| `--sync-tolerance` | `5ms` | the most that two paired frames' times may differ by, once they're corrected. Below 100 frames a second, raise it to half a frame |
 | `--pixel-error` | `1` | the standard deviation of a pixel's x or y |
+| `--clock-offset` | `0s` | how far camera B's clock is ahead of A's, such as `1.234s` or `-250ms`, or `auto` to find it. It's taken off each of B's times before anything else |
 | `--clock-error` | `2ms` | the standard deviation of the offset between the two clocks. The default allows for ordinary cameras, whose clocks are a little apart and whose shutters roll. `0ms` gives a shorter ellipse, and is for cameras that are locked together and take the whole picture at once |
 | `--contact-radius` | `33.5` | the radius of the ball's footprint, in millimetres |
 
@@ -90,10 +162,10 @@ bounced while one camera or both missed it, that time is listed as `NO CALL`.
   `right-singles`, `left-doubles` and `right-doubles`. A service box's other edges are
   `left-box-centre`, `right-box-centre`, `far-box-net` and `near-box-net`.
 
-The exit code is 0 if every bounce was judged, even as too close, or `check` says `IN PLACE`. It's 1
-if there was no bounce, one got `NO CALL`, the marks gave no camera, or `check` says `MOVED`. It's 2
-for a bad option or file, which for `check` includes fewer than 4 marks or one that would be behind
-the camera. It's 3 if output was lost.
+The exit code is 0 if every bounce was judged, even as too close, `check` says `IN PLACE`, or `sync`
+found an offset. It's 1 if no frames paired, there was no bounce, one got `NO CALL`, the marks gave no
+camera, `check` says `MOVED`, or there's no clock offset. It's 2 for a bad option or file, which for
+`check` includes fewer than 4 marks or one that would be behind the camera. It's 3 if output was lost.
 
 ## What's proved, and what's tested
 
@@ -111,6 +183,11 @@ Proved, for every input:
 - Frames that are further apart than `--sync-tolerance` are never paired, whatever the clock error,
   and triangulation takes only pairs. No frame is used twice, and there's a pair whenever any two
   frames are in sync.
+- The times that are paired for a call have had exactly the clock offset taken off one track. With
+  `auto`, there's no call until the offset's line is printed, the offset is the one that was found, and
+  the clock error is the larger of its "give or take" and `--clock-error`.
+- `sync` prints only the line for an offset that was found, succeeds only if it has, and writes no
+  file. No offset has a "give or take" of more than 10 ms.
 - `check` prints `IN PLACE` only if the root mean square of all the marks' distances, in floating point
   and before rounding, is at most 2.5 times `--pixel-error`. It succeeds only if it has printed that,
   and it writes no file. Any 4 or more marks can be judged, unless one is behind the camera.
@@ -125,12 +202,16 @@ cover a run that panics. These are only tested:
 - Reading the files and options, turning `--contact-radius` into micrometres, the lines' places, the
   exit codes, and that a frame is paired with its nearest.
 - Calibrating, triangulating and finding the bounce.
+- Finding the clock offset or refusing to, the numbers in its line, that it's B's track that is
+  corrected, and how far apart the nearest two frames are.
+- That the true offset is within 3 times its "give or take" 99 times in 100, for simulated clips and
+  points from five camera layouts, and that the ellipse still holds the true bounce with `auto`.
 - That the ellipse holds the true bounce. The simulated shots have drag, spin and skid. They land at
   both ends and in each service box, some off the net cord, and are seen from four camera layouts at 25
   to 240 frames a second, some with clocks that are off, strays or long gaps. It missed in under 1% of
   them. It hasn't been tried on real footage.
 - That with the default clock error, it misses about 2 times in 100 at worst if the clocks are 1 ms
-  apart, or both shutters roll over 8 ms.
+  apart, or both shutters roll alike over 8 ms.
 - That there's no call without a bounce, for simulated volleys down to 1 mm above the ground, balls that
   clip or hit the net, and balls that roll.
 - That every bounce of a simulated rally gets a call or a `NO CALL`, even if players hide it, frames are
