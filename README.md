@@ -120,7 +120,7 @@ larger one if the tracks are short or poor.
 | 59.94 frames a second is taken for 60, which is 1 ms a second | it's noticed in half of the points of 4 s, and nearly always by 8 s. Where it wasn't, the ellipse still missed under 1% |
 | the clocks drift by 5 ms over a clip of half a second | it's hardly ever noticed |
 | a clock jumps in the middle of a point | 4 ms is noticed 9 times in 10, and 8 ms or more nearly always |
-| a clock jumps within a second of either end | it's missed up to about a third of the time, or more if it jumps by seconds. The offset is then right for the rest, and wrong for that end |
+| a clock jumps within a second of either end | 17 to 100 ms is missed up to about a third of the time, and a far smaller or larger jump more often. The offset is then right for the rest, and wrong for that end |
 
 **Layouts.** The offset comes from how fast the ball swings around the line that joins the two cameras.
 A ball that flies along that line, or straight away from it, says little.
@@ -132,7 +132,7 @@ A ball that flies along that line, or straight away from it, says little.
 | at opposite ends, in line or on a diagonal | 89% | up to 3 ms |
 | one above the other | 79% | up to 4 ms |
 
-With a pixel error of 1, those last three rows fall to between 45% and 70%. A whole point nearly always
+With a pixel error of 1, those last three rows fall to about 45% to 70%. A whole point nearly always
 gets an offset from any of them.
 
 **A clip of one bounce** is easier to fool than a point. A camera that had tilted by 0.15° put the

@@ -18,6 +18,7 @@ const most_misfit = 1.2
 // How much evidence an offset needs, beyond what's used up by all the ways to line two tracks up.
 const least_evidence = 4.5
 
+// A jump of up to this much, as from dropped frames, is believed on less evidence.
 const nearby = 500ms
 
 pub fn find(a: View, b: View, pixel_error: PixelError) -> Offset {
