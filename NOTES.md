@@ -1,11 +1,10 @@
 # Notes
 
 ## Open questions about the spec
-- **How much drift is plain?** It's taken to be a change of more than 3 ms in the offset, between the
-  start and the end of what both cameras saw or at any one moment, that's far beyond the errors.
-- **Does rule 9 cover rolling shutters?** It's taken not to, since "give or take" counts only the
-  pixels, the calibration and the rounding. A roll is allowed for if the tracks plainly show it, which
-  one bounce seldom does. With a roll of 8 ms, about 3 such clips in 100 are then just outside the rule.
+- **Does `--at` show a gap that's only partly within half a second?** It's taken to, by rule 6, since
+  the disputed bounce may be in that part. So a `NO CALL` can be shown with a time that's further off.
+- **Does `--at` show a "not a bounce" if there's no bounce near?** It's taken to, as `call` does without
+  it. It still exits with 1, and says that it found no bounce near that time.
 
 ## Rules that must always hold
 1. A ball that touches the line with any part of itself counts as in.
@@ -18,14 +17,18 @@
    calibration as well as in the pixels. That goes for `--clock-offset auto` too.
 5. There's no call without a bounce. A volley, or frames that don't show the ball landing, get none.
 6. No bounce is passed over in silence. One that can't be called, or wasn't seen, gets `NO CALL`.
+   With `--at`, that goes for each one that may have been within half a second of the time.
 7. With the default clock error, clocks 1 ms apart or two shutters that roll alike over 8 ms make
    the ellipse miss about 2 times in 100 at worst.
 8. `check` says `IN PLACE` only when the marks are within 2.5 times the pixel error of where the
    saved camera expects them, as a root mean square and before rounding.
 9. A found offset is honest: 99 times in 100, the true one is within 3 times its "give or take".
+   That needn't allow for rolling shutters.
 10. An offset is never guessed. There's none if no offset fits, if clearly different ones fit about
-    equally well, if the tracks can't give it to 10 ms, or if the clocks plainly drift or jump.
+    equally well, if the tracks can't give it to 10 ms, or if the clocks plainly drift or jump,
+    which is by more than 3 ms.
 11. A call with a clock offset is exactly that of a track B that was rewritten by hand.
+12. Whatever is shown with `--at` reads exactly as it does without it.
 
 ## Other rules
 - The court is a regulation tennis court, with 50 mm centre lines.
@@ -34,7 +37,9 @@
 - The sync tolerance is 5 ms by default, and the clock error is 2 ms. A rolling shutter isn't
   modelled, and is allowed for only as part of the clock error.
 - The ellipse is drawn to hold the true bounce 99 times in 100.
-- Every bounce that's found is called, each with its time, whichever one is disputed.
+- Without `--at`, every bounce that's found is called, each with its time.
+- `--at` leaves out what's more than half a second from its time, going by microseconds and not by the
+  printed times. The exit code goes by what's shown. Its time needs a unit, even if it's 0.
 - A tracker must not fill in frames that it missed.
 - A ball that's touched just before it lands gets `NO CALL` if its path clearly changes. A change of a
   few centimetres can't be seen, and the ball is called near where it was heading.
@@ -86,6 +91,8 @@
   none, since another could look the same. The longer the tracks, the more of them has to match.
 - There's no offset if the cameras follow different things for over a third of the time that both see
   something move. A ball that's still, or would be well under the ground, doesn't count as a match.
+- A drift is measured between the start and the end of what both cameras saw, and a jump at any one
+  moment. Either counts only if it's also far beyond the errors.
 - A second offset fits "about equally well" if it matches closely for at least half as long as the best.
 - Frames that scatter by more than `--pixel-error` widen the "give or take". `sync` doesn't refuse
   them at three times that, as `call` does.
