@@ -6,6 +6,7 @@ import time
 import ./bounce
 import ./calibration { Picture, PixelError, Pixels }
 import ./court
+import ./dispute
 import ./formats
 import ./pairing
 import ./placement
@@ -44,6 +45,8 @@ data SyncOptions {
 data CallOptions {
   // an area or lines, with commas between, such as singles, far-deuce or near-baseline
   lines: Text,
+  // show only what's within half a second of this time on A's clock, such as 12.3s or 998ms
+  at: ClockTime?,
   sync_tolerance: Span = 5ms,     // the most that two paired frames' timestamps may differ by
   pixel_error: PixelError = 1.0,  // the standard deviation of the ball's x or y
   // how far B's clock is ahead of A's, such as 1.234s or -250ms, or auto to find that as sync does
@@ -71,10 +74,25 @@ ClockOffset is FromText {
   }
 }
 
+data ClockTime { time: Duration }
+
+ClockTime is Shown {
+  fn text(self) -> Text { "{@time}" }
+}
+
+ClockTime is FromText {
+  misfit = "must be a time with its unit, such as 12.3s or 998ms"
+
+  fn read(text: Str) -> ClockTime? {
+    if text.to_int() is not none { return none }  // parse_duration would take a bare 0.
+    ClockTime { time: try time.parse_duration(text) }
+  }
+}
+
 Command is cli.Cli
 
 CallOptions is cli.Cli {
-  lines as "--lines NAMES", clock_offset as "--clock-offset TIME"
+  lines as "--lines NAMES", at as "--at TIME", clock_offset as "--clock-offset TIME"
 }
 
 CalibrateOptions is cli.Cli { out as "-o --out FILE" }
@@ -228,8 +246,13 @@ fn call(a: Source, b: Source, options: CallOptions) {
     }
   }
 
-  // It prints once, after the offset if that's auto: what was found, as judged by the lines and the
-  // footprint that were asked for.
+  // What's shown is picked from all that was found, by the time that was asked for.
+  claim before dispute.shown(events, at) {
+    at == options.at?.time and any bounce.find_bounces(_, _, _) returned found { found == events }
+  }
+
+  // It prints once, after the offset if that's auto: what was picked, as judged by the lines and
+  // the footprint that were asked for.
   claim never uses Stdout except [write_result]
   claim write_result.calls.size <= if options.clock_offset is :auto { 2 } else { 1 }
   claim before write_result(out, text) {
@@ -240,7 +263,7 @@ fn call(a: Source, b: Source, options: CallOptions) {
         }
       } else {
         any court.parse_lines(names) returned lines {
-          names == options.lines and any bounce.find_bounces(_, _, _) returned events {
+          names == options.lines and any dispute.shown(_, _) returned events {
             any report.pairing_summary(_, _, _) returned summary {
               text == summary + report.describe_events(events, lines, options.radius())
             }
@@ -249,11 +272,11 @@ fn call(a: Source, b: Source, options: CallOptions) {
       }
   }
 
-  // It succeeds only if that was printed, and has a call, and no bounce went without one.
+  // It succeeds only if that was printed, and has a call, and no bounce in it went without one.
   claim if succeeds {
     write_result.calls.size == (if options.clock_offset is :auto { 2 } else { 1 })
       and last write_result returned _
-      and every bounce.find_bounces(_, _, _) returned events {
+      and every dispute.shown(_, _) returned events {
         events.any(event => event.outcome is :landed(_))
           and every event in events { event.outcome is :landed(_) | :doubtful(:in_the_air) }
       }
@@ -289,16 +312,13 @@ fn call(a: Source, b: Source, options: CallOptions) {
 
   rig = Rig(view_a.camera, view_b.camera, options.pixel_error, clock_error)
   filmed = pairing.period_filmed(track_a, track_b) else panic("there's a pair")
-  events = bounce.find_bounces(rig, pairs, filmed)
+  events = dispute.shown(bounce.find_bounces(rig, pairs, filmed), options.at?.time)
   summary = report.pairing_summary(pairs.size, track_a.size, track_b.size)
   write_result(none, summary + report.describe_events(events, lines, options.radius()))
 
   bounces = events.filter(event => event.outcome is not :doubtful(:in_the_air))
   if bounces.is_empty() {
-    fail Stop {
-      exit_code: no_result,
-      message: "found no bounce; check that each track follows its own camera, and shows the ball land",
-    }
+    fail Stop { exit_code: no_result, message: report.no_bounce(options.at?.time) }
   }
 
   if bounces.any(event => event.outcome is :doubtful(_)) {

@@ -79,6 +79,12 @@ pub fn pairing_summary(pairs: Int, frames_a: Int, frames_b: Int) -> Text {
   "Paired {pairs} of camera A's {frames_a} frames and camera B's {frames_b}.\n"
 }
 
+// `at` is the time that was asked about, if there was one.
+pub fn no_bounce(at: Duration?) -> Text {
+  if at is some(time) { return "found no bounce near {seconds(time)}" }
+  "found no bounce; check that each track follows its own camera, and shows the ball land"
+}
+
 // Each event gets a paragraph, in order.
 pub fn describe_events(events: [Event], lines: Lines, radius: Radius) -> Text {
   claim result == events.flat_map(
