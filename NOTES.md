@@ -3,6 +3,7 @@
 ## Open questions about the spec
 - **Does `--at` show a gap that's only partly within half a second?** It's taken to, by rule 6, since
   the disputed bounce may be in that part. So a `NO CALL` can be shown with a time that's further off.
+  That includes one that stands for a short gap beside it, which isn't listed.
 - **Does `--at` show a "not a bounce" if there's no bounce near?** It's taken to, as `call` does without
   it. It still exits with 1, and says that it found no bounce near that time.
 

@@ -57,7 +57,9 @@ pub type Doubt =
 pub data Landing { ellipse: Ellipse, pair_count: Int }
 
 pub type Outcome = landed(Landing) | doubtful(Doubt)
-pub data Event { time: Duration, outcome: Outcome }
+
+// `gaps` are the ones that a NO CALL stands for. Its bounce may be anywhere in them.
+pub data Event { time: Duration, outcome: Outcome, gaps: List<Period> = [] }
 
 // Returns what happened at each low point of the ball's path, and each gap that may hide one, in
 // order. `filmed` is the period in which either camera saw the ball.
@@ -74,10 +76,14 @@ pub fn find_bounces(rig: Rig, pairs: [Pair], filmed: Period) -> List<Event> {
     add_event(edit events, event)
   }
 
-  unseen = gaps.hiding_bounces(sightings.followed_heights(seen), filmed, resting_height)
-    .filter(gap => not events.any(event => accounts_for(event, gap)))
+  hiding = gaps.hiding_bounces(sightings.followed_heights(seen), filmed, resting_height)
+  for edit event in events {
+    if event.outcome is :doubtful(_) { event.gaps = hiding.filter(gap => accounts_for(event, gap)) }
+  }
+
+  unseen = hiding.filter(gap => not events.any(event => accounts_for(event, gap)))
   for gap in joined(unseen) {
-    events.push(Event { time: gap.middle(), outcome: :doubtful(:unseen(gap)) })
+    events.push(Event { time: gap.middle(), outcome: :doubtful(:unseen(gap)), gaps: [gap] })
   }
 
   events.sorted_by(event => event.time)

@@ -1,6 +1,5 @@
 // Picks out what happened near the time that's in dispute.
 import ./bounce { Event }
-import ./pairing { Period }
 
 const reach = 500ms
 
@@ -10,12 +9,7 @@ pub fn shown(events: [Event], at: Duration?) -> List<Event> {
   events.filter(event => is_near(event, time))
 }
 
-// A bounce that wasn't seen may be anywhere in its gap, however far that is from the gap's middle.
 fn is_near(event: Event, time: Duration) -> Bool {
-  period = match event.outcome {
-    :doubtful(:unseen(gap)) => gap
-    else => Period { start: event.time, end: event.time }
-  }
-
-  period.start - time <= reach and time - period.end <= reach
+  (event.time - time).abs() <= reach
+    or event.gaps.any(gap => gap.start - time <= reach and time - gap.end <= reach)
 }

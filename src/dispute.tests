@@ -1,8 +1,10 @@
+import ./pairing { Period }
+
 fn turn(time: Duration) -> Event { Event { time, outcome: :doubtful(:scattered) } }
 
 fn hidden(start: Duration, end: Duration) -> Event {
   gap = Period { start, end }
-  Event { time: gap.middle(), outcome: :doubtful(:unseen(gap)) }
+  Event { time: gap.middle(), outcome: :doubtful(:unseen(gap)), gaps: [gap] }
 }
 
 fn times_shown(events: [Event], at: Duration?) -> List<Duration> {

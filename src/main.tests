@@ -474,12 +474,12 @@ test "--at shows what's near a time on A's clock, just as it reads without it" w
 }
 
 // The winner is filmed from 2 s before the clocks' zero, and camera A misses its first bounce.
-fn write_half_hidden_winner() {
+fn write_half_hidden_winner(from: Duration = 175ms, until: Duration = 450ms) {
   var rng = random.new(1)
   times = scene.frame_times(180, 120)
   a = scene.film(scene.left, times, 0.5, edit rng, winner)
   b = scene.film(scene.right, times, 0.5, edit rng, winner)
-  blocked = a.filter(frame => not (175ms < frame.time < 450ms))
+  blocked = a.filter(frame => not (from < frame.time < until))
   write_cameras_and_tracks(later(blocked, -2s), later(b, -2s))
 }
 
@@ -518,5 +518,18 @@ test "--at takes only a time with its unit" with scenarios {
       expect run_call("--lines singles --at={value}")
         == refusal(2, "--at must be a time with its unit, such as 12.3s or 998ms (see --help)")
     }
+  })
+}
+
+test "a NO CALL at the edge of a short gap is shown if the gap is near --at" with scenarios {
+  with_tool(() => {
+    write_half_hidden_winner(from: 250ms, until: 520ms)
+    whole = run_call("--lines singles")
+    [head, no_call, out] = paragraphs(whole) else panic("there are two bounces")
+    expect no_call.starts_with("At -1.750 s: NO CALL\n  It takes 2 pairs of frames")
+
+    // The hidden bounce was at -1.7 s, and the gap ends at -1.475 s.
+    expect run_call("--lines singles --at {each(-1.22s, -975ms)}") == whole
+    expect run_call("--lines singles --at -974ms") == CommandResult { stdout: "{head}\n{out}" }
   })
 }
