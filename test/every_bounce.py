@@ -1,5 +1,8 @@
 #!/usr/bin/env python3
-"""Films whole rallies, and checks that each bounce gets a call or a NO CALL, however it's hidden."""
+"""Films whole rallies, and checks that each bounce gets a call or a NO CALL, however it's hidden.
+
+That has to hold with --at too, for a time that's a little off.
+"""
 import os
 import random
 import re
@@ -60,6 +63,24 @@ def spans(output):
     return found
 
 
+def check_at(whole, bounce, at):
+    """Calls again with --at, which has to list the bounce, and read as that part of the whole does."""
+    near = world.run(f"{' '.join(whole.args[1:])} --at {at:.6f}s")
+    context = (bounce, at, whole.stdout, near.stdout)
+    assert any(first <= bounce <= last for first, last in spans(near.stdout)), context
+    assert near.returncode == (1 if "NO CALL" in near.stdout else 0), context
+
+    head, *events = whole.stdout.rstrip().split("\n\n")
+    shown = near.stdout.rstrip().split("\n\n")
+    assert shown == [head] + [event for event in events if event in shown], context
+
+    # Only a NO CALL can stand for more than a moment. The printed times are rounded.
+    for event in events:
+        away = abs(float(event.split()[1]) - at)
+        assert event in shown or away > 0.499, context
+        assert event not in shown or away < 0.501 or "NO CALL" in event, context
+
+
 FILMINGS = {
     "clean frames": Filming(HIGH_VIEW, (60, 60), 9),
     "whole pixels from fast cameras": Filming(HIGH_VIEW, (240, 240), whole_pixels=True),
@@ -101,6 +122,9 @@ for name, filming in FILMINGS.items():
             print(f"{name}: nothing for the bounces at {missing}", result.stdout, sep="\n")
         total += len(bounces)
         lost += len(missing)
+        for index, time in enumerate(bounces):
+            if time not in missing:
+                check_at(result, time, time + (0.4 if index % 2 else -0.4))
 
         # A stroke that's hidden can't be told from a bounce.
         turns = bounces if name in CLEAN else bounces + strokes
