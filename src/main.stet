@@ -248,7 +248,8 @@ fn call(a: Source, b: Source, options: CallOptions) {
 
   // What's shown is picked from all that was found, by the time that was asked for.
   claim before dispute.shown(events, at) {
-    at == options.at?.time and any bounce.find_bounces(_, _, _) returned found { found == events }
+    at == options.at?.time
+      and any bounce.find_bounces(_, _, _) returned found { identical(found, events) }
   }
 
   // It prints once, after the offset if that's auto: what was picked, as judged by the lines and
