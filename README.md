@@ -140,17 +140,43 @@ offset more than 3 times its "give or take" off in 6% of the clips that got one,
 refused. Shutters that roll over 8 ms did so in about 3%, though the ellipse held. Up to 1 in 400 clips
 of two different shots to the same line were so alike that they got an offset.
 
+## Just the bounce that's in dispute
+
+A whole point gives the best clock offset, but `call` lists all of its bounces. To see one, give `--at`
+roughly its time on camera A's clock. **This is the way to judge a serve against its box from a whole
+point's tracks,** since the later bounces would be judged against the box too:
+
+    out/linecall call left.json example/left-point.csv right.json example/right-point-own-clock.csv --lines near-deuce --pixel-error 0.5 --clock-offset auto --at 0.4s
+
+```
+Camera B's clock is 41.250 s ahead of camera A's, give or take 1 ms.
+Paired 240 of camera A's 297 frames and camera B's 285.
+
+At 0.501 s: TOO CLOSE to call (margin +165.5 mm)
+  Line:     near-service
+  Bounce:   x = 2572.0 mm, y = -6268.0 mm, from 20 pairs of frames
+  Ellipse:  ±192.3 mm by ±17.6 mm, long axis at -75.8° (99% confidence)
+```
+
+The first two lines are still about the whole tracks. Whatever was more than half a second from that
+time is left out, and doesn't affect the exit code. If two bounces are that near, both are shown. If
+none is, it exits with 1 and says, for example, `found no bounce near 2.335 s`.
+
+A bounce that was hidden could be anywhere in its gap. So its `NO CALL` is shown if any part of the gap
+is that near, even if the time that it's listed at isn't.
+
 ## Calling
 
 A track is a CSV file with the columns `time,x,y`: the frame's time in seconds, by that camera's
 clock, and the pixel at the ball's centre. Leave the pixel blank where the ball can't be
 seen, and don't guess it. It needs 4 pairs of frames in the 0.2 s before a bounce, and 2 in the 0.2
-s after, or more for a distant ball. Every bounce in the track is called. If the ball may have
-bounced while one camera or both missed it, that time is listed as `NO CALL`.
+s after, or more for a distant ball. Without `--at`, every bounce in the track is called. If the ball
+may have bounced while one camera or both missed it, that time is listed as `NO CALL`.
 
 | Option | Default | Meaning |
 |-|-|-|
 | `--lines` | required | an area, lines or both, with commas between. The ball has to be inside them all |
+| `--at` | | show only what's within half a second of this time on camera A's clock. It needs its unit, as in `12.3s`, `998ms` or `-0.2s` |
 | `--sync-tolerance` | `5ms` | the most that two paired frames' times may differ by, once they're corrected. Below 100 frames a second, raise it to half a frame |
 | `--pixel-error` | `1` | the standard deviation of a pixel's x or y |
 | `--clock-offset` | `0s` | how far camera B's clock is ahead of A's, such as `1.234s` or `-250ms`, or `auto` to find it. It's taken off each of B's times before anything else |
@@ -162,8 +188,8 @@ bounced while one camera or both missed it, that time is listed as `NO CALL`.
   `right-singles`, `left-doubles` and `right-doubles`. A service box's other edges are
   `left-box-centre`, `right-box-centre`, `far-box-net` and `near-box-net`.
 
-The exit code is 0 if every bounce was judged, even as too close, `check` says `IN PLACE`, or `sync`
-found an offset. It's 1 if no frames paired, there was no bounce, one got `NO CALL`, the marks gave no
+The exit code is 0 if every bounce that's shown was judged, even as too close, `check` says `IN PLACE`, or
+`sync` found an offset. It's 1 if no frames paired, there was no bounce, one got `NO CALL`, the marks gave no
 camera, `check` says `MOVED`, or there's no clock offset. It's 2 for a bad option or file, which for
 `check` includes fewer than 4 marks or one that would be behind the camera. It's 3 if output was lost.
 
@@ -178,7 +204,11 @@ Proved, for every input:
   distance from the footprint's edge to the line or corner that decides the call.
 - Each call prints the word, the margin with its sign, and the centre of the ellipse that was judged,
   to the nearest 0.1 mm. It's judged by the lines and the footprint that were asked for. Every turn
-  that was found is printed, in order, and a doubtful one is never printed as a call.
+  that was found is printed, in order, unless `--at` leaves it out. A doubtful one is never printed as
+  a call.
+- Of all that was found, `--at` shows just what's within half a second of its time, to the microsecond,
+  and each `NO CALL` that stands for a gap of which any part is. They read as they do without it.
+  Which gaps a `NO CALL` stands for is only tested.
 - `call` succeeds only if it has printed at least one call, and no `NO CALL`.
 - Frames that are further apart than `--sync-tolerance` are never paired, whatever the clock error,
   and triangulation takes only pairs. No frame is used twice, and there's a pair whenever any two
@@ -215,7 +245,8 @@ cover a run that panics. These are only tested:
 - That there's no call without a bounce, for simulated volleys down to 1 mm above the ground, balls that
   clip or hit the net, and balls that roll.
 - That every bounce of a simulated rally gets a call or a `NO CALL`, even if players hide it, frames are
-  lost, the cameras drift out of sync or a tracker loses the ball.
+  lost, the cameras drift out of sync or a tracker loses the ball. That holds with an `--at` that's
+  0.4 s from the bounce, too.
 
 Checked on every call: that the frames fit a smooth flight, that the two cameras' rays meet, that the
 ball was seen in the air, and that it comes back up from where it landed, as it would from a court and
@@ -238,4 +269,5 @@ clock error, unless a row says otherwise. The ellipse should miss 1% of the time
 | the ball is touched in its last 0.1 s | it may get `NO CALL`. If not, it can be up to about 5 times as far out as the ellipse's edge |
 | a racket slowly scoops the ball up within 5 cm of the ground | it's called as a bounce about 3 times in 10 |
 | a tracker fills in the frames that it missed around a bounce | the bounce can be listed as "not a bounce". It usually is if both trackers do so |
+| `--at` is nearly half a second off, and the bounce gets `NO CALL` | it can be left out, since a `NO CALL`'s time is rough. None was with `--at` 0.4 s off |
 | one tracker follows something else for a while, or the cameras are nearly in line with the ball | a bounce is occasionally not listed at all |
