@@ -203,19 +203,19 @@ Proved, for every input:
 - The margin is negative exactly when the ball, at the ellipse's centre, misses. Its size is the
   distance from the footprint's edge to the line or corner that decides the call.
 - Each call prints the word, the margin with its sign, and the centre of the ellipse that was judged,
-  to the nearest 0.1 mm. It's judged by the lines and the footprint that were asked for. Every turn
-  that was found is printed, in order, unless `--at` leaves it out. A doubtful one is never printed as
-  a call.
-- Of all that was found, `--at` shows just what's within half a second of its time, to the microsecond,
-  and each `NO CALL` that stands for a gap of which any part is. They read as they do without it.
+  to the nearest 0.1 mm. It's judged by the lines and the footprint that were asked for.
+- The report has every bounce and `NO CALL` that was found, unless `--at` leaves it out. A doubtful
+  bounce is never printed as a call. Finding them is only tested, so a bounce can still be missing.
+- `--at` keeps just what's within half a second of its time, to the microsecond. A `NO CALL` for a gap
+  is kept if any part of the gap is that near. Whatever is kept reads as it does without `--at`.
   Which gaps a `NO CALL` stands for is only tested.
 - `call` succeeds only if it has printed at least one call, and no `NO CALL`.
-- Frames that are further apart than `--sync-tolerance` are never paired, whatever the clock error,
-  and triangulation takes only pairs. No frame is used twice, and there's a pair whenever any two
-  frames are in sync.
-- The times that are paired for a call have had exactly the clock offset taken off one track. With
-  `auto`, there's no call until the offset's line is printed, the offset is the one that was found, and
-  the clock error is the larger of its "give or take" and `--clock-error`.
+- A call uses only pairs of frames whose times are within `--sync-tolerance`, whatever the clock error.
+  No frame is in two pairs. If any two frames are in sync, there's at least one pair, but other frames
+  that are in sync may go unpaired.
+- Exactly the clock offset is taken off one track's times before they're paired.
+- With `auto`, there's no call until the offset's line is printed. The call uses that offset, and its
+  clock error is the larger of the "give or take" and `--clock-error`.
 - `sync` prints only the line for an offset that was found, succeeds only if it has, and writes no
   file. No offset has a "give or take" of more than 10 ms.
 - `check` prints `IN PLACE` only if the root mean square of all the marks' distances, in floating point
@@ -224,13 +224,16 @@ Proved, for every input:
 
 The proofs start from the ellipse, and from the options and files as they were read. They don't
 cover a run that panics. These are only tested:
+- That a run which exits with 1 still prints what it found, such as `NO CALL` or `MOVED`.
 - Where a camera expects a mark, whether it's behind the camera, and the numbers that `check` prints.
 - That a ball is out, and not too close, when its ellipse only clears a corner. That's to 5
   micrometres, or a thousandth of the ellipse's long half-axis if that's more.
-- The printed name of the line, and the ellipse's printed axes and angle. Those are worked out from
-  the ellipse that was judged, in floating point.
-- Reading the files and options, turning `--contact-radius` into micrometres, the lines' places, the
-  exit codes, and that a frame is paired with its nearest.
+- The printed times and their order, the name of the line, and the ellipse's axes and angle. The axes
+  and angle are worked out from the ellipse that was judged, in floating point.
+- Reading the files and options, turning `--contact-radius` into micrometres, the lines' places, and
+  the exit codes.
+- That a pair's frames come unchanged from the tracks, and that two frames in sync are paired if each
+  is the other's nearest, with no tie.
 - Calibrating, triangulating and finding the bounce.
 - Finding the clock offset or refusing to, the numbers in its line, that it's B's track that is
   corrected, and how far apart the nearest two frames are.
