@@ -81,3 +81,86 @@ README.md or NOTES.md names all but the last two. Each count is of 300 close sho
 - **Cameras that are exactly half a frame apart** can lose a third of their pairs, though each frame has
   a partner within the tolerance. At 24 frames a second, with `--sync-tolerance 21ms`, all of 200 clean
   bounces got `NO CALL`, and at 29.97 nearly half did.
+
+## 2027-01-07, at 92e7ce3
+
+This looked where the review above didn't. I simulated balls that are blocked just after they bounce,
+that glance off a racket or a shoe, or that a server bounces before the point. I tried cameras that are
+overhead, low, far off, on their side, tightly framed or close together, along with mislabelled marks,
+wrong picture sizes and a court that isn't flat. I also tried doubled frames, smoothed tracks, rough
+timestamps, pipes, the same file twice, and minutes of a ball that's still, carried or bounced on the
+spot (6 s at most). Nothing panicked. The five bugs above are still open, since the code hasn't changed.
+
+### Bugs, worst first
+
+The first two use the same cameras, command and way of writing rows as the review above.
+
+**1. A ball that lands out and is blocked back into the court reads as IN.**
+
+    a.csv  0.1503,1057,329 0.1836,1097,365 0.2169,1138,404 0.2503,1181,445 0.2836,1223,488 0.3169,1261,509 0.3503,1257,503 0.3836,1245,497 0.4169,1233,491 0.4503,1220,488 0.4836,1208,486 0.5169,1196,484 0.5503,1187,479 0.5836,1180,472 0.6169,1173,467 0.6503,1166,463
+    b.csv  0.1503,1314,472 0.1836,1271,518 0.2169,1225,567 0.2503,1178,620 0.2836,1130,675 0.3169,1089,704 0.3503,1093,697 0.3836,1106,688 0.4169,1119,680 0.4503,1132,674 0.4836,1144,669 0.5169,1156,666 0.5503,1166,659 0.5836,1174,651 0.6169,1181,645 0.6503,1189,639
+
+The ball lands 340 mm out past the near baseline at 0.3 s. A racket stops it 23 ms later, and it drops
+inside the court at 0.53 s. No frame is missing, and the bounces are more than 0.2 s apart, so by rule 6
+the first should get OUT or `NO CALL`. It does get `NO CALL` if each track is cut to its first 10 rows.
+With all 16, the only bounce that's listed is `At 0.523 s: IN by 276.4 mm`, and it **exits with 0**,
+with `--at 0.3s` too. At 30 frames a second, 25 of 400 such blocks lost their first bounce, though the
+second came more than 0.2 s later. At 60 it was 2, but see the first gap below.
+
+**2. A ball that glances off a racket or a shoe, well clear of the ground, is called as a bounce.**
+
+    a.csv  0.1509,793,196 0.1842,830,235 0.2176,869,277 0.2509,908,322 0.2842,949,368 0.3176,984,392 0.3509,1011,395 0.3842,1041,399
+    b.csv  0.1509,1491,276 0.1842,1452,323 0.2176,1411,372 0.2509,1367,424 0.2842,1322,478 0.3176,1288,509 0.3509,1263,515 0.3842,1237,522
+
+At 0.3 s the ball is turned upward with 13 cm of air under it, and carries on toward the baseline. It
+never lands, so by rule 5 it should get "not a bounce" or `NO CALL`. It prints `At 0.316 s: IN by
+2469.5 mm`, and exits with 0. README.md warns only of a slow scoop within 5 cm. Of 150 glances that were
+10 to 15 cm up, at 30 frames a second, 34 were called at the near end and 116 at the far end. At 60 none
+of those were, but 90 far ones at 5 to 10 cm were.
+
+**3. With ordinary shutters, the ellipse misses up to 13% for cameras at opposite ends.** Each camera is
+9 m up and 10 m behind its baseline, and is zoomed so that the court fills its picture. Both shutters roll
+over 8 ms, and the clocks agree. Run this in an empty folder, with `PROGRAM` set to the built program,
+`PYTHONPATH` to the project's test/, and `TRIALS=1000`:
+
+    from scoring import *; from trials import *
+    rig = ([0, -22, 9], [0, -5, 0], [0, 22, 9], [0, 5, 0], 1900)
+    passes(Case("ends", Filming(rig, (240, 240), 5, timing=Timing(roll=8))))
+
+Rule 7 and README.md say that it then misses about 2 times in 100 at worst. It missed 129 of 995, and
+**4 were wrong INs or OUTs**. At 120 frames a second it missed 65 of 983, and at 60 it missed 37 of 938.
+With `roll=0` it missed 2.
+
+**4. `calibrate` refuses correct marks from most cameras that look nearly straight down,** as from the
+roof of an indoor court. Give it these rows under `mark,x,y`, with `--width 1920 --height 1080`:
+
+    near-service/left-singles,600,390 near-service/centre,961,389 near-service/right-singles,1320,389 near-baseline/left-doubles,464,879 near-baseline/left-singles,585,882 near-baseline/centre,961,885 near-baseline/right-singles,1335,882 near-baseline/right-doubles,1456,879
+
+They're from an upright camera at x = 0, y = -9 m, 10 m up, tilted down by 85°, and each is right to
+about a pixel. It should find that camera, as it does from other marks of it that differ by a pixel or
+two. It exits with 1, and blames a good mark: "the worst is near-service/right-singles, by 9.4 px". It
+refused 57% of cameras that were tilted by 85° to 90°, 16% at 80° to 85°, and under 1% at 50° to 80°.
+Where it did take one, the ellipse held.
+
+### Gaps that could hurt, for the owner to decide
+
+README.md or NOTES.md names the first four.
+- **Of two turns within 0.2 s, the later can replace the earlier,** though the first bounce decides the
+  point. Of 400 out balls that were blocked as in bug 1, at 60 frames a second, 104 went unlisted this
+  way. About a quarter of those printed an IN and exited with 0.
+- **A tracker that sticks across a bounce,** but wobbles by 0.3 px, left it unlisted 10 times in 200 with
+  both cameras behind one baseline, and 35 times with them at opposite ends.
+- **A court that isn't flat** goes unnoticed. With one that's 6 cm higher at the net than at the
+  baselines, the ellipse missed 3% to 23%, by layout. Cropped pictures did little harm.
+- **A server's bounces before the point can cost the offset.** After 4 to 8 regular ones, 3% to 21% of
+  whole points were refused as fitting two offsets "about equally well", though the rally fits only one.
+  With a short gap in each track, 5 of 600 were told that their steady clocks "drift or jump".
+- **Two cameras only 1 m apart** left 44 of 200 clean flat shots unlisted at 30 frames a second, and 15
+  of 200 serves, against rule 6. At 2 m it was 2 flat shots, and at 3 m none. Nothing says how far apart
+  the cameras have to be.
+- **A wrong mark is seldom the one that's blamed.** With one singles mark labelled as doubles, or the
+  other way round, `calibrate` named a good mark as the worst 60% to 76% of the time. With only 6 marks,
+  it took 1 file in 10, and the ellipse then missed 7 of 27 calls.
+- **`calibrate` can't tell some other slips.** With marks at the lines' middles, the ellipse missed 13%
+  to 60%. With one camera's size given as 3840 by 2160 for 1920 by 1080, it missed up to 15%. Each gave
+  up to 4 wrong INs or OUTs in 300.
