@@ -1,11 +1,7 @@
 # Notes
 
 ## Open questions about the spec
-- **Does `--at` show a gap that's only partly within half a second?** It's taken to, by rule 6, since
-  the disputed bounce may be in that part. So a `NO CALL` can be shown with a time that's further off.
-  That includes one that stands for a short gap beside it, which isn't listed.
-- **Does `--at` show a "not a bounce" if there's no bounce near?** It's taken to, as `call` does without
-  it. It still exits with 1, and says that it found no bounce near that time.
+None.
 
 ## Rules that must always hold
 1. A ball that touches the line with any part of itself counts as in.
@@ -41,6 +37,9 @@
 - Without `--at`, every bounce that's found is called, each with its time.
 - `--at` leaves out what's more than half a second from its time, going by microseconds and not by the
   printed times. The exit code goes by what's shown. Its time needs a unit, even if it's 0.
+- `--at` shows a gap's `NO CALL` if any part of the gap is near, even if it's listed at a time that's
+  further off. That includes a `NO CALL` that stands for a short gap beside it, which isn't listed.
+- `--at` shows a "not a bounce" that's near. If there's no bounce near, it still exits with 1.
 - A tracker must not fill in frames that it missed.
 - A ball that's touched just before it lands gets `NO CALL` if its path clearly changes. A change of a
   few centimetres can't be seen, and the ball is called near where it was heading.
