@@ -118,6 +118,21 @@ def deflection(at, before, after):
     return path(points)
 
 
+def blocked(ball_at, struck, velocity):
+    """Has a racket give a shot a new velocity at the time `struck`, after which it's left to bounce.
+
+    Returns the ball's place by time, from 0 to 1.2 s, and the times of those later bounces.
+    """
+    points, bounces = [ball_at(tick * TICK) for tick in range(round(struck / TICK))], []
+    while len(points) < 1.2 / TICK:
+        at, velocity = advance(points[-1], velocity, [0, 0, 0], TICK)
+        points.append(at)
+        if at[2] <= BALL_RADIUS and velocity[2] < 0:
+            bounces.append((len(points) - 1) * TICK)
+            velocity = [0.6 * velocity[0], 0.6 * velocity[1], -0.75 * velocity[2]]
+    return path(points), bounces
+
+
 def rally(rng):
     """Returns the ball's place by time, the times of its bounces and strokes, and how many seconds it's known for.
 

@@ -1,0 +1,75 @@
+#!/usr/bin/env python3
+"""Checks that a shot's first bounce, which decides the point, gets a call or a NO CALL of its own.
+
+That has to hold whatever the ball does next, and however little of the bounce the frames show.
+"""
+import os
+import random
+import re
+import sys
+
+sys.dont_write_bytecode = True
+import world
+from scoring import shot_to
+from trials import CROSSED, ORDINARY, WHOLE_COURT, Filming, hide
+
+TRIALS = int(os.environ.get("TRIALS", 60))
+TOUCHDOWN = 0.3
+
+
+def blocked(end):
+    """The ball lands out, and a racket stops it within 50 ms. It drops back toward the court."""
+
+    def play(rng):
+        shot = shot_to(rng.uniform(-3, 3), end * rng.uniform(12, 12.4), (8, 30), rng)
+        back = [rng.uniform(-1, 1), -end * rng.uniform(2, 7), rng.uniform(-1, 1.5)]
+        ball_at, later = world.blocked(shot, TOUCHDOWN + rng.uniform(0.015, 0.05), back)
+        return ball_at, later[0], later[0] + 0.15
+
+    return play
+
+
+def behind_the_racket(rows, rng):
+    hide(rows, TOUCHDOWN - rng.uniform(0.01, 0.06), TOUCHDOWN + rng.uniform(0.02, 0.06))
+
+
+def is_listed(output, next_bounce):
+    """Whether a call or a NO CALL is plainly about the first bounce, and not the next."""
+    for time, words, detail in re.findall(r"At (\S+) s: (.*)\n(.*)", output):
+        if gap := re.search(r"between (\S+) s and (\S+) s", detail):
+            if float(gap[1]) - 0.01 <= TOUCHDOWN <= float(gap[2]) + 0.01:
+                return True
+        elif words == "NO CALL":
+            if TOUCHDOWN - 0.1 <= float(time) <= min(TOUCHDOWN + 0.1, next_bounce - 0.01):
+                return True
+        elif words != "not a bounce" and abs(float(time) - TOUCHDOWN) <= 0.02:
+            return True
+    return False
+
+
+# Each play returns the ball's path, the time of its next bounce, and how long it's filmed for.
+CASES = {
+    "blocked, with slow cameras": (blocked(-1), Filming(rates=(30, 30), tolerance=17)),
+    "blocked, with ordinary cameras": (blocked(-1), Filming(rates=(60, 60), tolerance=9, timing=ORDINARY)),
+    "blocked, with fast cameras": (blocked(-1), Filming(CROSSED, (240, 240))),
+    "blocked at the far end": (blocked(1), Filming(WHOLE_COURT, (60, 60), 9, timing=ORDINARY)),
+    "blocked, and hidden by the racket": (blocked(-1), Filming(spoil=behind_the_racket)),
+}
+
+failures = []
+for name, (play, filming) in CASES.items():
+    rng = random.Random(name)
+    cameras = filming.calibrate(rng)
+    lost = 0
+    for _ in range(TRIALS):
+        ball_at, next_bounce, seconds = play(rng)
+        output = filming.call(cameras, ball_at, "singles", rng, seconds).stdout
+        if not is_listed(output, next_bounce):
+            lost += 1
+            print(f"{name}: nothing for the first bounce. The next is at {next_bounce:.3f} s.", output, sep="\n")
+
+    print(f"{name}: {lost} of {TRIALS} first bounces lost.")
+    if lost:
+        failures.append(name)
+
+assert not failures, failures
