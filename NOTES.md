@@ -14,6 +14,7 @@ None.
    calibration as well as in the pixels. That goes for `--clock-offset auto` too.
 5. There's no call without a bounce. A volley, or frames that don't show the ball landing, get none.
 6. No bounce is passed over in silence. One that can't be called, or wasn't seen, gets `NO CALL`.
+   A later bounce never hides an earlier call or `NO CALL`.
    With `--at`, that goes for each one that may have been within half a second of the time.
 7. With the default clock error, clocks 1 ms apart or two shutters that roll alike over 8 ms make
    the ellipse miss about 2 times in 100 at worst.
@@ -65,7 +66,8 @@ None.
 - A gap of more than 50 ms between pairs gets `NO CALL` if the ball could have fallen to the ground
   in it, or risen from there, unless it's still in the same fall afterward. That includes the time
   at either end when only one camera saw the ball. A hidden stroke often gets one too. Gaps within
-  0.2 s of each other are listed as one, and a short one beside a listed bounce isn't listed.
+  0.2 s of each other are listed as one. A short one isn't listed if it's beside a `NO CALL` or just
+  after a call, or if a called bounce's flight runs across it.
 - Pairs whose rays pass far apart, or in which a camera gives exactly the same pixel for 30 ms or
   more, count as part of a gap.
 - A turn at the ground gets `NO CALL` unless the frames show that the ball's velocity along the ground
@@ -75,8 +77,10 @@ None.
   the ball was touched just before it landed.
 - A ball gets `NO CALL` unless 2 pairs of frames show it clear of the ground beforehand, since it may
   have been rolling.
-- Of two turns within 0.2 s, one is reported: a bounce that can be called if there is one, and
-  otherwise the earlier, except that `NO CALL` comes before "not a bounce".
+- A fall that's sharply checked at the ground counts as a turn, even if the ball never clearly rises.
+- Two turns within 0.2 s are both listed, with these exceptions. One that a called bounce's flight
+  runs straight through is a stray frame. Two `NO CALL`s are listed as the earlier. A "not a bounce"
+  gives way to anything else. And frames that stop within 0.2 s after a call add no `NO CALL`.
 - Marks or frames that scatter by more than `--pixel-error` widen the ellipse to match, and by
   more if there are few frames. If the fit shows more than three times that, they're refused.
 - Calibration assumes an ordinary lens: its centre is within about 2% of the width from the picture's

@@ -11,7 +11,7 @@ import ./gaps
 import ./pairing { Pair, Period }
 import ./sightings
 import ./triangulation { Rig, pixel_variance, shared_variance }
-import ./valleys
+import ./turns
 
 pub const ball_radius = 33_500  // In micrometres.
 const resting_height = F64(ball_radius) / 1e6
@@ -30,7 +30,6 @@ const most_rounds = 5
 pub const fewest_before = flight.checkable_fixes
 pub const fewest_after = 2
 
-const highest_valley = 0.5     // In metres. A turn above this is plainly a stroke.
 const highest_clip = 1.15      // In metres. The net is 1.07 high at its posts.
 const longest_contact = 0.008  // In seconds. A tennis ball stays down for about 0.005.
 
@@ -53,8 +52,9 @@ pub type Doubt =
   | paths_apart
   | unseen(Period)
 
-// `pair_count` is how many pairs of frames the ellipse comes from.
-pub data Landing { ellipse: Ellipse, pair_count: Int }
+// `pair_count` is how many pairs of frames the ellipse comes from. `followed` has the times of all
+// the pairs that fit the flight down or the flight up.
+pub data Landing { ellipse: Ellipse, pair_count: Int, followed: List<Duration> }
 
 pub type Outcome = landed(Landing) | doubtful(Doubt)
 
@@ -67,8 +67,7 @@ pub fn find_bounces(rig: Rig, pairs: [Pair], filmed: Period) -> List<Event> {
   seen = sightings.find(rig, pairs)
   (usable, heights) = (seen.map(each => each.pair), seen.map(each => each.height))
   var events = List<Event>()
-  for lowest in valleys.valleys(heights) {
-    if heights[lowest].metres > highest_valley { continue }
+  for lowest in turns.near_the_ground(heights, resting_height) {
     event = examine(rig, usable, lowest) catch doubt {
       Event { time: usable[lowest].time(), outcome: :doubtful(doubt) }
     }
@@ -89,13 +88,16 @@ pub fn find_bounces(rig: Rig, pairs: [Pair], filmed: Period) -> List<Event> {
   events.sorted_by(event => event.time)
 }
 
-// Whether a gap needs no report of its own. A ball in play doesn't bounce twice within the window,
-// and one NO CALL is enough for a bounce at the edge of a short gap.
+// Whether a gap needs no report of its own. One that's before a call may hide an earlier bounce,
+// unless the ball was followed across it. One NO CALL is enough for a bounce at a short gap's edge.
 fn accounts_for(event: Event, gap: Period) -> Bool {
   match event.outcome {
-    :landed(_) => event.time - window <= gap.start and gap.end <= event.time + window
+    :landed(landing) => event.time - window <= gap.start
+      and gap.end <= event.time + window
+      and landing.followed.any(time => time <= gap.start)
     :doubtful(:in_the_air) => false
-    :doubtful(_) => (event.time - gap.middle()).abs() <= window
+    :doubtful(_) =>
+      (event.time - gap.middle()).abs() <= window and event.time - gap.end <= gaps.shortest_gap
   }
 }
 
@@ -113,21 +115,34 @@ fn joined(periods: [Period]) -> List<Period> {
   result
 }
 
-// A stray frame near a bounce makes a second valley, which isn't an event of its own. Of
-// two events that close together, this keeps the one that says more.
+// A stray frame near a bounce makes a second turn, which isn't an event of its own.
 fn add_event(edit events: List<Event>, take event: Event) {
   while events.last() is some(last) and event.time - last.time <= window {
-    if weight(last.outcome) >= weight(event.outcome) { return }
+    if stands_for(last, event) { return }
+    if last.outcome is :landed(_) or not stands_for(event, last) { break }
     _ = events.pop()
   }
 
   events.push(event)
 }
 
-table weight(outcome: Outcome) -> Int {
-  :landed(_)             => 2
-  :doubtful(:in_the_air) => 0
-  :doubtful(_)           => 1
+// Whether an event says all that there is to say about another that's close to it. A ball can
+// bounce twice in that time, so a call doesn't stand for every turn.
+fn stands_for(event: Event, other: Event) -> Bool {
+  match (event.outcome, other.outcome) {
+    (_, :doubtful(:in_the_air)) => true
+    (:doubtful(:in_the_air), _) | (:doubtful(_), :landed(_)) => false
+    (:doubtful(_), :doubtful(_)) => true
+
+    // The frames stop while the ball is on its way down again.
+    (:landed(_), :doubtful(:too_few_after)) if event.time < other.time => true
+    (:landed(landing), _) => landing.is_followed_through(other.time)
+  }
+}
+
+// A flight can bend to suit its first pair, even if that's from before an earlier bounce.
+fn Landing.is_followed_through(self, moment: Duration) -> Bool {
+  @followed.count(time => time < moment) >= 2 and @followed.any(time => time > moment)
 }
 
 fn examine(rig: Rig, pairs: [Pair], lowest: Int) -> Event {
@@ -160,20 +175,19 @@ fn find_landing(rig: Rig, before: [Pair], lowest: Pair, after: [Pair]) -> Event 
 
   t = touchdown_time(incoming)
   check_fall(incoming)
-  check_departure(rig, incoming, after, origin, t) catch doubt {
+  outgoing = departure(rig, incoming, after, origin, t) catch doubt {
     // A racket can meet the ball so soon after a bounce that the rebound has too few frames to be
     // followed as a flight of its own. So this looks at just those frames.
     if doubt is not :scattered | :maybe_struck { fail doubt }
-    check_departure(rig, incoming, after.first_items(fewest_after + 1), origin, t) catch _ {
-      check_departure(rig, incoming, after.first_items(fewest_after), origin, t) catch _ {
-        fail doubt
-      }
+    departure(rig, incoming, after.first_items(fewest_after + 1), origin, t) catch _ {
+      departure(rig, incoming, after.first_items(fewest_after), origin, t) catch _ { fail doubt }
     }
   }
 
   landing = Landing {
     ellipse: ground_ellipse(incoming, t) else fail Doubt.scattered,
     pair_count: incoming.fixes.size,
+    followed: (incoming.fixes + outgoing.fixes).map(fix => fix.pair.time()),
   }
 
   offset = Duration.from_float_seconds(t) else panic("the touchdown is within the window")
@@ -272,8 +286,8 @@ fn check_fall(incoming: Flight) {
   if airborne < 2 { fail Doubt.no_fall }
 }
 
-// Fails unless the pairs after a turn show the ball coming up from the court.
-fn check_departure(rig: Rig, incoming: Flight, after: [Pair], origin: Duration, t: F64) {
+// Returns the flight after a turn. Fails unless it shows the ball coming up from the court.
+fn departure(rig: Rig, incoming: Flight, after: [Pair], origin: Duration, t: F64) -> Flight {
   outgoing = smooth_flight(rig, after, origin)
   check_rebound(incoming, outgoing, t)
   if may_be_struck(incoming, outgoing, t) { fail Doubt.maybe_struck }
@@ -282,6 +296,8 @@ fn check_departure(rig: Rig, incoming: Flight, after: [Pair], origin: Duration, 
   if flight.meeting_time(incoming, outgoing, t, window.float_seconds()) is none {
     fail Doubt.paths_apart
   }
+
+  outgoing
 }
 
 // Traced back to the touchdown, the rising ball has to be on the ground, or below it by what it

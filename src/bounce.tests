@@ -173,6 +173,30 @@ test "a half volley is called if two frames show the bounce before it" {
   expect covers(only_ellipse(events_of(tracks)), 1.0, -11.0)
 }
 
+// A racket stops the shot at 0.327 s. The ball leaves it level, and lands again 0.14 s later.
+fn blocked(shot: Shot, seconds: F64) -> Vec3<F64> {
+  (from, t) = (shot.at(0.327), seconds - 0.327)
+  if t < 0.0 { return shot.at(seconds) }
+  drop = ((from.z - resting_height) / 4.9).sqrt()
+  from + vec3(0.0, 5.0 * t, 1.75 * 9.8 * drop * max(t - drop, 0.0) - 4.9 * t * t)
+}
+
+test "a later bounce doesn't hide an earlier call or NO CALL" {
+  (shot, (per_second, is_called)) = (Shot(1.0, -12.2, drive), each((60, false), (240, true)))
+  [first, second] =
+    events_of(filmed(t => blocked(shot, t), 0.5, per_second)) else panic("there are two")
+  expect (first.time - 300ms).abs() < 10ms and first.outcome is not :doubtful(:in_the_air)
+  expect (first.outcome is :landed(_)) == is_called
+  expect (second.time - 467ms).abs() < 10ms and second.outcome is :landed(_)
+}
+
+test "a later bounce doesn't hide the NO CALL for a gap" {
+  shot = Shot(1.0, -12.2, drive)
+  (a, b) = filmed(t => blocked(shot, t))
+  hidden = a.filter(frame => not (280ms < frame.time < 350ms))
+  expect doubts(events_of((hidden, b))) is [some(_), none]
+}
+
 test "a rolling ball isn't called, even if a stray frame dips below it" {
   stray = each(5..60)
   found = doubts(events_of(filmed(t => {

@@ -4,7 +4,7 @@ import ./pairing { Period }
 import ./valleys { Height }
 
 // A bounce in a shorter gap leaves a valley near the ground. This is a frame at 20 a second.
-const shortest_gap = 50ms
+pub const shortest_gap = 50ms
 
 // The ball's climb at a gap's edge is measured over at least this long.
 const shortest_baseline = 30ms
@@ -26,17 +26,35 @@ pub fn hiding_bounces(heights: [Height], filmed: Period, ground: F64) -> List<Pe
     }
 
     if gap.end - gap.start <= shortest_gap { continue }
-    entry = before.last().map(at => edge(at, before.last_where(other => is_baseline(other, at))))
-    exit = after.first().map(at => edge(at, after.first_where(other => is_baseline(other, at))))
-    if may_bounce(entry, exit, (gap.end - gap.start).float_seconds(), ground) { found.push(gap) }
+    seconds = (gap.end - gap.start).float_seconds()
+    if may_bounce(entry_edge(before), exit_edge(after), seconds, ground) { found.push(gap) }
   }
 
   found
 }
 
+// Whether the ball may have got down to the ground between a height and the one before or after it.
+// That's leaving out gaps, which are judged by themselves.
+pub fn may_land_beside(heights: [Height], index: Int, ground: F64) -> Bool {
+  [index, index + 1].any(i => {
+    if i == 0 or i == heights.size { return false }
+    step = heights[i].time - heights[i - 1].time
+    step <= shortest_gap
+      and may_land(entry_edge(heights[..i]), exit_edge(heights[i..]), step.float_seconds(), ground)
+  })
+}
+
 // The ball at one edge of a gap. `climb` is toward the gap, so at its end time runs backward.
 // Gravity bends a path the same way in either direction.
 data Edge { metres: F64, climb: F64? }
+
+fn entry_edge(before: [Height]) -> Edge? {
+  before.last().map(at => edge(at, before.last_where(other => is_baseline(other, at))))
+}
+
+fn exit_edge(after: [Height]) -> Edge? {
+  after.first().map(at => edge(at, after.first_where(other => is_baseline(other, at))))
+}
 
 fn is_baseline(other: Height, at: Height) -> Bool {
   (other.time - at.time).abs() >= shortest_baseline
@@ -52,12 +70,18 @@ fn edge(at: Height, other: Height?) -> Edge {
 }
 
 fn may_bounce(entry: Edge?, exit: Edge?, seconds: F64, ground: F64) -> Bool {
-  // A bounce pushes the ball upward, so there was none if gravity explains its change of climb.
-  if entry?.climb is some(first) and exit?.climb is some(last) {
-    if gravity * seconds - first - last < 2.0 * climb_error { return false }
+  // A bounce pushes the ball upward, so there was none if gravity explains its change of climb. But
+  // a racket can undo that push, so the ball also needs room to have kept on falling.
+  if entry is some(side) and side.climb is some(first) and exit?.climb is some(last) {
+    has_room = side.height_after(seconds, first + climb_error) > ground
+    if has_room and gravity * seconds - first - last < 2.0 * climb_error { return false }
   }
 
-  // A stroke may be hidden too, so the ball is followed into the gap from each side that allows it.
+  may_land(entry, exit, seconds, ground)
+}
+
+// A stroke may be hidden too, so the ball is followed into the gap from each side that allows it.
+fn may_land(entry: Edge?, exit: Edge?, seconds: F64, ground: F64) -> Bool {
   edges = [entry, exit].filter_map(side => side)
   if edges.all(side => side.climb is none) {
     return edges.any(side => side.height_after(seconds, -steep_descent) <= ground)

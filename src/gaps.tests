@@ -25,6 +25,10 @@ test "a gap hides no bounce if the ball is still falling after it" {
   expect hidden([(0, 1900), (40, 1812)], [(400, 316), (440, 500)]) == (40, 400)
 }
 
+test "a ball that had no room to keep falling isn't still in the same fall" {
+  expect hidden([(0, 270), (40, 110)], [(110, 120), (150, 20)]) == (40, 110)
+}
+
 test "the time between a slow camera's frames isn't a gap" {
   expect hidden([(0, 300), (50, 100)], [(100, 100), (150, 300)]) is none
   expect hidden([(0, 300), (50, 100)], [(101, 100), (150, 300)]) == (50, 101)

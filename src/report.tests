@@ -14,7 +14,8 @@ test millimetres {
 // Describes a bounce that's this many micrometres past the far baseline, in a circle of 10 mm.
 fn headline(past: Int) -> Text {
   ellipse = Ellipse { x: 0, y: 11_885_000 + past, xx: 100_000_000, xy: 0, yy: 100_000_000 }
-  describe_call(Landing { ellipse, pair_count: 9 }, [court.Line.far_baseline], 33_500).lines()[0]
+  describe_call(Landing { ellipse, pair_count: 9, followed: [] }, [court.Line.far_baseline], 33_500)
+    .lines()[0]
 }
 
 test headline {
@@ -45,7 +46,11 @@ test "the printed axes are those of the ellipse, to the last digit" (seed: u64) 
     yy: whole(1e6 * ((long * sin).powi(2) + (short * cos).powi(2))),
   }
 
-  printed = describe_call(Landing { ellipse, pair_count: 9 }, [court.Line.far_baseline], 33_500)
+  printed = describe_call(
+    Landing { ellipse, pair_count: 9, followed: [] },
+    [court.Line.far_baseline],
+    33_500,
+  )
   [printed_long, printed_short, degrees] = numbers_in(printed.lines()[3]) else panic("{printed}")
   expect (printed_long - long).abs() < 0.051 and (printed_short - short).abs() < 0.051
   expect degrees.abs() <= 90.0

@@ -28,7 +28,7 @@ pub fn valleys(heights: [Height]) -> List<Int> {
   found
 }
 
-fn is_clearly_above(high: Height, low: Height) -> Bool {
+pub fn is_clearly_above(high: Height, low: Height) -> Bool {
   high.metres - low.metres > 5.0 * high.deviation.hypot(low.deviation)
 }
 

@@ -34,13 +34,17 @@ def behind_the_racket(rows, rng):
 
 
 def is_listed(output, next_bounce):
-    """Whether a call or a NO CALL is plainly about the first bounce, and not the next."""
+    """Whether a call or a NO CALL is plainly about the first bounce, and not the next.
+
+    But one NO CALL will do for two bounces that are too close together for the frames to tell apart.
+    """
     for time, words, detail in re.findall(r"At (\S+) s: (.*)\n(.*)", output):
         if gap := re.search(r"between (\S+) s and (\S+) s", detail):
             if float(gap[1]) - 0.01 <= TOUCHDOWN <= float(gap[2]) + 0.01:
                 return True
         elif words == "NO CALL":
-            if TOUCHDOWN - 0.1 <= float(time) <= min(TOUCHDOWN + 0.1, next_bounce - 0.01):
+            is_for_both = next_bounce <= TOUCHDOWN + 0.125 and abs(float(time) - next_bounce) <= 0.02
+            if is_for_both or TOUCHDOWN - 0.1 <= float(time) <= min(TOUCHDOWN + 0.1, next_bounce - 0.01):
                 return True
         elif words != "not a bounce" and abs(float(time) - TOUCHDOWN) <= 0.02:
             return True

@@ -1,0 +1,25 @@
+// Returns the turns in heights that are `step` apart, in millimetres above the ground.
+fn turns_in(millimetres: [Int], step: Duration = 33ms) -> List<Int> {
+  heights = List.filled_by(millimetres.size, i => Height {
+    time: i * step,
+    metres: F64(millimetres[i]) / 1000.0,
+    deviation: 0.008,
+  })
+
+  near_the_ground(heights, 0.0)
+}
+
+test "a plain bounce is one turn, and a stroke high in the air is none" {
+  expect turns_in([]) == []
+  expect turns_in([700, 510, 310, 100, 80, 220, 350, 470]) == [4]
+  expect turns_in([1700, 1510, 1310, 1100, 1080, 1220, 1350, 1470]) == []
+}
+
+test "a ball that's stopped as it bounces has a turn there, even if it never rises" {
+  expect turns_in([700, 510, 310, 100, 80, 110, 110, 100, 80, 50, 10, 40, 70]) == [4, 10]
+  expect turns_in([700, 510, 310, 130, 120, 115, 100, 80, 50, 10, 40, 70]) == [4, 9]
+}
+
+test "a ball whose fall is slowed well clear of the ground has no turn there" {
+  expect turns_in([900, 750, 590, 430, 425, 410, 380, 340, 290, 230, 160, 80, 0, 60]) == [12]
+}
