@@ -46,3 +46,38 @@ At 0.380 s: IN by 238.0 mm
   Bounce:   x = 1021.7 mm, y = -11680.5 mm, from 9 pairs of frames
   Ellipse:  ±196.5 mm by ±42.3 mm, long axis at 89.5° (99% confidence)
 END
+
+# Prints a track with its pixels left blank in the rows whose time, $1, meets a condition.
+blanked() {
+  awk -F, -v OFS=, "NR > 1 && $2 { \$2 = \$3 = \"\" } 1" "$1"
+}
+
+# Both cameras miss the last bounce, which was out.
+blanked "$clips/three-bounces-left.csv" '$1 > 3.205' > a.csv
+blanked "$clips/three-bounces-right.csv" '$1 > 3.205' > b.csv
+exits 1 "$PROGRAM" call left.json a.csv right.json b.csv --lines singles <<'END'
+Paired 305 of camera A's 305 frames and camera B's 307.
+
+At 0.501 s: IN by 1895.5 mm
+  Line:     right-singles
+  Bounce:   x = 2253.0 mm, y = -5813.4 mm, from 20 pairs of frames
+  Ellipse:  ±200.0 mm by ±28.9 mm, long axis at -77.3° (99% confidence)
+
+At 1.832 s: IN by 2829.5 mm
+  Line:     right-singles
+  Bounce:   x = 1319.0 mm, y = 8095.3 mm, from 20 pairs of frames
+  Ellipse:  ±96.3 mm by ±36.8 mm, long axis at -88.3° (99% confidence)
+
+At 3.530 s: NO CALL
+  The ball may have bounced between 3.200 s and 3.860 s, when no pair of frames shows it.
+END
+
+# Both miss the serve.
+blanked "$example/left-point.csv" '$1 < 0.505' > a.csv
+blanked "$example/right-point-own-clock.csv" '$1 < 41.755' > b.csv
+exits 1 "$PROGRAM" call left.json a.csv right.json b.csv --lines near-deuce --clock-offset 41.25s --at 0.4s <<'END'
+Paired 205 of camera A's 262 frames and camera B's 248.
+
+At 0.325 s: NO CALL
+  The ball may have bounced between 0.140 s and 0.510 s, when no pair of frames shows it.
+END
