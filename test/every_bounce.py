@@ -38,6 +38,13 @@ def starts_late_and_stops_early(rows, rng):
     hide(rows, rng.uniform(0.55, 1) * seconds, seconds + 1)
 
 
+def misses_an_end_bounce(rows, rng):
+    """The rows are blank from the start, and to the end. Often that's just enough to hide a bounce."""
+    seconds = float(rows[-1][0])
+    hide(rows, -1, rng.uniform(0.8, 1.2))
+    hide(rows, seconds - rng.uniform(0.2, 0.5), seconds + 1)
+
+
 def lost_by_the_tracker(stand_in):
     """Three times, the tracker gives `stand_in` of the last pixel for up to half a second."""
 
@@ -90,6 +97,7 @@ FILMINGS = {
     "players in the way of ordinary cameras": Filming(HIGH_VIEW, (60, 60), 9, timing=ORDINARY, spoil=players_in_the_way),
     "half of the frames lost": Filming(HIGH_VIEW, (30, 30), 17, spoil=patchy),
     "one camera starts late and stops early": Filming(HIGH_VIEW, (60, 60), 9, spoil=starts_late_and_stops_early),
+    "both cameras miss the ends": Filming(HIGH_VIEW, (60, 60), 9, spoil=misses_an_end_bounce, spoils_both=True),
     "cameras that drift out of sync": Filming(HIGH_VIEW, (60, 59.7)),
     "the far end out of view": Filming(NEAR_END, (60, 60), 9),
     "a tracker that writes 0,0": lost_by_the_tracker(lambda last, rng: ["0", "0"]),

@@ -33,6 +33,7 @@ class Filming:
     clock_error: float = 0  # The standard deviation of the offset between the clocks, in milliseconds.
     timing: Timing = None  # Replaces `clock_error`, and the program is left to use its default.
     spoil: Callable = None  # Changes the rows of one camera's track.
+    spoils_both: bool = False  # Whether `spoil` changes the other camera's track too.
     whole_pixels: bool = False  # Whether the tracks' only error is that they're rounded.
     own_clocks: bool = False  # Whether B's clock is up to a day off too, and `call` has to find that.
 
@@ -65,7 +66,8 @@ class Filming:
             if self.whole_pixels:
                 edit_track(f"{name}.csv", round_pixels, rng)
         if self.spoil:
-            edit_track(rng.choice(["a.csv", "b.csv"]), self.spoil, rng)
+            for path in ["a.csv", "b.csv"] if self.spoils_both else [rng.choice(["a.csv", "b.csv"])]:
+                edit_track(path, self.spoil, rng)
 
 
 def edit_track(path, edit, rng):
