@@ -13,7 +13,8 @@ None.
 4. The ellipse is honest: it holds the true bounce as often as it says, counting the error in the
    calibration as well as in the pixels. That goes for `--clock-offset auto` too.
 5. There's no call without a bounce. A volley, or frames that don't show the ball landing, get none.
-6. No bounce is passed over in silence. One that can't be called, or wasn't seen, gets `NO CALL`.
+6. No bounce between the tracks' first and last rows is passed over in silence, within the limits that
+   README.md gives. One that can't be called, or wasn't seen, gets `NO CALL`.
    A later bounce never hides an earlier call or `NO CALL`.
    With `--at`, that goes for each one that may have been within half a second of the time.
 7. With the default clock error, clocks 1 ms apart or two shutters that roll alike over 8 ms make
@@ -47,8 +48,8 @@ None.
 - A turn at the ground that could be off a racket gets `NO CALL`, half volleys included.
 - Timestamps are rounded to the microsecond before they're compared. Frames that differ by exactly
   the tolerance are paired.
-- A track's rows may be in any order, and one whose x and y are blank is skipped. Two frames with the
-  same time, or a pixel outside the picture, make the file invalid.
+- A track's rows may be in any order, and one whose x and y are blank only counts as time that was
+  filmed. Two rows with pixels at the same time, or a pixel outside the picture, make the file invalid.
 - Columns are found by name, in any order or case, and others are ignored. So are empty rows.
 - A line that's chosen by itself runs on without end. Two areas are refused, and so are lines that
   leave no room between them.
@@ -64,8 +65,8 @@ None.
   paths down and up meet clear of the ground. A track that ends while the ball is falling below that
   height gets `NO CALL` there.
 - A gap of more than 50 ms between pairs gets `NO CALL` if the ball could have fallen to the ground
-  in it, or risen from there, unless it's still in the same fall afterward. That includes the time
-  at either end when only one camera saw the ball. A hidden stroke often gets one too. Gaps within
+  in it, or risen from there, unless it's still in the same fall afterward. A gap at either end
+  runs to the first or last row of either track. A hidden stroke often gets one too. Gaps within
   0.2 s of each other are listed as one. A short one isn't listed if it's beside a `NO CALL` or just
   after a call, or if a called bounce's flight runs across it.
 - Pairs whose rays pass far apart, or in which a camera gives exactly the same pixel for 30 ms or
@@ -101,4 +102,4 @@ None.
 - Frames that scatter by more than `--pixel-error` widen the "give or take". `sync` doesn't refuse
   them at three times that, as `call` does.
 - With rolling shutters that the tracks plainly show, the offset is between the times of the top rows.
-- A `--clock-offset` that puts one of B's times beyond about 36,000 years exits with 2.
+- A `--clock-offset` that puts the time of one of B's pixels beyond about 36,000 years exits with 2.

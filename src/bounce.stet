@@ -62,7 +62,7 @@ pub type Outcome = landed(Landing) | doubtful(Doubt)
 pub data Event { time: Duration, outcome: Outcome, gaps: List<Period> = [] }
 
 // Returns what happened at each low point of the ball's path, and each gap that may hide one, in
-// order. `filmed` is the period in which either camera saw the ball.
+// order. `filmed` is the period that either camera filmed, whether it saw the ball or not.
 pub fn find_bounces(rig: Rig, pairs: [Pair], filmed: Period) -> List<Event> {
   seen = sightings.find(rig, pairs)
   (usable, heights) = (seen.map(each => each.pair), seen.map(each => each.height))

@@ -15,7 +15,8 @@ fn events_of(
   rig: Rig = exact_rig(),
   tolerance: Duration = 5ms,
 ) -> List<Event> {
-  period = pairing.period_filmed(tracks.0, tracks.1) else panic("there are frames")
+  (first, second) = (tracks.0.map(frame => frame.time), tracks.1.map(frame => frame.time))
+  period = pairing.period_filmed(first, second, 0s) else panic("there are frames")
   find_bounces(rig, pairing.pair_frames(tracks.0, tracks.1, tolerance), period)
 }
 
@@ -221,8 +222,10 @@ test "a ball on its way into the net isn't called, whatever two strays make of i
     7.00276, -19.02926, 6.01888, -26.38239, 21.24951, 1.4805, 1449.52954, 971.7753, 557.99491,
     -0.03357, -0.00226,
   ])
-  tracks =
-    (formats.read_track(net_track_a, scene.picture), formats.read_track(net_track_b, scene.picture))
+  tracks = (
+    formats.read_track(net_track_a, scene.picture).track,
+    formats.read_track(net_track_b, scene.picture).track,
+  )
   found = doubts(events_of(tracks, Rig(a, b, 0.5, 0s)))
   expect found.size == 1 and not found.has(none)
 }

@@ -71,11 +71,15 @@ pub fn read_marks(text: Str, picture: Picture) -> List<Sighting> {
   sightings
 }
 
+// `times` are those of all the rows, whether they show the ball or not.
+pub data Footage { track: Track, times: List<Duration> }
+
 // The rows may be in any order. One whose x and y are blank is a frame that doesn't show the ball.
-pub fn read_track(text: Str, picture: Picture) -> Track {
-  var rows = List<(Int, Frame)>()
+pub fn read_track(text: Str, picture: Picture) -> Footage {
+  var rows = List<(Int, Frame)>(), times = List<Duration>()
   each_row(text, ["time", "x", "y"], (line, [seconds, x, y]) => {
     time = read_time(seconds) else fail invalid_row(line, "the time must be a number of seconds")
+    times.push(time)
     if x == "" and y == "" { return }
     rows.push((line, Frame { time, pixel: read_pixel(line, x, y, picture) }))
   })
@@ -88,7 +92,7 @@ pub fn read_track(text: Str, picture: Picture) -> Track {
     }
   }
 
-  rows.map(((_, frame)) => frame)
+  Footage { track: rows.map(((_, frame)) => frame), times }
 }
 
 fn read_time(seconds: Str) -> Duration? { Duration.from_float_seconds(try seconds.to_float()) }

@@ -41,10 +41,11 @@ test "a camera that claims to be exact, or has no covariance, is refused" {
 }
 
 test "a track is put in order, without the frames that don't show the ball" {
-  track =
+  Footage { track, times } =
     read_track("time,x,y\n1799999999.000001,5,6\n0.02,,\n0.008333333333,3,4\n-1,1,2\n", picture)
   expect track.map(frame => (frame.time.micros(), frame.pixel.x))
     == [(-1_000_000, 1.0), (8333, 3.0), (1_799_999_999_000_001, 5.0)]
+  expect times.size == 4 and times.has(20ms)
 }
 
 fn track_error(rows: Str) -> Text {
@@ -53,11 +54,12 @@ fn track_error(rows: Str) -> Text {
 }
 
 test track_error {
-  "0.5,1,2\n0.6,1,2\n0.50,3,4" => "line 4: the time is the same as on line 2"
-  "0:01,1,2"                   => "line 2: the time must be a number of seconds"
-  "1e300,1,2"                  => "line 2: the time must be a number of seconds"
-  "1,,2"                       => "line 2: x and y must be numbers"
-  "1,1921,2"                   => "line 2: the pixel is outside the 1920 x 1080 picture"
+  "0.5,1,2\n0.6,1,2\n0.50,3,4"   => "line 4: the time is the same as on line 2"
+  "0.5,1,2\n0.5,,\n0.6,,\n0.6,," => "accepted"
+  "0:01,1,2"                     => "line 2: the time must be a number of seconds"
+  "1e300,1,2"                    => "line 2: the time must be a number of seconds"
+  "1,,2"                         => "line 2: x and y must be numbers"
+  "1,1921,2"                     => "line 2: the pixel is outside the 1920 x 1080 picture"
 }
 
 test "a spreadsheet's empty row, or its spare columns with one name, don't spoil a track" {

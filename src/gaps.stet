@@ -14,7 +14,7 @@ const shortest_baseline = 30ms
 const steep_descent = 12.0
 const climb_error = 1.5
 
-// `filmed` is the period in which either camera saw the ball, so there can be a gap at each end.
+// `filmed` is the period that either camera filmed, so there can be a gap at each end.
 // `ground` is the height of a ball that touches it.
 pub fn hiding_bounces(heights: [Height], filmed: Period, ground: F64) -> List<Period> {
   var found = List<Period>()

@@ -7,7 +7,7 @@ import ./bounce
 import ./calibration { Picture, PixelError, Pixels }
 import ./court
 import ./dispute
-import ./formats
+import ./formats { Footage }
 import ./pairing
 import ./placement
 import ./report
@@ -173,9 +173,11 @@ fn check(camera_file: cli.File, marks_file: cli.File, options: CheckOptions) {
 
 data Source { camera: cli.File, track: cli.File }
 
-fn Source.load(self) -> View {
+// Also returns the times of all the track's rows, including the blank ones.
+fn Source.load(self) -> (View, List<Duration>) {
   camera = load(@camera, formats.read_camera)
-  View { camera, track: load(@track, text => formats.read_track(text, camera.picture)) }
+  Footage { track, times } = load(@track, text => formats.read_track(text, camera.picture))
+  (View { camera, track }, times)
 }
 
 fn print_offset(a: View, b: View, pixel_error: PixelError) -> Offset {
@@ -204,7 +206,7 @@ fn synchronize(a: Source, b: Source, options: SyncOptions) {
 
   claim if succeeds { write_result returned _ }
 
-  _ = print_offset(a.load(), b.load(), options.pixel_error)
+  _ = print_offset(a.load().0, b.load().0, options.pixel_error)
 }
 
 fn CallOptions.radius(self) -> Radius {
@@ -287,7 +289,7 @@ fn call(a: Source, b: Source, options: CallOptions) {
     fail Stop { exit_code: bad_input, message: report.lines_problem(problem) }
   }
 
-  (view_a, view_b) = (a.load(), b.load())
+  ((view_a, times_a), (view_b, times_b)) = (a.load(), b.load())
   (offset, clock_error) = match options.clock_offset {
     :given(given) => (given, options.clock_error)
     :auto => {
@@ -312,7 +314,7 @@ fn call(a: Source, b: Source, options: CallOptions) {
   }
 
   rig = Rig(view_a.camera, view_b.camera, options.pixel_error, clock_error)
-  filmed = pairing.period_filmed(track_a, track_b) else panic("there's a pair")
+  filmed = pairing.period_filmed(times_a, times_b, offset) else panic("there's a pair")
   events = dispute.shown(bounce.find_bounces(rig, pairs, filmed), options.at?.time)
   summary = report.pairing_summary(pairs.size, track_a.size, track_b.size)
   write_result(none, summary + report.describe_events(events, lines, options.radius()))

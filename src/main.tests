@@ -337,6 +337,25 @@ test "a bounce that one camera missed isn't passed over for the next one" with s
   })
 }
 
+test "a blank row of either track is time that was filmed, on camera A's clock" with scenarios {
+  with_tool(() => {
+    var rng = random.new(1)
+    times = scene.frame_times(48, 120, 500ms)
+    a = scene.film(scene.left, times, 0.5, edit rng, winner)
+    b = later(scene.film(scene.right, times, 0.5, edit rng, winner), 10s)
+    write_cameras_and_tracks(a, b)
+    options = "--lines singles --clock-offset 10s"
+    [head] = paragraphs(run_call(options)) else panic("it shows neither bounce")
+
+    (name, track, blanks) = each(("a.csv", a, "1.4,,\n0.1,,\n"), ("b.csv", b, "11.4,,\n10.1,,\n"))
+    write_file(name, track_file(track) + blanks)
+    [same_head, first, second] = paragraphs(run_call(options)) else panic("there are two gaps")
+    expect same_head == head
+    expect first.contains("between 0.100 s and 0.500 s")
+    expect second.contains("between 0.892 s and 1.400 s")
+  })
+}
+
 test "a serve into one of two boxes that were both named isn't called out" with scenarios {
   with_tool(() => {
     write_drive(2.0, -4.0)

@@ -28,9 +28,15 @@ pub data Period { start: Duration, end: Duration }
 
 pub fn Period.middle(self) -> Duration { @start + (@end - @start) / 2 }
 
-// From the first frame that's in either track to the last. Returns none if both are empty.
-pub fn period_filmed(first: Track, second: Track) -> Period? {
-  times = first.map(frame => frame.time) + second.map(frame => frame.time)
+// From the first time that either camera filmed to the last, once `offset` is taken off the
+// second's. Returns none if there are no times.
+pub fn period_filmed(first: [Duration], second: [Duration], offset: Duration) -> Period? {
+  claim if result is some(period) {
+    (every time in first { period.start <= time <= period.end })
+      and every time in second { period.start <= time - offset <= period.end }
+  }
+
+  times = first + second.map(time => time - offset)
   Period { start: try times.min(), end: try times.max() }
 }
 
