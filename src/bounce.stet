@@ -66,8 +66,9 @@ pub data Event { time: Duration, outcome: Outcome, gaps: List<Period> = [] }
 pub fn find_bounces(rig: Rig, pairs: [Pair], filmed: Period) -> List<Event> {
   seen = sightings.find(rig, pairs)
   (usable, heights) = (seen.map(each => each.pair), seen.map(each => each.height))
+  followed = sightings.followed_heights(seen)
   var events = List<Event>()
-  for lowest in turns.near_the_ground(heights, resting_height) {
+  for lowest in turns.near_the_ground(heights, followed, resting_height) {
     event = examine(rig, usable, lowest) catch doubt {
       Event { time: usable[lowest].time(), outcome: :doubtful(doubt) }
     }
@@ -75,7 +76,7 @@ pub fn find_bounces(rig: Rig, pairs: [Pair], filmed: Period) -> List<Event> {
     add_event(edit events, event)
   }
 
-  hiding = gaps.hiding_bounces(sightings.followed_heights(seen), filmed, resting_height)
+  hiding = gaps.hiding_bounces(followed, filmed, resting_height)
   for edit event in events {
     if event.outcome is :doubtful(_) { event.gaps = hiding.filter(gap => accounts_for(event, gap)) }
   }

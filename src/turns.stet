@@ -10,17 +10,18 @@ const height_error = 0.1
 // A height is compared with those that are up to this long before and after it.
 const chord_reach = 100ms
 
-// Returns the index of the lowest point of each turn, in order. `ground` is the height of a ball
-// that touches it.
-pub fn near_the_ground(heights: [Height], ground: F64) -> List<Int> {
+// Returns the index in `heights` of the lowest point of each turn, in order. `followed` has those
+// from when both cameras were following the ball. `ground` is the height of a ball that touches it.
+pub fn near_the_ground(heights: [Height], followed: [Height], ground: F64) -> List<Int> {
   bottoms = valleys.valleys(heights)
   var found = bottoms.filter(i => heights[i].metres <= highest_valley)
-  for kink in kinks(heights) {
-    if not gaps.may_land_beside(heights, kink, ground + height_error) { continue }
-    (first, end) = around(heights, kink, shortest_gap)
+  for kink in kinks(followed) {
+    if not gaps.may_land_beside(followed, kink, ground + height_error) { continue }
+    (first, end) = around(heights, followed[kink].time, shortest_gap)
     has_valley = bottoms.partition_point(i => i < first) < bottoms.partition_point(i => i < end)
     if has_valley { continue }
-    found.push([kink - 1, kink, kink + 1].min_by(i => heights[i].metres) else panic("there are 3"))
+    lowest = followed[kink - 1..=kink + 1].min_by(height => height.metres) else panic("there are 3")
+    found.push(heights.partition_point(height => height.time < lowest.time))
   }
 
   found.sorted()
@@ -40,7 +41,7 @@ fn kinks(heights: [Height]) -> List<Int> {
 
   List.filled_by(sags.size, i => i).filter(i => {
     if sags[i] == 0.0 { return false }
-    (first, end) = around(heights, i, chord_reach)
+    (first, end) = around(heights, heights[i].time, chord_reach)
     sags[first..end].all(other => other <= sags[i])
   })
 }
@@ -48,7 +49,7 @@ fn kinks(heights: [Height]) -> List<Int> {
 // How many metres a height is below the line between those on either side, or 0 if it isn't
 // clearly.
 fn sag(heights: [Height], i: Int) -> F64 {
-  (first, end) = around(heights, i, chord_reach)
+  (first, end) = around(heights, heights[i].time, chord_reach)
   if first == i or end == i + 1 { return 0.0 }
   (before, at, after) = (heights[first], heights[i], heights[end - 1])
   part = (at.time - before.time).float_seconds() / (after.time - before.time).float_seconds()
@@ -61,9 +62,8 @@ fn sag(heights: [Height], i: Int) -> F64 {
   if is_clearly_above(chord, at) { chord.metres - at.metres } else { 0.0 }
 }
 
-// Returns the start and end of the range of heights that are within `reach` of one.
-fn around(heights: [Height], i: Int, reach: Duration) -> (Int, Int) {
-  time = heights[i].time
+// Returns the start and end of the range of heights that are within `reach` of a time.
+fn around(heights: [Height], time: Duration, reach: Duration) -> (Int, Int) {
   (
     heights.partition_point(other => time - other.time > reach),
     heights.partition_point(other => other.time - time <= reach),

@@ -6,7 +6,7 @@ fn turns_in(millimetres: [Int], step: Duration = 33ms) -> List<Int> {
     deviation: 0.008,
   })
 
-  near_the_ground(heights, 0.0)
+  near_the_ground(heights, heights, 0.0)
 }
 
 test "a plain bounce is one turn, and a stroke high in the air is none" {
@@ -22,4 +22,15 @@ test "a ball that's stopped as it bounces has a turn there, even if it never ris
 
 test "a ball whose fall is slowed well clear of the ground has no turn there" {
   expect turns_in([900, 750, 590, 430, 425, 410, 380, 340, 290, 230, 160, 80, 0, 60]) == [12]
+}
+
+test "a sag in heights that aren't the ball's isn't a turn" {
+  heights = List.filled_by(9, i => Height {
+    time: i * 33ms,
+    metres: [0.7, 0.51, 0.31, 0.13, 0.12, 0.115, 0.1, 0.08, 0.05][i],
+    deviation: 0.008,
+  })
+
+  expect near_the_ground(heights, heights, 0.0) == [4, 8]
+  expect near_the_ground(heights, heights[..3], 0.0) == [8]
 }
