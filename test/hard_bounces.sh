@@ -81,3 +81,27 @@ Paired 205 of camera A's 262 frames and camera B's 248.
 At 0.325 s: NO CALL
   The ball may have bounced between 0.140 s and 0.510 s, when no pair of frames shows it.
 END
+
+# Both shutters roll over 8 ms, and the ball was really 23 mm out.
+from_opposite_ends() {
+  ends=$clips/opposite-ends
+  "$PROGRAM" call "$ends-a.json" "$ends-a.csv" "$ends-b.json" "$ends-b.csv" --lines singles --pixel-error 0.5 "$@"
+}
+
+exits 0 from_opposite_ends <<'END'
+Paired 69 of camera A's 69 frames and camera B's 69.
+
+At 0.239 s: TOO CLOSE to call (margin +215.8 mm)
+  Line:     near-baseline
+  Bounce:   x = 1318.7 mm, y = -11702.7 mm, from 44 pairs of frames
+  Ellipse:  ±295.5 mm by ±10.4 mm, long axis at 84.2° (99% confidence)
+END
+
+exits 0 from_opposite_ends --clock-error 4ms <<'END'
+Paired 69 of camera A's 69 frames and camera B's 69.
+
+At 0.239 s: TOO CLOSE to call (margin +215.8 mm)
+  Line:     near-baseline
+  Bounce:   x = 1318.7 mm, y = -11702.7 mm, from 44 pairs of frames
+  Ellipse:  ±246.2 mm by ±10.4 mm, long axis at 84.3° (99% confidence)
+END
