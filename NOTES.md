@@ -18,7 +18,7 @@ None.
    A later bounce never hides an earlier call or `NO CALL`.
    With `--at`, that goes for each one that may have been within half a second of the time.
 7. With the default clock error, clocks 1 ms apart or two shutters that roll alike over 8 ms make
-   the ellipse miss about 2 times in 100 at worst.
+   the ellipse miss about 2 times in 100 at worst, wherever the cameras stand.
 8. `check` says `IN PLACE` only when the marks are within 2.5 times the pixel error of where the
    saved camera expects them, as a root mean square and before rounding.
 9. A found offset is honest: 99 times in 100, the true one is within 3 times its "give or take".
@@ -35,6 +35,8 @@ None.
   it first touches down. Skid isn't counted: a ball that lands outside and skids onto the line is out.
 - The sync tolerance is 5 ms by default, and the clock error is 2 ms. A rolling shutter isn't
   modelled, and is allowed for only as part of the clock error.
+- Unless `--clock-error` is given, it's 5 ms for a bounce at which the ball's y, as a share of each
+  picture's height, differs by more than 0.4. That goes by the pair of frames in which it's lowest.
 - The ellipse is drawn to hold the true bounce 99 times in 100.
 - Without `--at`, every bounce that's found is called, each with its time.
 - `--at` leaves out what's more than half a second from its time, going by microseconds and not by the
@@ -91,7 +93,8 @@ None.
   would be, it names the first in the file. Marks that are exactly at the limit are `IN PLACE`.
 - `check` writes no file, and `call` doesn't require it.
 - `--clock-offset auto` calls with the offset as it's printed. Its clock error is the printed "give or
-  take" or `--clock-error`, whichever is larger. Its line is printed even if no frames then pair.
+  take" or the one it would otherwise use, whichever is larger. Its line is printed even if no frames
+  then pair.
 - An offset needs both cameras to see the ball fall and rise again, by 0.1 m. So a single flight gets
   none, since another could look the same. The longer the tracks, the more of them has to match.
 - There's no offset if the cameras follow different things for over a third of the time that both see

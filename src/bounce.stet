@@ -64,12 +64,23 @@ pub data Event { time: Duration, outcome: Outcome, gaps: List<Period> = [] }
 // Returns what happened at each low point of the ball's path, and each gap that may hide one, in
 // order. `filmed` is the period that either camera filmed, whether it saw the ball or not.
 pub fn find_bounces(rig: Rig, pairs: [Pair], filmed: Period) -> List<Event> {
+  // Only a bounce whose rows are far apart is called with a larger clock error.
+  claim before examine(used, nearby, lowest) {
+    nearby.get(lowest) is some(pair)
+      and used.clock_error
+        == if rig.are_rows_apart(pair) {
+          max(rig.clock_error, rig.shutter_error)
+        } else {
+          rig.clock_error
+        }
+  }
+
   seen = sightings.find(rig, pairs)
   (usable, heights) = (seen.map(each => each.pair), seen.map(each => each.height))
   followed = sightings.followed_heights(seen)
   var events = List<Event>()
   for lowest in turns.near_the_ground(heights, followed, resting_height) {
-    event = examine(rig, usable, lowest) catch doubt {
+    event = examine(rig.for_bounce(usable[lowest]), usable, lowest) catch doubt {
       Event { time: usable[lowest].time(), outcome: :doubtful(doubt) }
     }
 

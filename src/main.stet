@@ -51,9 +51,15 @@ data CallOptions {
   pixel_error: PixelError = 1.0,  // the standard deviation of the ball's x or y
   // how far B's clock is ahead of A's, such as 1.234s or -250ms, or auto to find that as sync does
   clock_offset: ClockOffset = :given(0s),
-  clock_error: Span = 2ms,  // the standard deviation of the offset between the cameras' clocks
+  // the standard deviation of the offset between the cameras' clocks. If it isn't given, it's 2ms,
+  // or 5ms for a bounce that's high in one picture and low in the other
+  clock_error: Span?,
   contact_radius: ContactRadius = 33.5,  // the radius of the ball's footprint, in millimetres
 }
+
+// These apply unless --clock-error is given.
+const usual_clock_error = 2ms
+const usual_shutter_error = 5ms
 
 type Span = Duration where it >= 0s, "can't be negative"
 type ContactRadius = F64 where 0.0 <= it <= 100.0, "must be from 0 to 100"
@@ -240,12 +246,13 @@ fn call(a: Source, b: Source, options: CallOptions) {
   }
 
   claim before bounce.find_bounces(rig, _, _) {
-    match options.clock_offset {
-      :given(_) => rig.clock_error == options.clock_error
-      :auto => any print_offset(_, _, _) returned found {
-        rig.clock_error == max(found.give_or_take_ms * 1ms, options.clock_error)
+    rig.shutter_error == (if options.clock_error is none { 5ms } else { 0s })
+      and match options.clock_offset {
+        :given(_) => rig.clock_error == (options.clock_error else 2ms)
+        :auto => any print_offset(_, _, _) returned found {
+          rig.clock_error == max(found.give_or_take_ms * 1ms, options.clock_error else 2ms)
+        }
       }
-    }
   }
 
   // What's shown is picked from all that was found, by the time that was asked for.
@@ -290,11 +297,16 @@ fn call(a: Source, b: Source, options: CallOptions) {
   }
 
   ((view_a, times_a), (view_b, times_b)) = (a.load(), b.load())
+  (least_error, shutter_error) = match options.clock_error {
+    some(given) => (given, 0s)
+    none => (usual_clock_error, usual_shutter_error)
+  }
+
   (offset, clock_error) = match options.clock_offset {
-    :given(given) => (given, options.clock_error)
+    :given(given) => (given, least_error)
     :auto => {
       found = print_offset(view_a, view_b, options.pixel_error)
-      (found.ahead_ms * 1ms, max(found.give_or_take_ms * 1ms, options.clock_error))
+      (found.ahead_ms * 1ms, max(found.give_or_take_ms * 1ms, least_error))
     }
   }
 
@@ -313,7 +325,7 @@ fn call(a: Source, b: Source, options: CallOptions) {
     }
   }
 
-  rig = Rig(view_a.camera, view_b.camera, options.pixel_error, clock_error)
+  rig = Rig(view_a.camera, view_b.camera, options.pixel_error, clock_error, shutter_error)
   filmed = pairing.period_filmed(times_a, times_b, offset) else panic("there's a pair")
   events = dispute.shown(bounce.find_bounces(rig, pairs, filmed), options.at?.time)
   summary = report.pairing_summary(pairs.size, track_a.size, track_b.size)

@@ -245,6 +245,29 @@ test "the clock error is 2 ms unless it's given" with scenarios {
   })
 }
 
+// These face each other from opposite ends, and each is zoomed so that the court fills its picture.
+const near_end = [0.0, -22.0, 9.0, 0.0, 28.0, 0.0, 1900.0, 960.0, 540.0, -0.1, 0.03]
+const far_end = [3.0, 22.0, 9.0, 186.0, 28.0, 0.0, 1900.0, 960.0, 540.0, -0.1, 0.03]
+
+test "only a bounce whose rows are far apart gets 5 ms, and only if no clock error is given"
+    with scenarios {
+  with_tool(() => {
+    (y, error) = each((-11.0, "5ms"), (-2.0, "2ms"))
+    shot = Shot(1.0, y, vec3(9.0, -12.0, -8.0))
+    var rng = random.new(1)
+    for (name, camera) in [("a", near_end), ("b", far_end)] {
+      track = scene.film(camera, scene.frame_times(66, 120), 0.5, edit rng, t => shot.at(t))
+      write_file("{name}.json", formats.write_camera(scene.exact(camera)))
+      write_file("{name}.csv", track_file(track))
+    }
+
+    options = "--lines singles --clock-offset {each("0s", "auto")}"
+    expect run_call(options).exit_code == 0
+    expect run_call(options) == run_call("{options} --clock-error {error}")
+    expect run_call("{options} --clock-error 2ms") != run_call("{options} --clock-error 5ms")
+  })
+}
+
 fn unpaired(tolerance: Str, nearest: Str) -> CommandResult {
   refusal(
     1,
