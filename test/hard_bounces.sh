@@ -105,3 +105,11 @@ At 0.239 s: TOO CLOSE to call (margin +215.8 mm)
   Bounce:   x = 1318.7 mm, y = -11702.7 mm, from 44 pairs of frames
   Ellipse:  ±246.2 mm by ±10.4 mm, long axis at 84.3° (99% confidence)
 END
+
+# Camera B loses the ball at the racket, and camera A sees it land at 0.55 s.
+exits 1 on_clip volley <<'END'
+Paired 3 of camera A's 12 frames and camera B's 3.
+
+At 0.460 s: NO CALL
+  The ball may have bounced between 0.280 s and 0.640 s, when no pair of frames shows it.
+END
