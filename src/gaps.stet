@@ -17,6 +17,12 @@ const climb_error = 1.5
 // `filmed` is the period that either camera filmed, so there can be a gap at each end.
 // `ground` is the height of a ball that touches it.
 pub fn hiding_bounces(heights: [Height], filmed: Period, ground: F64) -> List<Period> {
+  // Whatever the ball was doing, nothing is taken for granted about over 0.2 s at either end.
+  spec opening = Period { start: filmed.start, end: heights.first()?.time else filmed.end }
+  spec closing = Period { start: heights.last()?.time else filmed.start, end: filmed.end }
+  claim if opening.end - opening.start > 200ms { result.has(opening) }
+  claim if closing.end - closing.start > 200ms { result.has(closing) }
+
   var found = List<Period>()
   for i in 0..=heights.size {
     (before, after) = (heights[..i], heights[i..])

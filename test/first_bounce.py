@@ -3,6 +3,7 @@
 
 That has to hold whatever the ball does next, and however little of the bounce the frames show.
 """
+import math
 import os
 import random
 import re
@@ -14,7 +15,7 @@ from scoring import shot_to
 from trials import CROSSED, ORDINARY, WHOLE_COURT, Filming, hide
 
 TRIALS = int(os.environ.get("TRIALS", 60))
-TOUCHDOWN = 0.3
+STRUCK, TOUCHDOWN = 0.15, 0.3
 
 
 def blocked(end):
@@ -27,6 +28,28 @@ def blocked(end):
         return ball_at, later[0], later[0] + 0.15
 
     return play
+
+
+def volleyed(rng):
+    """The ball is rising or level until a racket sends it down, at STRUCK."""
+    shot = shot_to(rng.uniform(-3, 3), -rng.uniform(4, 8), (8, 20), rng)
+    before = [0, rng.uniform(5, 15), rng.uniform(0, 2)]
+    return lambda t: shot(t) if t > STRUCK else world.add(shot(STRUCK), before, t - STRUCK), math.inf, 0.42
+
+
+def hit_down(rng):
+    """A racket sends the ball back and down, 0.1 s after its bounce."""
+    shot = shot_to(rng.uniform(-3, 3), -rng.uniform(6, 10), (8, 20), rng)
+    ball_at, later = world.blocked(shot, TOUCHDOWN + 0.1, [0, rng.uniform(5, 15), -rng.uniform(2, 5)])
+    return ball_at, later[0], 0.7
+
+
+def lost_at_the_racket(rows, rng):
+    hide(rows, STRUCK, 1)
+
+
+def found_at_the_racket(rows, rng):
+    hide(rows, -1, TOUCHDOWN + 0.1)
 
 
 def behind_the_racket(rows, rng):
@@ -58,6 +81,9 @@ CASES = {
     "blocked, with fast cameras": (blocked(-1), Filming(CROSSED, (240, 240))),
     "blocked at the far end": (blocked(1), Filming(WHOLE_COURT, (60, 60), 9, timing=ORDINARY)),
     "blocked, and hidden by the racket": (blocked(-1), Filming(spoil=behind_the_racket)),
+    "a volley that one camera loses": (volleyed, Filming(WHOLE_COURT, spoil=lost_at_the_racket)),
+    "a volley that both cameras lose": (volleyed, Filming(WHOLE_COURT, spoil=lost_at_the_racket, spoils_both=True)),
+    "a ball that's only found once it's returned": (hit_down, Filming(spoil=found_at_the_racket)),
 }
 
 failures = []
