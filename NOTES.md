@@ -71,6 +71,8 @@ None.
   runs to the first or last row of either track. A hidden stroke often gets one too. Gaps within
   0.2 s of each other are listed as one. A short one isn't listed if it's beside a `NO CALL` or just
   after a call, or if a called bounce's flight runs across it.
+- A gap of more than 0.2 s at either end always gets `NO CALL`, whatever the ball was doing. As with
+  any gap, that can be the `NO CALL` of a turn at its edge.
 - Pairs whose rays pass far apart, or in which a camera gives exactly the same pixel for 30 ms or
   more, count as part of a gap.
 - A turn at the ground gets `NO CALL` unless the frames show that the ball's velocity along the ground

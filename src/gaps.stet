@@ -6,6 +6,10 @@ import ./valleys { Height }
 // A bounce in a shorter gap leaves a valley near the ground. This is a frame at 20 a second.
 pub const shortest_gap = 50ms
 
+// At an end of the tracks, nothing shows whether a stroke sent the ball down in the gap. So a
+// longer one than this may always hide a bounce.
+const longest_at_an_end = 200ms
+
 // The ball's climb at a gap's edge is measured over at least this long.
 const shortest_baseline = 30ms
 
@@ -31,9 +35,13 @@ pub fn hiding_bounces(heights: [Height], filmed: Period, ground: F64) -> List<Pe
       end: after.first()?.time else filmed.end,
     }
 
-    if gap.end - gap.start <= shortest_gap { continue }
-    seconds = (gap.end - gap.start).float_seconds()
-    if may_bounce(entry_edge(before), exit_edge(after), seconds, ground) { found.push(gap) }
+    length = gap.end - gap.start
+    if length <= shortest_gap { continue }
+    is_long_end = (i == 0 or i == heights.size) and length > longest_at_an_end
+    if is_long_end
+        or may_bounce(entry_edge(before), exit_edge(after), length.float_seconds(), ground) {
+      found.push(gap)
+    }
   }
 
   found

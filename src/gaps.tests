@@ -40,9 +40,19 @@ test "a ball whose climb isn't known on either side may have been coming down fa
   expect hidden([(500, 2000)], [(600, 2000)]) is none
 }
 
-test "there's a gap at either end if just one camera saw the ball then" {
-  expect hidden([], [(300, 900), (340, 1100)]) == (0, 300)
-  expect hidden([], [(300, 1100), (340, 900)]) is none
-  expect hidden([(1660, 1100), (1700, 900)], []) == (1700, 2000)
+test "a gap of up to 0.2 s at either end goes by what the ball was doing" {
+  expect hidden([], [(200, 900), (240, 1100)]) == (0, 200)
+  expect hidden([], [(200, 1100), (240, 900)]) is none
+  expect hidden([(1760, 1100), (1800, 900)], []) == (1800, 2000)
+  expect hidden([(1760, 900), (1800, 1100)], []) is none
   expect hidden([(1960, 1100), (2000, 900)], []) is none
+}
+
+test "a longer gap at either end may hide a bounce, whatever the ball was doing" {
+  expect hidden([], [(300, 900), (340, 1100)]) == (0, 300)
+  expect hidden([], [(300, 1100), (340, 900)]) == (0, 300)
+  expect hidden([], [(201, 5000), (241, 4800)]) == (0, 201)
+  expect hidden([(1660, 1100), (1700, 900)], []) == (1700, 2000)
+  expect hidden([(1759, 4800), (1799, 5000)], []) == (1799, 2000)
+  expect hidden([], []) == (0, 2000)
 }
