@@ -113,3 +113,13 @@ Paired 3 of camera A's 12 frames and camera B's 3.
 At 0.460 s: NO CALL
   The ball may have bounced between 0.280 s and 0.640 s, when no pair of frames shows it.
 END
+
+# Camera B misses two frames, and the ball is over 0.5 m up in the pairs on either side.
+exits 0 on_clip smash <<'END'
+Paired 10 of camera A's 12 frames and camera B's 10.
+
+At 0.300 s: IN by 2147.2 mm
+  Line:     right-singles
+  Bounce:   x = 2001.3 mm, y = -3010.1 mm, from 5 pairs of frames
+  Ellipse:  ±154.4 mm by ±62.0 mm, long axis at -89.9° (99% confidence)
+END
