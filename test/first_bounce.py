@@ -44,6 +44,22 @@ def hit_down(rng):
     return ball_at, later[0], 0.7
 
 
+def smashed(rng):
+    velocity = [rng.uniform(-3, 3), -rng.uniform(15, 30), -rng.uniform(20, 35)]
+    return world.shot(rng.uniform(-3, 3), -rng.uniform(3, 9), velocity, 0.0), math.inf, 0.45
+
+
+def misses(count):
+    """Loses that many frames in a row, among which the ball lands."""
+
+    def spoil(rows, rng):
+        first = sum(float(row[0]) < TOUCHDOWN for row in rows) - rng.randint(0, count)
+        for row in rows[first : first + count]:
+            row[1:] = ["", ""]
+
+    return spoil
+
+
 def lost_at_the_racket(rows, rng):
     hide(rows, STRUCK, 1)
 
@@ -84,6 +100,9 @@ CASES = {
     "a volley that one camera loses": (volleyed, Filming(WHOLE_COURT, spoil=lost_at_the_racket)),
     "a volley that both cameras lose": (volleyed, Filming(WHOLE_COURT, spoil=lost_at_the_racket, spoils_both=True)),
     "a ball that's only found once it's returned": (hit_down, Filming(spoil=found_at_the_racket)),
+    "a smash with two frames missing": (smashed, Filming(WHOLE_COURT, (60, 60), 9, spoil=misses(2))),
+    "a smash with five frames missing": (smashed, Filming(WHOLE_COURT, timing=ORDINARY, spoil=misses(5))),
+    "a smash with slow cameras": (smashed, Filming(WHOLE_COURT, (20, 20), 25)),
 }
 
 failures = []
