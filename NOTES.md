@@ -62,10 +62,10 @@ None.
 - A pair whose rays miss by far more than those of the 5 pairs on either side is ignored, as a frame
   in which a camera saw something else. A stray whose rays happen to meet can still add a `NO CALL`
   or a "not a bounce".
-- A turn upward is reported only if the ball was seen within 0.5 m of the ground. One that's in the
-  air is listed as "not a bounce", and doesn't affect the exit code, but it gets `NO CALL` unless the
-  paths down and up meet clear of the ground. A track that ends while the ball is falling below that
-  height gets `NO CALL` there.
+- A turn upward is reported only if the ball was seen within 0.5 m of the ground, or was moving fast
+  enough to have landed between two pairs. One that's in the air, and that low, is listed as "not a
+  bounce", and doesn't affect the exit code. But it gets `NO CALL` unless the paths down and up meet
+  clear of the ground. A track that ends while the ball is falling below 0.5 m gets `NO CALL` there.
 - A gap of more than 50 ms between pairs gets `NO CALL` if the ball could have fallen to the ground
   in it, or risen from there, unless it's still in the same fall afterward. A gap at either end
   runs to the first or last row of either track. A hidden stroke often gets one too. Gaps within

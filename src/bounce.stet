@@ -84,6 +84,8 @@ pub fn find_bounces(rig: Rig, pairs: [Pair], filmed: Period) -> List<Event> {
       Event { time: usable[lowest].time(), outcome: :doubtful(doubt) }
     }
 
+    is_high = heights[lowest].metres > turns.highest_valley
+    if is_high and event.outcome is :doubtful(:in_the_air) { continue }
     add_event(edit events, event)
   }
 

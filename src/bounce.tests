@@ -162,6 +162,11 @@ fn volley(seconds: F64, height: F64) -> Vec3<F64> {
   vec3(1.0, -11.0, resting_height + height) + velocity * t - up * (4.9 * t * t)
 }
 
+test "a smash that's volleyed over 0.5 m up isn't listed, though it could have landed unseen" {
+  shot = Shot(1.0, -9.0, vec3(2.0, -15.0, -18.0))
+  expect events_of(filmed(t => shot.at(t) + up * 0.5, 0.5, each(25, 30, 120))).is_empty()
+}
+
 test "a volley isn't called, even if it's too low for its height to tell" {
   height = each(0.0005, 0.002, 0.005)
   expect doubts(events_of(filmed(t => volley(t, height), 0.5, each(30, 120))))

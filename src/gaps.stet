@@ -3,7 +3,7 @@ import ./flight { gravity }
 import ./pairing { Period }
 import ./valleys { Height }
 
-// A bounce in a shorter gap leaves a valley near the ground. This is a frame at 20 a second.
+// A bounce in a shorter gap is found as a turn in the ball's path. This is a frame at 20 a second.
 pub const shortest_gap = 50ms
 
 // At an end of the tracks, nothing shows whether a stroke sent the ball down in the gap. So a

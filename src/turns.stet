@@ -2,7 +2,8 @@
 import ./gaps { shortest_gap }
 import ./valleys { Height, is_clearly_above }
 
-const highest_valley = 0.5  // In metres. A turn above this is plainly a stroke.
+// In metres. A turn above this is a stroke, unless the ball could have landed between two pairs.
+pub const highest_valley = 0.5
 
 // In metres. The calibrations and the clocks can put all of a bounce's heights too high by this.
 const height_error = 0.1
@@ -13,8 +14,8 @@ const chord_reach = 100ms
 // Returns the index in `heights` of the lowest point of each turn, in order. `followed` has those
 // from when both cameras were following the ball. `ground` is the height of a ball that touches it.
 pub fn near_the_ground(heights: [Height], followed: [Height], ground: F64) -> List<Int> {
-  bottoms = valleys.valleys(heights)
-  var found = bottoms.filter(i => heights[i].metres <= highest_valley)
+  bottoms = valleys.valleys(heights).filter(i => heights[i].metres <= highest_valley)
+  var found = copy bottoms
   for kink in kinks(followed) {
     if not gaps.may_land_beside(followed, kink, ground + height_error) { continue }
     (first, end) = around(heights, followed[kink].time, shortest_gap)
@@ -27,9 +28,10 @@ pub fn near_the_ground(heights: [Height], followed: [Height], ground: F64) -> Li
   found.sorted()
 }
 
-// A racket can stop a ball so soon after it bounces that it never clearly rises, and leaves no
-// valley. But a flight arches, so where the heights sag instead, the ball was pushed upward. This
-// returns the index of the deepest point of each sag. It doesn't look across gaps.
+// A bounce needn't leave a low valley. A racket can stop the ball before it clearly rises, and a
+// smash can be down and up again between two pairs. But a flight arches, so where the heights sag
+// instead, the ball was pushed upward. This returns the index of the deepest point of each sag. It
+// doesn't look across gaps.
 fn kinks(heights: [Height]) -> List<Int> {
   var sags = List<F64>()
   for end in 1..=heights.size {

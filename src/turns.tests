@@ -34,3 +34,9 @@ test "a sag in heights that aren't the ball's isn't a turn" {
   expect near_the_ground(heights, heights, 0.0) == [4, 8]
   expect near_the_ground(heights, heights[..3], 0.0) == [8]
 }
+
+test "a turn that's seen high up counts if the ball could have landed between two heights" {
+  expect turns_in([3000, 1750, 520, 530, 1450, 2350], 50ms) == [2]
+  expect turns_in([3000, 1750, 530, 520], 50ms) == [3]
+  expect turns_in([1100, 820, 520, 530, 730, 900], 50ms) == []
+}
