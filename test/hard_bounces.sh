@@ -123,3 +123,11 @@ At 0.300 s: IN by 2147.2 mm
   Bounce:   x = 2001.3 mm, y = -3010.1 mm, from 5 pairs of frames
   Ellipse:  ±154.4 mm by ±62.0 mm, long axis at -89.9° (99% confidence)
 END
+
+# Camera B picks up a distant ball just 2 frames before it lands, which is too few to show a fall.
+exits 1 on_clip picked-up-late <<'END'
+Paired 7 of camera A's 12 frames and camera B's 7.
+
+At 0.310 s: NO CALL
+  It takes 4 good pairs of frames in the 200ms before a bounce.
+END
