@@ -1,7 +1,10 @@
 # Notes
 
 ## Open questions about the spec
-None.
+- **Is a second bounce that can't be called listed, if it's within 0.2 s after a call?** It's taken to
+  be, by rule 6, so the run exits with 1 though the first bounce decides the point.
+- **May one `NO CALL` stand for two bounces within 0.2 s?** It's taken to, since the frames often can't
+  tell two such turns from one, and nothing then reads as in or out.
 
 ## Rules that must always hold
 1. A ball that touches the line with any part of itself counts as in.
@@ -14,9 +17,9 @@ None.
    calibration as well as in the pixels. That goes for `--clock-offset auto` too.
 5. There's no call without a bounce. A volley, or frames that don't show the ball landing, get none.
 6. No bounce between the tracks' first and last rows is passed over in silence, within the limits that
-   README.md gives. One that can't be called, or wasn't seen, gets `NO CALL`.
-   A later bounce never hides an earlier call or `NO CALL`.
-   With `--at`, that goes for each one that may have been within half a second of the time.
+   README.md gives. One that can't be called, or wasn't seen, gets `NO CALL`. With `--at`, that goes
+   for each one that may have been within half a second of the time. A later bounce never hides an
+   earlier call or `NO CALL`.
 7. With the default clock error, clocks 1 ms apart or two shutters that roll alike over 8 ms make
    the ellipse miss about 2 times in 100 at worst, wherever the cameras stand.
 8. `check` says `IN PLACE` only when the marks are within 2.5 times the pixel error of where the
@@ -35,8 +38,8 @@ None.
   it first touches down. Skid isn't counted: a ball that lands outside and skids onto the line is out.
 - The sync tolerance is 5 ms by default, and the clock error is 2 ms. A rolling shutter isn't
   modelled, and is allowed for only as part of the clock error.
-- Unless `--clock-error` is given, it's 5 ms for a bounce at which the ball's y, as a share of each
-  picture's height, differs by more than 0.4. That goes by the pair of frames in which it's lowest.
+- The ball's y at a bounce, which can raise the default clock error to 5 ms, is taken from the pair of
+  frames in which the ball is lowest.
 - The ellipse is drawn to hold the true bounce 99 times in 100.
 - Without `--at`, every bounce that's found is called, each with its time.
 - `--at` leaves out what's more than half a second from its time, going by microseconds and not by the
@@ -67,12 +70,10 @@ None.
   bounce", and doesn't affect the exit code. But it gets `NO CALL` unless the paths down and up meet
   clear of the ground. A track that ends while the ball is falling below 0.5 m gets `NO CALL` there.
 - A gap of more than 50 ms between pairs gets `NO CALL` if the ball could have fallen to the ground
-  in it, or risen from there, unless it's still in the same fall afterward. A gap at either end
-  runs to the first or last row of either track. A hidden stroke often gets one too. Gaps within
-  0.2 s of each other are listed as one. A short one isn't listed if it's beside a `NO CALL` or just
-  after a call, or if a called bounce's flight runs across it.
-- A gap of more than 0.2 s at either end always gets `NO CALL`, whatever the ball was doing. As with
-  any gap, that can be the `NO CALL` of a turn at its edge.
+  in it, or risen from there, unless it had room to fall and is still in the same fall afterward. A
+  hidden stroke often gets one too. Gaps within 0.2 s of each other are listed as one. A short one
+  isn't listed if it's just after a call, or if a called bounce's flight runs across it.
+- A turn's `NO CALL` stands for a gap of up to about 0.4 s beside it, even one at an end of the tracks.
 - Pairs whose rays pass far apart, or in which a camera gives exactly the same pixel for 30 ms or
   more, count as part of a gap.
 - A turn at the ground gets `NO CALL` unless the frames show that the ball's velocity along the ground

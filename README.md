@@ -91,7 +91,7 @@ At 12.300 s: OUT by 63.0 mm
   Ellipse:  ±175.2 mm by ±14.1 mm, long axis at -75.8° (99% confidence)
 ```
 
-Times are on camera A's clock. The call allows for the "give or take", or for `--clock-error` if that's
+Times are on camera A's clock. The call allows for the "give or take", or for the clock error if that's
 larger. `sync` prints just the first line, which you can pass on as `--clock-offset -250ms`:
 
     out/linecall sync left.json example/left-track.csv right.json example/right-track-own-clock.csv --pixel-error 0.5
@@ -173,6 +173,10 @@ seen, and don't guess it. It needs 4 pairs of frames in the 0.2 s before a bounc
 s after, or more for a distant ball. Without `--at`, every bounce in the track is called. If the ball
 may have bounced while one camera or both missed it, that time is listed as `NO CALL`.
 
+A blank row is time that was filmed, so a gap at either end runs to the first or last row of either
+track. **If it's more than 0.2 s long, it always gets `NO CALL`,** since it could hide a stroke and a
+bounce. To avoid a needless one, trim the tracks' ends to the time when both cameras see the ball.
+
 | Option | Default | Meaning |
 |-|-|-|
 | `--lines` | required | an area, lines or both, with commas between. The ball has to be inside them all |
@@ -180,7 +184,7 @@ may have bounced while one camera or both missed it, that time is listed as `NO 
 | `--sync-tolerance` | `5ms` | the most that two paired frames' times may differ by, once they're corrected. Below 100 frames a second, raise it to half a frame |
 | `--pixel-error` | `1` | the standard deviation of a pixel's x or y |
 | `--clock-offset` | `0s` | how far camera B's clock is ahead of A's, such as `1.234s` or `-250ms`, or `auto` to find it. It's taken off each of B's times before anything else |
-| `--clock-error` | `2ms` | the standard deviation of the offset between the two clocks. The default allows for ordinary cameras, whose clocks are a little apart and whose shutters roll. `0ms` gives a shorter ellipse, and is for cameras that are locked together and take the whole picture at once |
+| `--clock-error` | `2ms` or `5ms` | the standard deviation of the offset between the two clocks. The default allows for ordinary cameras, whose clocks are a little apart and whose shutters roll. It's `5ms` for a bounce at which the ball's y, as a share of each picture's height, differs by more than 0.4, as it can from opposite ends. One that you give is used for every bounce. `0ms` gives a shorter ellipse, and is for cameras that are locked together and take the whole picture at once |
 | `--contact-radius` | `33.5` | the radius of the ball's footprint, in millimetres |
 
 - **Areas:** `singles`, `doubles`, and the service boxes `far-deuce`, `far-ad`, `near-deuce` and `near-ad`.
@@ -214,8 +218,12 @@ Proved, for every input:
   No frame is in two pairs. If any two frames are in sync, there's at least one pair, but other frames
   that are in sync may go unpaired.
 - Exactly the clock offset is taken off one track's times before they're paired.
-- With `auto`, there's no call until the offset's line is printed. The call uses that offset, and its
-  clock error is the larger of the "give or take" and `--clock-error`.
+- With `auto`, there's no call until the offset's line is printed. The call uses that offset.
+- A bounce's clock error is `--clock-error` if that's given. If not, it's 5 ms if the ball's rows are
+  far apart, and otherwise 2 ms. With `auto`, it's the "give or take" if that's larger. Whether the rows
+  are far apart is only tested.
+- A gap of more than 0.2 s at either end is always taken to be one that may hide a bounce. That it runs
+  to the first or last row, and that a `NO CALL` is then listed for it, is only tested.
 - `sync` prints only the line for an offset that was found, succeeds only if it has, and writes no
   file. No offset has a "give or take" of more than 10 ms.
 - `check` prints `IN PLACE` only if the root mean square of all the marks' distances, in floating point
@@ -244,12 +252,15 @@ cover a run that panics. These are only tested:
   to 240 frames a second, some with clocks that are off, strays or long gaps. It missed in under 1% of
   them. It hasn't been tried on real footage.
 - That with the default clock error, it misses about 2 times in 100 at worst if the clocks are 1 ms
-  apart, or both shutters roll alike over 8 ms.
+  apart, or both shutters roll alike over 8 ms. The shutters are also tried from opposite ends, and
+  from layouts that are drawn at random.
 - That there's no call without a bounce, for simulated volleys down to 1 mm above the ground, balls that
   clip or hit the net, and balls that roll.
 - That every bounce of a simulated rally gets a call or a `NO CALL`, even if players hide it, frames are
   lost, the cameras drift out of sync or a tracker loses the ball. That holds with an `--at` that's
   0.4 s from the bounce, too.
+- That a shot's first bounce is listed if a racket blocks it at once, if it's a smash with a few frames
+  missing, or if it's in a gap at either end along with a stroke.
 
 Checked on every call: that the frames fit a smooth flight, that the two cameras' rays meet, that the
 ball was seen in the air, and that it comes back up from where it landed, as it would from a court and
@@ -273,4 +284,14 @@ clock error, unless a row says otherwise. The ellipse should miss 1% of the time
 | a racket slowly scoops the ball up within 5 cm of the ground | it's called as a bounce about 3 times in 10 |
 | a tracker fills in the frames that it missed around a bounce | the bounce can be listed as "not a bounce". It usually is if both trackers do so |
 | `--at` is nearly half a second off, and the bounce gets `NO CALL` | it can be left out, since a `NO CALL`'s time is rough. None was with `--at` 0.4 s off |
-| one tracker follows something else for a while, or the cameras are nearly in line with the ball | a bounce is occasionally not listed at all |
+
+### Bounces that can go unlisted
+
+| If | Then |
+|-|-|
+| a gap at either end is 0.2 s or less | it goes by what the ball was doing, so a bounce is missed if a stroke in the gap sent the ball down, or back. One of 50 ms or less doesn't count as a gap |
+| a gap in the middle hides a stroke on each side of a bounce | it's missed if the ball's path on either side couldn't have reached the ground in that time |
+| both tracks start in the last 50 ms before a distant bounce | about 1 in 6 is missed, since the frames hardly show a fall |
+| a second bounce is within 0.2 s of the first | one `NO CALL` can stand for both. After a call, the second is missed if it's hidden, if the frames stop there, or if it's too slight to see |
+| the cameras are only 1 m apart | about half of flat shots to the far end are missed, at 30 frames a second |
+| one tracker follows something else for a while, or the cameras are nearly in line with the ball | a bounce is occasionally missed |
