@@ -1,11 +1,5 @@
 # Notes
 
-## Open questions about the spec
-- **Is a second bounce that can't be called listed, if it's within 0.2 s after a call?** It's taken to
-  be, by rule 6, so the run exits with 1 though the first bounce decides the point.
-- **May one `NO CALL` stand for two bounces within 0.2 s?** It's taken to, since the frames often can't
-  tell two such turns from one, and nothing then reads as in or out.
-
 ## Rules that must always hold
 1. A ball that touches the line with any part of itself counts as in.
 2. A ball is called in or out only when the whole ellipse is on that side. Any other call is
@@ -84,9 +78,10 @@
 - A ball gets `NO CALL` unless 2 pairs of frames show it clear of the ground beforehand, since it may
   have been rolling.
 - A fall that's sharply checked at the ground counts as a turn, even if the ball never clearly rises.
-- Two turns within 0.2 s are both listed, with these exceptions. One that a called bounce's flight
-  runs straight through is a stray frame. Two `NO CALL`s are listed as the earlier. A "not a bounce"
-  gives way to anything else. And frames that stop within 0.2 s after a call add no `NO CALL`.
+- Two turns within 0.2 s are both listed, so a second bounce that can't be called gets `NO CALL` even
+  after a call. There are four exceptions. One that a called bounce's flight runs straight through is
+  a stray frame. One `NO CALL`, the earlier, stands for two. A "not a bounce" gives way to anything
+  else. And frames that stop within 0.2 s after a call add no `NO CALL`.
 - Marks or frames that scatter by more than `--pixel-error` widen the ellipse to match, and by
   more if there are few frames. If the fit shows more than three times that, they're refused.
 - Calibration assumes an ordinary lens: its centre is within about 2% of the width from the picture's
