@@ -1,36 +1,15 @@
 #!/bin/sh
 # Has the built program, $PROGRAM, pick one bounce out of whole points from the example's cameras.
-set -eu
-example=$(dirname "$0")/../example
-clips=$(dirname "$0")/clips
-
-for side in left right; do
-  "$PROGRAM" calibrate "$example/$side-marks.csv" --width 1920 --height 1080 --pixel-error 0.5 -o $side.json 2> /dev/null
-done
+. "$(dirname "$0")/helpers.sh"
+calibrate_cameras
 
 own_clock=$example/right-point-own-clock.csv
 awk -F, -v OFS=, 'NR > 1 { $1 = sprintf("%.4f", $1 - 41.25) } 1' "$own_clock" > same-clock.csv
 
-on_point() {
-  "$PROGRAM" call left.json "$example/left-point.csv" right.json "$@" --pixel-error 0.5
-}
+call_point() { on_tracks call "$example/left-point.csv" "$@" --pixel-error 0.5; }
+call_clip() { on_clip call "$@" --lines singles --pixel-error 0.5; }
 
-on_clip() {
-  clip=$1
-  shift
-  "$PROGRAM" call left.json "$clips/$clip-left.csv" right.json "$clips/$clip-right.csv" --lines singles --pixel-error 0.5 "$@"
-}
-
-# Checks a command's exit code, and that it prints just what's on standard input. Its errors go in err.
-exits() {
-  expected_code=$1 code=0
-  shift
-  "$@" > out 2> err || code=$?
-  [ $code = "$expected_code" ] || { echo "$*: expected exit code $expected_code, but got $code: $(cat err)"; exit 1; }
-  diff - out
-}
-
-exits 0 on_clip three-bounces --at 3.2s <<'END'
+expect 0 '' call_clip three-bounces --at 3.2s <<'END'
 Paired 364 of camera A's 364 frames and camera B's 373.
 
 At 3.299 s: OUT by 161.3 mm
@@ -39,7 +18,7 @@ At 3.299 s: OUT by 161.3 mm
   Ellipse:  ±48.2 mm by ±21.2 mm, long axis at -76.3° (99% confidence)
 END
 
-exits 0 on_clip three-bounces --at 998ms <<'END'
+expect 0 '' call_clip three-bounces --at 998ms <<'END'
 Paired 364 of camera A's 364 frames and camera B's 373.
 
 At 0.501 s: IN by 1895.3 mm
@@ -48,16 +27,14 @@ At 0.501 s: IN by 1895.3 mm
   Ellipse:  ±172.5 mm by ±18.6 mm, long axis at -75.5° (99% confidence)
 END
 
-exits 1 on_clip three-bounces --at 2.335s <<'END'
+expect 1 'linecall: found no bounce near 2.335 s' call_clip three-bounces --at 2.335s <<'END'
 Paired 364 of camera A's 364 frames and camera B's 373.
 END
-echo 'linecall: found no bounce near 2.335 s' | diff - err
 
-exits 2 on_clip three-bounces --at 3.2 < /dev/null
-grep -q -- --at err
+expect 2 'linecall: --at *' call_clip three-bounces --at 3.2 < /dev/null
 
 # The next bounce of this point was hidden, so without --at it exits with 1.
-exits 0 on_point same-clock.csv --lines near-deuce --at 0.4s <<'END'
+expect 0 '' call_point same-clock.csv --lines near-deuce --at 0.4s <<'END'
 Paired 240 of camera A's 297 frames and camera B's 285.
 
 At 0.501 s: TOO CLOSE to call (margin +165.5 mm)
@@ -66,7 +43,7 @@ At 0.501 s: TOO CLOSE to call (margin +165.5 mm)
   Ellipse:  ±192.3 mm by ±17.6 mm, long axis at -75.8° (99% confidence)
 END
 
-exits 0 on_point "$own_clock" --lines singles --clock-offset auto --at 3.9s <<'END'
+expect 0 '' call_point "$own_clock" --lines singles --clock-offset auto --at 3.9s <<'END'
 Camera B's clock is 41.250 s ahead of camera A's, give or take 1 ms.
 Paired 240 of camera A's 297 frames and camera B's 285.
 
@@ -77,7 +54,7 @@ At 3.633 s: IN by 64.6 mm
 END
 
 # Two of the dead ball's hops are near. The last one, which gets NO CALL, isn't.
-exits 0 on_clip hops --at 0.7s <<'END'
+expect 0 '' call_clip hops --at 0.7s <<'END'
 Paired 175 of camera A's 175 frames and camera B's 175.
 
 At 0.296 s: IN by 787.5 mm

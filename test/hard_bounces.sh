@@ -1,29 +1,12 @@
 #!/bin/sh
 # Has the built program, $PROGRAM, call bounces that are easy to lose or to get wrong.
-set -eu
-example=$(dirname "$0")/../example
-clips=$(dirname "$0")/clips
+. "$(dirname "$0")/helpers.sh"
+calibrate_cameras
 
-for side in left right; do
-  "$PROGRAM" calibrate "$example/$side-marks.csv" --width 1920 --height 1080 --pixel-error 0.5 -o $side.json 2> /dev/null
-done
-
-on_clip() {
-  "$PROGRAM" call left.json "$clips/$1-left.csv" right.json "$clips/$1-right.csv" --lines singles
-}
-
-# Checks a command's exit code, and that it prints just what's on standard input.
-exits() {
-  expected_code=$1 code=0
-  shift
-  "$@" > out 2> err || code=$?
-  diff - out
-  [ $code = "$expected_code" ] || { echo "$*: expected exit code $expected_code, but got $code: $(cat err)"; exit 1; }
-  [ $code = 0 ] || echo "linecall: a bounce couldn't be called" | diff - err
-}
+uncalled="linecall: a bounce couldn't be called"
 
 # These land about 300 mm out, are stopped by a racket, and drop inside the court.
-exits 1 on_clip blocked-slow <<'END'
+expect 1 "$uncalled" on_clip call blocked-slow --lines singles <<'END'
 Paired 16 of camera A's 16 frames and camera B's 16.
 
 At 0.317 s: NO CALL
@@ -35,7 +18,7 @@ At 0.523 s: IN by 276.4 mm
   Ellipse:  ±136.1 mm by ±55.8 mm, long axis at 88.2° (99% confidence)
 END
 
-exits 1 on_clip blocked <<'END'
+expect 1 "$uncalled" on_clip call blocked --lines singles <<'END'
 Paired 30 of camera A's 30 frames and camera B's 30.
 
 At 0.200 s: NO CALL
@@ -55,7 +38,7 @@ blanked() {
 # Both cameras miss the last bounce, which was out.
 blanked "$clips/three-bounces-left.csv" '$1 > 3.205' > a.csv
 blanked "$clips/three-bounces-right.csv" '$1 > 3.205' > b.csv
-exits 1 "$PROGRAM" call left.json a.csv right.json b.csv --lines singles <<'END'
+expect 1 "$uncalled" on_tracks call a.csv b.csv --lines singles <<'END'
 Paired 305 of camera A's 305 frames and camera B's 307.
 
 At 0.501 s: IN by 1895.5 mm
@@ -75,7 +58,7 @@ END
 # Both miss the serve.
 blanked "$example/left-point.csv" '$1 < 0.505' > a.csv
 blanked "$example/right-point-own-clock.csv" '$1 < 41.755' > b.csv
-exits 1 "$PROGRAM" call left.json a.csv right.json b.csv --lines near-deuce --clock-offset 41.25s --at 0.4s <<'END'
+expect 1 "$uncalled" on_tracks call a.csv b.csv --lines near-deuce --clock-offset 41.25s --at 0.4s <<'END'
 Paired 205 of camera A's 262 frames and camera B's 248.
 
 At 0.325 s: NO CALL
@@ -88,7 +71,7 @@ from_opposite_ends() {
   "$PROGRAM" call "$ends-a.json" "$ends-a.csv" "$ends-b.json" "$ends-b.csv" --lines singles --pixel-error 0.5 "$@"
 }
 
-exits 0 from_opposite_ends <<'END'
+expect 0 '' from_opposite_ends <<'END'
 Paired 69 of camera A's 69 frames and camera B's 69.
 
 At 0.239 s: TOO CLOSE to call (margin +215.8 mm)
@@ -97,7 +80,7 @@ At 0.239 s: TOO CLOSE to call (margin +215.8 mm)
   Ellipse:  ±295.5 mm by ±10.4 mm, long axis at 84.2° (99% confidence)
 END
 
-exits 0 from_opposite_ends --clock-error 4ms <<'END'
+expect 0 '' from_opposite_ends --clock-error 4ms <<'END'
 Paired 69 of camera A's 69 frames and camera B's 69.
 
 At 0.239 s: TOO CLOSE to call (margin +215.8 mm)
@@ -107,7 +90,7 @@ At 0.239 s: TOO CLOSE to call (margin +215.8 mm)
 END
 
 # Camera B loses the ball at the racket, and camera A sees it land at 0.55 s.
-exits 1 on_clip volley <<'END'
+expect 1 "$uncalled" on_clip call volley --lines singles <<'END'
 Paired 3 of camera A's 12 frames and camera B's 3.
 
 At 0.460 s: NO CALL
@@ -115,7 +98,7 @@ At 0.460 s: NO CALL
 END
 
 # Camera B misses two frames, and the ball is over 0.5 m up in the pairs on either side.
-exits 0 on_clip smash <<'END'
+expect 0 '' on_clip call smash --lines singles <<'END'
 Paired 10 of camera A's 12 frames and camera B's 10.
 
 At 0.300 s: IN by 2147.2 mm
@@ -125,7 +108,7 @@ At 0.300 s: IN by 2147.2 mm
 END
 
 # Camera B picks up a distant ball just 2 frames before it lands, which is too few to show a fall.
-exits 1 on_clip picked-up-late <<'END'
+expect 1 "$uncalled" on_clip call picked-up-late --lines singles <<'END'
 Paired 7 of camera A's 12 frames and camera B's 7.
 
 At 0.310 s: NO CALL

@@ -1,43 +1,10 @@
 #!/bin/sh
 # Tries the built program, $PROGRAM, on tracks from the example's cameras that share no clock.
-set -eu
-example=$(dirname "$0")/../example
-clips=$(dirname "$0")/clips
+. "$(dirname "$0")/helpers.sh"
+calibrate_cameras
 
-for side in left right; do
-  "$PROGRAM" calibrate "$example/$side-marks.csv" --width 1920 --height 1080 --pixel-error 0.5 -o $side.json 2> /dev/null
-done
-
-on_example() {
-  track=$1
-  shift
-  "$PROGRAM" call left.json "$example/left-track.csv" right.json "$example/$track.csv" "$@"
-}
-
-on_clip() {
-  command=$1 clip=$2
-  shift 2
-  "$PROGRAM" "$command" left.json "$clips/$clip-left.csv" right.json "$clips/$clip-right.csv" "$@"
-}
-
-# Checks that a command succeeds, and prints just what's on standard input.
-prints() {
-  "$@" > out
-  diff - out
-}
-
-# Checks that a command prints nothing, and exits with 1 and a message that has these words.
-refuses() {
-  words=$1 code=0
-  shift
-  "$@" > out 2> err || code=$?
-  if [ $code != 1 ] || [ -s out ] || ! grep -q -- "$words" err; then
-    echo "$*: expected exit code 1 and '$words', but got $code: $(cat out err)"
-    exit 1
-  fi
-}
-
-prints on_example right-track-own-clock --lines singles --pixel-error 0.5 --clock-offset -250ms <<'END'
+expect 0 '' on_tracks call "$example/left-track.csv" "$example/right-track-own-clock.csv" \
+  --lines singles --pixel-error 0.5 --clock-offset -250ms <<'END'
 Paired 48 of camera A's 48 frames and camera B's 48.
 
 At 12.300 s: OUT by 63.0 mm
@@ -46,18 +13,19 @@ At 12.300 s: OUT by 63.0 mm
   Ellipse:  ±175.2 mm by ±14.1 mm, long axis at -75.8° (99% confidence)
 END
 
-refuses 'the nearest are 3.1 ms apart.*--clock-offset auto' \
-  on_example right-track --lines singles --sync-tolerance 2ms --clock-offset 4.25ms
+expect 1 'linecall: *the nearest are 3.1 ms apart*--clock-offset auto*' \
+  on_tracks call "$example/left-track.csv" "$example/right-track.csv" \
+  --lines singles --sync-tolerance 2ms --clock-offset 4.25ms < /dev/null
 
-prints on_clip sync point <<'END'
+expect 0 '' on_clip sync point <<'END'
 Camera B's clock is 1.234 s ahead of camera A's, give or take 1 ms.
 END
 
-prints on_clip sync wall-clock --pixel-error 0.5 <<'END'
+expect 0 '' on_clip sync wall-clock --pixel-error 0.5 <<'END'
 Camera B's clock is 1799330000.317 s behind camera A's, give or take 1 ms.
 END
 
-prints on_clip call fast-point --lines singles --pixel-error 0.5 --clock-offset auto --clock-error 0ms <<'END'
+expect 0 '' on_clip call fast-point --lines singles --pixel-error 0.5 --clock-offset auto --clock-error 0ms <<'END'
 Camera B's clock is 7.089 s ahead of camera A's, give or take 1 ms.
 Paired 413 of camera A's 413 frames and camera B's 414.
 
@@ -77,6 +45,7 @@ At 3.299 s: OUT by 161.6 mm
   Ellipse:  ±40.1 mm by ±15.0 mm, long axis at -84.7° (99% confidence)
 END
 
-refuses 'no clock offset: none clearly fits' on_clip call different-points --lines singles --clock-offset auto
-refuses 'no clock offset: .* fit about equally well' on_clip sync shot-twice
-refuses 'no clock offset: the clocks drift' on_clip sync drifting --pixel-error 0.5
+no_offset='linecall: no clock offset:'
+expect 1 "$no_offset none clearly fits*" on_clip call different-points --lines singles --clock-offset auto < /dev/null
+expect 1 "$no_offset * fit about equally well*" on_clip sync shot-twice < /dev/null
+expect 1 "$no_offset the clocks drift*" on_clip sync drifting --pixel-error 0.5 < /dev/null
