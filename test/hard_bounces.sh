@@ -114,3 +114,37 @@ Paired 7 of camera A's 12 frames and camera B's 7.
 At 0.310 s: NO CALL
   It takes 4 good pairs of frames in the 200ms before a bounce.
 END
+
+expect 1 'linecall: found no bounce*' on_clip call low-volley --lines singles <<'END'
+Paired 20 of camera A's 20 frames and camera B's 20.
+
+At 0.200 s: not a bounce
+  The ball turned upward above the ground, as it does off a racket.
+END
+
+# The last pair is at 12.442267 s, and the ball is rising. A blank row makes a gap at the end.
+filmed_until() {
+  { cat "$example/right-track.csv"; echo "$1,,"; } > b.csv
+  on_tracks call "$example/left-track.csv" b.csv --lines singles --pixel-error 0.5
+}
+
+expect 0 '' filmed_until 12.642267 <<'END'
+Paired 48 of camera A's 48 frames and camera B's 48.
+
+At 12.300 s: OUT by 63.0 mm
+  Line:     near-baseline, at its corner with right-singles
+  Bounce:   x = 4210.8 mm, y = -11896.2 mm, from 23 pairs of frames
+  Ellipse:  ±175.2 mm by ±14.1 mm, long axis at -75.8° (99% confidence)
+END
+
+expect 1 "$uncalled" filmed_until 12.642268 <<'END'
+Paired 48 of camera A's 48 frames and camera B's 48.
+
+At 12.300 s: OUT by 63.0 mm
+  Line:     near-baseline, at its corner with right-singles
+  Bounce:   x = 4210.8 mm, y = -11896.2 mm, from 23 pairs of frames
+  Ellipse:  ±175.2 mm by ±14.1 mm, long axis at -75.8° (99% confidence)
+
+At 12.542 s: NO CALL
+  The ball may have bounced between 12.442 s and 12.642 s, when no pair of frames shows it.
+END

@@ -45,6 +45,28 @@ At 3.299 s: OUT by 161.6 mm
   Ellipse:  ±40.1 mm by ±15.0 mm, long axis at -84.7° (99% confidence)
 END
 
+other=$clips/other-cameras
+expect 0 '' "$PROGRAM" call "$other-a.json" "$other-a.csv" "$other-b.json" "$other-b.csv" \
+  --lines singles --pixel-error 0.5 --clock-offset auto <<'END'
+Camera B's clock is 3.500 s ahead of camera A's, give or take 1 ms.
+Paired 181 of camera A's 181 frames and camera B's 187.
+
+At 0.502 s: IN by 200.6 mm
+  Line:     right-singles
+  Bounce:   x = 3947.9 mm, y = -6175.8 mm, from 10 pairs of frames
+  Ellipse:  ±200.8 mm by ±46.7 mm, long axis at -89.5° (99% confidence)
+
+At 2.121 s: IN by 1306.2 mm
+  Line:     left-singles
+  Bounce:   x = -2842.3 mm, y = 9628.5 mm, from 10 pairs of frames
+  Ellipse:  ±143.9 mm by ±29.9 mm, long axis at 85.1° (99% confidence)
+
+At 3.594 s: IN by 472.1 mm
+  Line:     near-baseline
+  Bounce:   x = 344.7 mm, y = -11446.4 mm, from 10 pairs of frames
+  Ellipse:  ±339.5 mm by ±25.3 mm, long axis at 87.2° (99% confidence)
+END
+
 no_offset='linecall: no clock offset:'
 expect 1 "$no_offset none clearly fits*" on_clip call different-points --lines singles --clock-offset auto < /dev/null
 expect 1 "$no_offset * fit about equally well*" on_clip sync shot-twice < /dev/null
