@@ -1,4 +1,4 @@
-// Finds the bounces in a track, and the ellipse in which each one landed.
+// Examines one turn in the ball's path, and finds the ellipse in which it landed, if it did.
 //
 // A bounce's place comes from the flight before it alone, since the ball squashes and skids once
 // it lands. The flight after it only has to confirm that the ball came up from the ground.
@@ -7,20 +7,17 @@ import ./calibration
 import ./court { Micrometres }
 import ./ellipse { Ellipse, Spread }
 import ./flight { Flight }
-import ./gaps
-import ./pairing { Pair, Period }
-import ./sightings
+import ./pairing { Pair }
 import ./triangulation { Rig, pixel_variance, shared_variance }
-import ./turns
 
 pub const ball_radius = 33_500  // In micrometres.
-const resting_height = F64(ball_radius) / 1e6
+pub const resting_height = F64(ball_radius) / 1e6
 
 // The ellipse holds the true bounce this many times in 100.
 pub const confidence_percent = 99
 
 // A flight is fitted to the frames within this time of a bounce, and to no more than this many.
-pub const window = 200ms
+pub const fit_reach = 200ms
 const max_fixes = 64
 
 // A fit has settled once the ball's travel within a pair changes by less than this many metres.
@@ -39,9 +36,8 @@ const longest_contact = 0.008  // In seconds. A tennis ball stays down for about
 const most_slowing = 0.5
 const most_kick = 6.0
 
-// Why a low point in the ball's path, or a gap in it, can't be called.
+// Why a turn in the ball's path can't be called.
 pub type Doubt =
-  | in_the_air
   | too_few_before
   | too_few_after
   | scattered
@@ -50,131 +46,44 @@ pub type Doubt =
   | no_rebound
   | maybe_struck
   | paths_apart
-  | unseen(Period)
 
-// `pair_count` is how many pairs of frames the ellipse comes from. `followed` has the times of all
+// Ends the search for a landing, when the ball seems to have turned above the ground.
+type StayedUp {}
+
+// `pair_count` is how many pairs of frames the ellipse comes from. `fitted_times` are those of all
 // the pairs that fit the flight down or the flight up.
-pub data Landing { ellipse: Ellipse, pair_count: Int, followed: List<Duration> }
+pub data Landing { ellipse: Ellipse, pair_count: Int, fitted_times: List<Duration> }
 
-pub type Outcome = landed(Landing) | doubtful(Doubt)
+pub type Finding = landed(Landing) | in_the_air | doubtful(Doubt)
 
-// `gaps` are the ones that a NO CALL stands for. Its bounce may be anywhere in them.
-pub data Event { time: Duration, outcome: Outcome, gaps: List<Period> = [] }
+// `time` is that of the touchdown if the ball landed, and otherwise of the pair where it's lowest.
+pub data Turn { time: Duration, finding: Finding }
 
-// Returns what happened at each low point of the ball's path, and each gap that may hide one, in
-// order. `filmed` is the period that either camera filmed, whether it saw the ball or not.
-pub fn find_bounces(rig: Rig, pairs: [Pair], filmed: Period) -> List<Event> {
-  // Only a bounce whose rows are far apart is called with a larger clock error.
-  claim before examine(used, nearby, lowest) {
-    nearby.get(lowest) is some(pair)
-      and used.clock_error
-        == if rig.are_rows_apart(pair) {
-          max(rig.clock_error, rig.shutter_error)
-        } else {
-          rig.clock_error
-        }
-  }
-
-  seen = sightings.find(rig, pairs)
-  (usable, heights) = (seen.map(each => each.pair), seen.map(each => each.height))
-  followed = sightings.followed_heights(seen)
-  var events = List<Event>()
-  for lowest in turns.near_the_ground(heights, followed, resting_height) {
-    event = examine(rig.for_bounce(usable[lowest]), usable, lowest) catch doubt {
-      Event { time: usable[lowest].time(), outcome: :doubtful(doubt) }
-    }
-
-    is_high = heights[lowest].metres > turns.highest_valley
-    if is_high and event.outcome is :doubtful(:in_the_air) { continue }
-    add_event(edit events, event)
-  }
-
-  hiding = gaps.hiding_bounces(followed, filmed, resting_height)
-  for edit event in events {
-    if event.outcome is :doubtful(_) { event.gaps = hiding.filter(gap => accounts_for(event, gap)) }
-  }
-
-  unseen = hiding.filter(gap => not events.any(event => accounts_for(event, gap)))
-  for gap in joined(unseen) {
-    events.push(Event { time: gap.middle(), outcome: :doubtful(:unseen(gap)), gaps: [gap] })
-  }
-
-  events.sorted_by(event => event.time)
-}
-
-// Whether a gap needs no report of its own. One that's before a call may hide an earlier bounce,
-// unless the ball was followed across it. One NO CALL is enough for a bounce at a short gap's edge.
-fn accounts_for(event: Event, gap: Period) -> Bool {
-  match event.outcome {
-    :landed(landing) => event.time - window <= gap.start
-      and gap.end <= event.time + window
-      and landing.followed.any(time => time <= gap.start)
-    :doubtful(:in_the_air) => false
-    :doubtful(_) =>
-      (event.time - gap.middle()).abs() <= window and event.time - gap.end <= gaps.shortest_gap
+// Tells what happened at the turn whose lowest point is in `pairs[lowest]`.
+pub fn examine(rig: Rig, pairs: [Pair], lowest: Int) -> Turn {
+  follow_turn(rig, pairs, lowest) catch doubt {
+    Turn { time: pairs[lowest].time(), finding: :doubtful(doubt) }
   }
 }
 
-// Gaps with only a glimpse of the ball between them are reported as one.
-fn joined(periods: [Period]) -> List<Period> {
-  var result = List<Period>()
-  for period in periods {
-    if edit result.last() is some(last) and period.start - last.end <= window {
-      last.end = period.end
-    } else {
-      result.push(period)
-    }
-  }
-
-  result
-}
-
-// A stray frame near a bounce makes a second turn, which isn't an event of its own.
-fn add_event(edit events: List<Event>, take event: Event) {
-  while events.last() is some(last) and event.time - last.time <= window {
-    if stands_for(last, event) { return }
-    if last.outcome is :landed(_) or not stands_for(event, last) { break }
-    _ = events.pop()
-  }
-
-  events.push(event)
-}
-
-// Whether an event says all that there is to say about another that's close to it. A ball can
-// bounce twice in that time, so a call doesn't stand for every turn.
-fn stands_for(event: Event, other: Event) -> Bool {
-  match (event.outcome, other.outcome) {
-    (_, :doubtful(:in_the_air)) => true
-    (:doubtful(:in_the_air), _) | (:doubtful(_), :landed(_)) => false
-    (:doubtful(_), :doubtful(_)) => true
-
-    // The frames stop while the ball is on its way down again.
-    (:landed(_), :doubtful(:too_few_after)) if event.time < other.time => true
-    (:landed(landing), _) => landing.is_followed_through(other.time)
-  }
-}
-
-// A flight can bend to suit its first pair, even if that's from before an earlier bounce.
-fn Landing.is_followed_through(self, moment: Duration) -> Bool {
-  @followed.count(time => time < moment) >= 2 and @followed.any(time => time > moment)
-}
-
-fn examine(rig: Rig, pairs: [Pair], lowest: Int) -> Event {
+fn follow_turn(rig: Rig, pairs: [Pair], lowest: Int) -> Turn {
   origin = pairs[lowest].time()
-  before =
-    pairs[..lowest].last_items(max_fixes).reversed().filter(pair => origin - pair.time() <= window)
-  after = pairs[lowest + 1..].first_items(max_fixes).filter(pair => pair.time() - origin <= window)
+  before = pairs[..lowest].last_items(max_fixes)
+    .reversed()
+    .filter(pair => origin - pair.time() <= fit_reach)
+  after =
+    pairs[lowest + 1..].first_items(max_fixes).filter(pair => pair.time() - origin <= fit_reach)
   if before.size < fewest_before { fail Doubt.too_few_before }
   if after.size < fewest_after { fail Doubt.too_few_after }
 
-  find_landing(rig, before, pairs[lowest], after) catch doubt {
-    if doubt is :in_the_air { check_turn_in_the_air(rig, before, after, origin) }
-    fail doubt
+  find_landing(rig, before, pairs[lowest], after) catch StayedUp {} {
+    check_turn_in_the_air(rig, before, after, origin)
+    Turn { time: origin, finding: :in_the_air }
   }
 }
 
 // `before` runs back in time from the lowest pair, and `after` runs on from it.
-fn find_landing(rig: Rig, before: [Pair], lowest: Pair, after: [Pair]) -> Event {
+fn find_landing(rig: Rig, before: [Pair], lowest: Pair, after: [Pair]) -> Turn {
   origin = lowest.time()
 
   // The lowest pair may be on either side of the bounce, and so may its neighbours. A first fit
@@ -189,7 +98,7 @@ fn find_landing(rig: Rig, before: [Pair], lowest: Pair, after: [Pair]) -> Event 
 
   t = touchdown_time(incoming)
   check_fall(incoming)
-  outgoing = departure(rig, incoming, after, origin, t) catch doubt {
+  outgoing = departure(rig, incoming, after, origin, t) catch Doubt(doubt) {
     // A racket can meet the ball so soon after a bounce that the rebound has too few frames to be
     // followed as a flight of its own. So this looks at just those frames.
     if doubt is not :scattered | :maybe_struck { fail doubt }
@@ -201,18 +110,18 @@ fn find_landing(rig: Rig, before: [Pair], lowest: Pair, after: [Pair]) -> Event 
   landing = Landing {
     ellipse: ground_ellipse(incoming, t) else fail Doubt.scattered,
     pair_count: incoming.fixes.size,
-    followed: (incoming.fixes + outgoing.fixes).map(fix => fix.pair.time()),
+    fitted_times: (incoming.fixes + outgoing.fixes).map(fix => fix.pair.time()),
   }
 
-  offset = Duration.from_float_seconds(t) else panic("the touchdown is within the window")
-  Event { time: origin + offset, outcome: :landed(landing) }
+  offset = Duration.from_float_seconds(t) else panic("the touchdown is within the fit's reach")
+  Turn { time: origin + offset, finding: :landed(landing) }
 }
 
 // Wrong pixels can make a real bounce look as if it never reached the ground. So a turn is only
 // dismissed if the paths down and up meet, at a point that's clear of the ground.
 fn check_turn_in_the_air(rig: Rig, before: [Pair], after: [Pair], origin: Duration) {
   (incoming, outgoing) = (smooth_flight(rig, before, origin), smooth_flight(rig, after, origin))
-  t = flight.meeting_time(incoming, outgoing, 0.0, window.float_seconds())
+  t = flight.meeting_time(incoming, outgoing, 0.0, fit_reach.float_seconds())
     else fail Doubt.paths_apart
   clearance = incoming.position(t).z - resting_height
   if not (clearance > 3.0 * incoming.covariance(t, up, up).sqrt()) { fail Doubt.maybe_struck }
@@ -261,11 +170,12 @@ fn touchdown_time(incoming: Flight) -> F64 {
     descent = -incoming.velocity(t).z
     step = (incoming.position(t).z - resting_height) / descent
     t += step
-    if not (descent > 0.0 and t.abs() <= window.float_seconds()) { break }
+    if not (descent > 0.0 and t.abs() <= fit_reach.float_seconds()) { break }
     if step.abs() < 1e-9 { return t }
   }
 
-  fail if incoming.position(0.0).z > resting_height { Doubt.in_the_air } else { Doubt.no_rebound }
+  if incoming.position(0.0).z > resting_height { fail StayedUp {} }
+  fail Doubt.no_rebound
 }
 
 const up = vec3(0.0, 0.0, 1.0)
@@ -307,7 +217,7 @@ fn departure(rig: Rig, incoming: Flight, after: [Pair], origin: Duration, t: F64
   if may_be_struck(incoming, outgoing, t) { fail Doubt.maybe_struck }
 
   // If the ball was turned just before it landed, the incoming flight is one that it had left.
-  if flight.meeting_time(incoming, outgoing, t, window.float_seconds()) is none {
+  if flight.meeting_time(incoming, outgoing, t, fit_reach.float_seconds()) is none {
     fail Doubt.paths_apart
   }
 
@@ -319,7 +229,7 @@ fn departure(rig: Rig, incoming: Flight, after: [Pair], origin: Duration, t: F64
 fn check_rebound(incoming: Flight, outgoing: Flight, t: F64) {
   (height, climb) = (outgoing.position(t).z - resting_height, outgoing.velocity(t).z)
   slack = 4.0 * (outgoing.covariance(t, up, up).sqrt() + climb.abs() * time_deviation(incoming, t))
-  if height > slack { fail Doubt.in_the_air }
+  if height > slack { fail StayedUp {} }
   if not (climb > 0.0 and height >= -climb * longest_contact - slack) { fail Doubt.no_rebound }
 
   // A stray frame can make a dip while the ball is still falling. The frames after that one aren't

@@ -1,5 +1,6 @@
 import random
 import ./formats
+import ./listing { Event }
 import ./pairing { Track }
 import ./scene
 import ./shots { Shot }
@@ -17,7 +18,7 @@ fn events_of(
 ) -> List<Event> {
   (first, second) = (tracks.0.map(frame => frame.time), tracks.1.map(frame => frame.time))
   period = pairing.period_filmed(first, second, 0s) else panic("there are frames")
-  find_bounces(rig, pairing.pair_frames(tracks.0, tracks.1, tolerance), period)
+  listing.find_events(rig, pairing.pair_frames(tracks.0, tracks.1, tolerance), period)
 }
 
 fn filmed(path: fn(F64) -> Vec3<F64>, noise: F64 = 0.5, per_second: Int = 120) -> (Track, Track) {
@@ -46,8 +47,16 @@ fn radii(ellipse: Ellipse, x: F64, y: F64) -> F64 {
   (offset.x / axes.long).hypot(offset.y / axes.short)
 }
 
-fn doubts(events: [Event]) -> List<Doubt?> {
-  events.map(event => if event.outcome is :doubtful(doubt) { some(doubt) } else { none })
+// An event, without its details.
+type Kind = called | in_the_air | unseen | doubtful(Doubt)
+
+fn kinds(events: [Event]) -> List<Kind> {
+  events.map(event => match event.outcome {
+    :landed(_) => Kind.called
+    :in_the_air => :in_the_air
+    :no_call(:unseen(_)) => :unseen
+    :no_call(:doubtful(doubt, _)) => :doubtful(doubt)
+  })
 }
 
 test "exact pixels give the touchdown's place and time, at any frame rate" {
@@ -102,14 +111,14 @@ test "a bounce isn't lost while one camera follows something else" {
     frame
   })
 
-  expect doubts(events_of((a, distracted))) is [some(:unseen(_))]
+  expect kinds(events_of((a, distracted))) == [Kind.unseen]
 }
 
 test "a bounce isn't taken for a volley because the tracker jumps to a ball on the ground" {
   (shot, start) = (Shot(1.0, -11.0, drive), each(0.27, 0.28, 0.29, 0.3, 0.31))
   (length, spare) = (each(0.03, 0.06, 0.09), vec3(-2.0, each(-7.0, -12.0), resting_height))
   events = events_of(filmed(t => if start < t < start + length { spare } else { shot.at(t) }))
-  expect events.any(event => event.outcome is not :doubtful(:in_the_air))
+  expect events.any(event => event.outcome is not :in_the_air)
 }
 
 test "a racket just before or just after the bounce doesn't move it" {
@@ -124,7 +133,7 @@ test "a racket just before or just after the bounce doesn't move it" {
 test "a ball that's grazed just before it lands isn't placed where it was heading" {
   shot = Shot(1.0, -11.95, drive)
   tracks = filmed(t => shot.at(t) + vec3(-3.0, 1.0, -2.0) * min(t - 0.28, 0.0))
-  expect doubts(events_of(tracks)) == [some(Doubt.paths_apart)]
+  expect kinds(events_of(tracks)) == [Kind.doubtful(:paths_apart)]
 }
 
 // A turn too slight to be told from spin or noise still bends the fit, so this allows 2 radii.
@@ -135,14 +144,14 @@ test "a ball that's turned aside on its way down is never called far from where 
   [event] = events_of(tracks) else panic("there's one bounce")
   match event.outcome {
     :landed(landing) => expect radii(landing.ellipse, 1.0, -11.0) < 2.0
-    :doubtful(doubt) => expect doubt is not :in_the_air
+    else => expect event.outcome is :no_call(_)
   }
 }
 
 test "a volley isn't a bounce" {
   shot = Shot(1.0, -11.0, drive)
   height = each(0.05, 0.2, 0.4)
-  expect doubts(events_of(filmed(t => shot.at(t) + up * height))) == [some(Doubt.in_the_air)]
+  expect kinds(events_of(filmed(t => shot.at(t) + up * height))) == [Kind.in_the_air]
   expect events_of(filmed(t => shot.at(t) + up)).is_empty()
 }
 
@@ -169,8 +178,8 @@ test "a smash that's volleyed over 0.5 m up isn't listed, though it could have l
 
 test "a volley isn't called, even if it's too low for its height to tell" {
   height = each(0.0005, 0.002, 0.005)
-  expect doubts(events_of(filmed(t => volley(t, height), 0.5, each(30, 120))))
-    == [some(Doubt.maybe_struck)]
+  expect kinds(events_of(filmed(t => volley(t, height), 0.5, each(30, 120))))
+    == [Kind.doubtful(:maybe_struck)]
 }
 
 test "a half volley is called if two frames show the bounce before it" {
@@ -191,7 +200,7 @@ test "a later bounce doesn't hide an earlier call or NO CALL" {
   (shot, (per_second, is_called)) = (Shot(1.0, -12.2, drive), each((60, false), (240, true)))
   [first, second] =
     events_of(filmed(t => blocked(shot, t), 0.5, per_second)) else panic("there are two")
-  expect (first.time - 300ms).abs() < 10ms and first.outcome is not :doubtful(:in_the_air)
+  expect (first.time - 300ms).abs() < 10ms and first.outcome is not :in_the_air
   expect (first.outcome is :landed(_)) == is_called
   expect (second.time - 467ms).abs() < 10ms and second.outcome is :landed(_)
 }
@@ -200,17 +209,17 @@ test "a later bounce doesn't hide the NO CALL for a gap" {
   shot = Shot(1.0, -12.2, drive)
   (a, b) = filmed(t => blocked(shot, t))
   hidden = a.filter(frame => not (280ms < frame.time < 350ms))
-  expect doubts(events_of((hidden, b))) is [some(_), none]
+  expect kinds(events_of((hidden, b))) is [:unseen | :doubtful(_), :called]
 }
 
 test "a rolling ball isn't called, even if a stray frame dips below it" {
   stray = each(5..60)
-  found = doubts(events_of(filmed(t => {
+  found = kinds(events_of(filmed(t => {
     dip = if (t * 120.0).floor() == F64(stray) { 0.1 } else { 0.0 }
     vec3(1.0, -11.0 - 2.0 * t, resting_height - dip)
   })))
 
-  expect found.size == 1 and not found.has(none)
+  expect found.size == 1 and not found.has(:called)
 }
 
 const net_track_a: Str = embed "samples/into-the-net-a.csv"
@@ -231,23 +240,23 @@ test "a ball on its way into the net isn't called, whatever two strays make of i
     formats.read_track(net_track_a, scene.picture).track,
     formats.read_track(net_track_b, scene.picture).track,
   )
-  found = doubts(events_of(tracks, Rig(a, b, 0.5, 0s)))
-  expect found.size == 1 and not found.has(none)
+  found = kinds(events_of(tracks, Rig(a, b, 0.5, 0s)))
+  expect found.size == 1 and not found.has(:called)
 }
 
 test "a ball that turns below the ground isn't called" {
   shot = Shot(1.0, -11.0, drive)
-  expect doubts(events_of(filmed(t => shot.at(t) - up * 0.1))) == [some(Doubt.no_rebound)]
+  expect kinds(events_of(filmed(t => shot.at(t) - up * 0.1))) == [Kind.doubtful(:no_rebound)]
 }
 
 test "the frames have to show both sides of the bounce" {
   (first, second) = filmed_drive()
-  expect doubts(events_of((first.filter(frame => frame.time < 300ms), second)))
-    == [some(Doubt.too_few_after)]
-  expect doubts(events_of((first.filter(frame => frame.time > 280ms), second)))
-    == [some(Doubt.too_few_before)]
+  expect kinds(events_of((first.filter(frame => frame.time < 300ms), second)))
+    == [Kind.doubtful(:too_few_after)]
+  expect kinds(events_of((first.filter(frame => frame.time > 280ms), second)))
+    == [Kind.doubtful(:too_few_before)]
   late = first.filter(frame => frame.time > 310ms)
-  expect doubts(events_of((late, second))) is [some(:unseen(_))]
+  expect kinds(events_of((late, second))) == [Kind.unseen]
   expect events_of((late, second.filter(frame => frame.time > 310ms))).is_empty()
 }
 
@@ -259,25 +268,25 @@ test "a short gap doesn't stop a bounce in it from being called" {
 
 test "pixels that are far noisier than was said get no call" {
   events = events_of(filmed_drive(3.0))
-  expect doubts(events).has(some(Doubt.scattered)) and not doubts(events).has(none)
+  expect kinds(events).has(Kind.doubtful(:scattered)) and not kinds(events).has(:called)
 }
 
 test "noise isn't mistaken for a volley" {
-  found = doubts(events_of(filmed(_ => vec3(0.0, -10.0, 0.1), 30.0)))
-  expect found.has(some(Doubt.scattered))
-  expect not found.has(none) and not found.has(some(Doubt.in_the_air))
+  found = kinds(events_of(filmed(_ => vec3(0.0, -10.0, 0.1), 30.0)))
+  expect found.has(Kind.doubtful(:scattered))
+  expect not found.has(:called) and not found.has(Kind.in_the_air)
 }
 
 test "a camera that was knocked after its calibration is noticed" {
   var knocked = scene.right
   knocked[4] += 0.2
   rig = Rig(scene.calibrated(scene.left, 0.5, 1), scene.calibrated(knocked, 0.5, 2), 0.5, 0s)
-  expect doubts(events_of(filmed_drive(), rig)) is [some(:cameras_disagree(_))]
+  expect kinds(events_of(filmed_drive(), rig)) is [:doubtful(:cameras_disagree(_))]
 }
 
 test "a clock that's off is noticed, or covered if its error was stated" {
   (first, second) = filmed_drive()
   tracks = (first, second.map(frame => pairing.Frame { ..frame, time: frame.time + 2ms }))
-  expect doubts(events_of(tracks)) is [some(:cameras_disagree(_))]
+  expect kinds(events_of(tracks)) is [:doubtful(:cameras_disagree(_))]
   expect covers(only_ellipse(events_of(tracks, exact_rig(1ms))), 1.0, -11.0)
 }

@@ -1,5 +1,5 @@
 // Picks out what happened near the time that's in dispute.
-import ./bounce { Event }
+import ./listing { Event }
 
 const reach = 500ms
 
@@ -24,17 +24,17 @@ pub fn shown(events: [Event], at: Duration?) -> List<Event> {
 
 fn is_near(event: Event, time: Duration) -> Bool {
   (event.time - time).abs() <= reach
-    or event.gaps.any(gap => gap.start - time <= reach and time - gap.end <= reach)
+    or event.gaps().any(gap => gap.start - time <= reach and time - gap.end <= reach)
 }
 
 spec fn is_within_half_a_second(event: Event, time: Duration) -> Bool {
-  micros_apart(event.time, time) <= 500_000 or any gap in event.gaps {
+  micros_apart(event.time, time) <= 500_000 or any gap in event.gaps() {
     gap.start.micros() - 500_000 <= time.micros() <= gap.end.micros() + 500_000
   }
 }
 
 spec fn may_be_at(event: Event, moment: Duration) -> Bool {
-  moment == event.time or any gap in event.gaps { gap.start <= moment <= gap.end }
+  moment == event.time or any gap in event.gaps() { gap.start <= moment <= gap.end }
 }
 
 spec fn micros_apart(a: Duration, b: Duration) -> Int { (a.micros() - b.micros()).abs() }

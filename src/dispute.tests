@@ -1,10 +1,10 @@
 import ./pairing { Period }
 
-fn turn(time: Duration) -> Event { Event { time, outcome: :doubtful(:scattered) } }
+fn turn(time: Duration) -> Event { Event { time, outcome: :no_call(:doubtful(:scattered, [])) } }
 
 fn hidden(start: Duration, end: Duration) -> Event {
   gap = Period { start, end }
-  Event { time: gap.middle(), outcome: :doubtful(:unseen(gap)), gaps: [gap] }
+  Event { time: gap.middle(), outcome: :no_call(:unseen(gap)) }
 }
 
 fn times_shown(events: [Event], at: Duration?) -> List<Duration> {

@@ -3,11 +3,11 @@ import cli
 import io
 import system
 import time
-import ./bounce
 import ./calibration { Picture, PixelError, Pixels }
 import ./court
 import ./dispute
 import ./formats { Footage }
+import ./listing
 import ./pairing
 import ./placement
 import ./report
@@ -222,7 +222,7 @@ fn CallOptions.radius(self) -> Radius {
 fn call(a: Source, b: Source, options: CallOptions) {
   // Only frames that are within the tolerance that was asked for are triangulated.
   claim before pairing.pair_frames(_, _, tolerance) { tolerance == options.sync_tolerance }
-  claim before bounce.find_bounces(_, pairs, _) {
+  claim before listing.find_events(_, pairs, _) {
     every pair in pairs {
       pairing.are_in_sync(pair.first, pair.second, options.sync_tolerance)
     }
@@ -241,11 +241,11 @@ fn call(a: Source, b: Source, options: CallOptions) {
     }
   }
 
-  claim before bounce.find_bounces(_, pairs, _) {
+  claim before listing.find_events(_, pairs, _) {
     any pairing.pair_frames(_, _, _) returned paired { identical(paired, pairs) }
   }
 
-  claim before bounce.find_bounces(rig, _, _) {
+  claim before listing.find_events(rig, _, _) {
     rig.shutter_error == (if options.clock_error is none { 5ms } else { 0s })
       and match options.clock_offset {
         :given(_) => rig.clock_error == (options.clock_error else 2ms)
@@ -258,7 +258,7 @@ fn call(a: Source, b: Source, options: CallOptions) {
   // What's shown is picked from all that was found, by the time that was asked for.
   claim before dispute.shown(events, at) {
     at == options.at?.time
-      and any bounce.find_bounces(_, _, _) returned found { identical(found, events) }
+      and any listing.find_events(_, _, _) returned found { identical(found, events) }
   }
 
   // It prints once, after the offset if that's auto: what was picked, as judged by the lines and
@@ -267,7 +267,7 @@ fn call(a: Source, b: Source, options: CallOptions) {
   claim write_result.calls.size <= if options.clock_offset is :auto { 2 } else { 1 }
   claim before write_result(out, text) {
     out is none
-      and if bounce.find_bounces never called {
+      and if listing.find_events never called {
         options.clock_offset is :auto and any sync.find(_, _, pixel_error) returned found {
           pixel_error == options.pixel_error and text == report.describe_offset(found)
         }
@@ -288,7 +288,7 @@ fn call(a: Source, b: Source, options: CallOptions) {
       and last write_result returned _
       and every dispute.shown(_, _) returned events {
         events.any(event => event.outcome is :landed(_))
-          and every event in events { event.outcome is :landed(_) | :doubtful(:in_the_air) }
+          and every event in events { event.outcome is :landed(_) | :in_the_air }
       }
   }
 
@@ -327,17 +327,16 @@ fn call(a: Source, b: Source, options: CallOptions) {
 
   rig = Rig(view_a.camera, view_b.camera, options.pixel_error, clock_error, shutter_error)
   filmed = pairing.period_filmed(times_a, times_b, offset) else panic("there's a pair")
-  events = dispute.shown(bounce.find_bounces(rig, pairs, filmed), options.at?.time)
+  events = dispute.shown(listing.find_events(rig, pairs, filmed), options.at?.time)
   summary = report.pairing_summary(pairs.size, track_a.size, track_b.size)
   write_result(none, summary + report.describe_events(events, lines, options.radius()))
 
-  bounces = events.filter(event => event.outcome is not :doubtful(:in_the_air))
-  if bounces.is_empty() {
-    fail Stop { exit_code: no_result, message: report.no_bounce(options.at?.time) }
+  if events.any(event => event.outcome is :no_call(_)) {
+    fail Stop { exit_code: no_result, message: "a bounce couldn't be called" }
   }
 
-  if bounces.any(event => event.outcome is :doubtful(_)) {
-    fail Stop { exit_code: no_result, message: "a bounce couldn't be called" }
+  if not events.any(event => event.outcome is :landed(_)) {
+    fail Stop { exit_code: no_result, message: report.no_bounce(options.at?.time) }
   }
 }
 

@@ -1,9 +1,10 @@
 // Puts results into words.
-import ./bounce { Doubt, Event, Landing, Outcome }
+import ./bounce { Doubt, Landing }
 import ./calibration { Calibrated }
 import ./camera { Camera }
 import ./court { Lines }
 import ./ellipse { Axes }
+import ./listing { Event, NoCall, Outcome }
 import ./margin { Margin }
 import ./placement { Placement }
 import ./sync { Offset }
@@ -119,14 +120,15 @@ fn describe_outcome(outcome: Outcome, lines: Lines, radius: Radius) -> Text {
 
   claim match outcome {
     :landed(landing) => result == describe_call(landing, lines, radius)
-    :doubtful(:in_the_air) => result.starts_with("not a bounce\n")
-    :doubtful(_) => result.starts_with("NO CALL\n")
+    :in_the_air => result.starts_with("not a bounce\n")
+    :no_call(_) => result.starts_with("NO CALL\n")
   }
 
   match outcome {
     :landed(landing) => describe_call(landing, lines, radius)
-    :doubtful(:in_the_air) => "not a bounce\n  {describe_doubt(:in_the_air)}\n"
-    :doubtful(doubt) => "NO CALL\n  {describe_doubt(doubt)}\n"
+    :in_the_air =>
+      "not a bounce\n  The ball turned upward above the ground, as it does off a racket.\n"
+    :no_call(reason) => "NO CALL\n  {describe_no_call(reason)}\n"
   }
 }
 
@@ -206,13 +208,18 @@ fn millimetres(micrometres: Int) -> Text {
   "{if micrometres < 0 { "-" } else { "" }}{tenths / 10}.{tenths % 10} mm"
 }
 
+fn describe_no_call(reason: NoCall) -> Text {
+  match reason {
+    :doubtful(doubt, _) => describe_doubt(doubt)
+    :unseen(gap) => "The ball may have bounced between {seconds(gap.start)} and {seconds(gap.end)}, when no pair of frames shows it."
+  }
+}
+
 fn describe_doubt(doubt: Doubt) -> Text {
   match doubt {
-    :in_the_air => "The ball turned upward above the ground, as it does off a racket."
-    :too_few_before =>
-      "It takes {bounce.fewest_before} good pairs of frames in the {bounce.window} before a bounce."
+    :too_few_before => "It takes {bounce.fewest_before} good pairs of frames in the {bounce.fit_reach} before a bounce."
     :too_few_after =>
-      "It takes {bounce.fewest_after} pairs of frames in the {bounce.window} after a bounce."
+      "It takes {bounce.fewest_after} pairs of frames in the {bounce.fit_reach} after a bounce."
     :scattered =>
       "The frames don't fit a smooth flight. Check the pixels, the times and --pixel-error."
     :cameras_disagree(metres) => "The cameras' rays miss by {(metres * 1000.0).to_fixed(1)} mm. A camera may have moved, or a clock may be off."
@@ -220,6 +227,5 @@ fn describe_doubt(doubt: Doubt) -> Text {
     :no_rebound => "The paths down and up don't meet on the ground. Check the calibration."
     :maybe_struck => "The ball may have come off a racket or the net, without touching the ground."
     :paths_apart => "The ball doesn't leave from where it was heading. It may have been touched, or mistaken for something else."
-    :unseen(gap) => "The ball may have bounced between {seconds(gap.start)} and {seconds(gap.end)}, when no pair of frames shows it."
   }
 }

@@ -14,8 +14,11 @@ test millimetres {
 // Describes a bounce that's this many micrometres past the far baseline, in a circle of 10 mm.
 fn headline(past: Int) -> Text {
   ellipse = Ellipse { x: 0, y: 11_885_000 + past, xx: 100_000_000, xy: 0, yy: 100_000_000 }
-  describe_call(Landing { ellipse, pair_count: 9, followed: [] }, [court.Line.far_baseline], 33_500)
-    .lines()[0]
+  describe_call(
+    Landing { ellipse, pair_count: 9, fitted_times: [] },
+    [court.Line.far_baseline],
+    33_500,
+  ).lines()[0]
 }
 
 test headline {
@@ -47,7 +50,7 @@ test "the printed axes are those of the ellipse, to the last digit" (seed: u64) 
   }
 
   printed = describe_call(
-    Landing { ellipse, pair_count: 9, followed: [] },
+    Landing { ellipse, pair_count: 9, fitted_times: [] },
     [court.Line.far_baseline],
     33_500,
   )
