@@ -1,7 +1,7 @@
 // Finds the gaps between pairs of frames in which the ball may have bounced unseen.
+import ./altitude { Height }
 import ./flight { gravity }
 import ./pairing { Period }
-import ./valleys { Height }
 
 // A bounce in a shorter gap is found as a turn in the ball's path. This is a frame at 20 a second.
 pub const shortest_gap = 50ms
@@ -38,10 +38,10 @@ pub fn hiding_bounces(heights: [Height], filmed: Period, ground: F64) -> List<Pe
     length = gap.end - gap.start
     if length <= shortest_gap { continue }
     is_long_end = (i == 0 or i == heights.size) and length > longest_at_an_end
-    if is_long_end
-        or may_bounce(entry_edge(before), exit_edge(after), length.float_seconds(), ground) {
-      found.push(gap)
-    }
+    (entry, exit, seconds) = (entry_edge(before), exit_edge(after), length.float_seconds())
+    is_suspect = can_reach_ground(entry, exit, seconds, ground)
+      and not is_same_fall(entry, exit, seconds, ground)
+    if is_long_end or is_suspect { found.push(gap) }
   }
 
   found
@@ -49,12 +49,17 @@ pub fn hiding_bounces(heights: [Height], filmed: Period, ground: F64) -> List<Pe
 
 // Whether the ball may have got down to the ground between a height and the one before or after it.
 // That's leaving out gaps, which are judged by themselves.
-pub fn may_land_beside(heights: [Height], index: Int, ground: F64) -> Bool {
+pub fn can_reach_ground_beside(heights: [Height], index: Int, ground: F64) -> Bool {
   [index, index + 1].any(i => {
     if i == 0 or i == heights.size { return false }
     step = heights[i].time - heights[i - 1].time
     step <= shortest_gap
-      and may_land(entry_edge(heights[..i]), exit_edge(heights[i..]), step.float_seconds(), ground)
+      and can_reach_ground(
+        entry_edge(heights[..i]),
+        exit_edge(heights[i..]),
+        step.float_seconds(),
+        ground,
+      )
   })
 }
 
@@ -83,19 +88,18 @@ fn edge(at: Height, other: Height?) -> Edge {
   Edge { metres: at.metres, climb }
 }
 
-fn may_bounce(entry: Edge?, exit: Edge?, seconds: F64, ground: F64) -> Bool {
-  // A bounce pushes the ball upward, so there was none if gravity explains its change of climb. But
-  // a racket can undo that push, so the ball also needs room to have kept on falling.
-  if entry is some(side) and side.climb is some(first) and exit?.climb is some(last) {
-    has_room = side.height_after(seconds, first + climb_error) > ground
-    if has_room and gravity * seconds - first - last < 2.0 * climb_error { return false }
-  }
-
-  may_land(entry, exit, seconds, ground)
+// A bounce pushes the ball upward, so there was none if gravity explains its change of climb, to
+// within the error at each edge. But a racket can undo that push, so the ball also needs room to
+// have kept on falling.
+fn is_same_fall(entry: Edge?, exit: Edge?, seconds: F64, ground: F64) -> Bool {
+  side = entry else return false
+  (some(first), some(last)) = (side.climb, exit?.climb) else return false
+  has_room = side.height_after(seconds, first + climb_error) > ground
+  has_room and gravity * seconds - first - last < 2.0 * climb_error
 }
 
 // A stroke may be hidden too, so the ball is followed into the gap from each side that allows it.
-fn may_land(entry: Edge?, exit: Edge?, seconds: F64, ground: F64) -> Bool {
+fn can_reach_ground(entry: Edge?, exit: Edge?, seconds: F64, ground: F64) -> Bool {
   edges = [entry, exit].filter_map(side => side)
   if edges.all(side => side.climb is none) {
     return edges.any(side => side.height_after(seconds, -steep_descent) <= ground)

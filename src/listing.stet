@@ -40,17 +40,8 @@ pub fn find_events(rig: Rig, pairs: [Pair], filmed: Period) -> List<Event> {
   }
 
   seen = sightings.find(rig, pairs)
-  (usable, heights) = (seen.map(each => each.pair), seen.map(each => each.height))
-  followed = sightings.followed_heights(seen)
-  var found = List<Turn>()
-  for lowest in turns.near_the_ground(heights, followed, resting_height) {
-    turn = bounce.examine(rig.for_bounce(usable[lowest]), usable, lowest)
-    is_high = heights[lowest].metres > turns.highest_valley
-    if is_high and turn.finding is :in_the_air { continue }
-    found.push(turn)
-  }
-
-  merged(found, gaps.hiding_bounces(followed, filmed, resting_height))
+  trusted = seen.map(each => each.height).filter(height => height.is_trusted)
+  merged(turns.find(rig, seen), gaps.hiding_bounces(trusted, filmed, resting_height))
 }
 
 // Every turn and gap is listed, unless one that's listed stands for it.

@@ -1,48 +1,54 @@
 // Takes a first look at each pair of frames, and tells which ones really show the ball.
 import vectors { Vec3 }
+import ./altitude { Height }
 import ./pairing { Frame, Pair }
 import ./strays { Miss }
-import ./triangulation { Rig, pixel_variance, shared_variance }
-import ./valleys { Height }
+import ./triangulation { Fix, Rig, pixel_variance, shared_variance }
 
-// `rays_meet` is whether the miss is no more than the errors and the ball's travel can explain.
-pub data Sighting { pair: Pair, height: Height, miss: Miss, rays_meet: Bool }
+// Where one pair of frames shows the ball, before its velocity is known.
+pub data Sighting { pair: Pair, height: Height, miss: Miss }
 
 // A ball in play stays on one whole pixel for a few frames of a fast camera, but not for this long.
 const stuck_time = 30ms
 
-// Leaves out the pairs whose rays don't cross, and the strays.
+// Leaves out the pairs whose rays don't cross, and the strays. A tracker that has lost the ball
+// sticks at one pixel, or follows something that the other camera's ray passes far from. The
+// heights from then aren't trusted.
 pub fn find(rig: Rig, pairs: [Pair]) -> List<Sighting> {
-  found = pairs.filter_map(pair => sight(rig, pair))
-  misses = found.map(each => each.miss)
-  List.filled_by(found.size, i => i).filter(i => not strays.is_stray(misses, i)).map(i => found[i])
+  var seen = without_strays(pairs.filter_map(pair => sight(rig, pair)))
+  first = are_stuck(seen.map(each => each.pair.first))
+  second = are_stuck(seen.map(each => each.pair.second))
+  for i, edit each in seen {
+    if first[i] or second[i] { each.height.is_trusted = false }
+  }
+
+  seen
 }
 
 fn sight(rig: Rig, pair: Pair) -> Sighting? {
   fix = try rig.triangulate(pair, Vec3.zero())
-  deviation = (pixel_variance(fix.miss) + shared_variance(fix.miss)).sqrt()
-  travel = strays.fastest_ball * (pair.lag() + 3.0 * rig.clock_error.float_seconds())
   Sighting {
     pair,
     height: Height {
       time: pair.time(),
       metres: fix.position.z.v,
       deviation: pixel_variance(fix.position.z).sqrt(),
+      is_trusted: do_rays_meet(fix, rig.clock_error),
     },
     miss: Miss { metres: fix.miss.v, deviation: pixel_variance(fix.miss).sqrt(), lag: pair.lag() },
-    rays_meet: fix.miss.v.abs() <= 10.0 * deviation + travel,
   }
 }
 
-// Returns the heights from when both cameras were following the ball. A tracker that has lost it
-// sticks at one pixel, or follows something that the other camera's ray passes far from.
-pub fn followed_heights(seen: [Sighting]) -> List<Height> {
-  first = are_stuck(seen.map(each => each.pair.first))
-  second = are_stuck(seen.map(each => each.pair.second))
-  List
-    .filled_by(seen.size, i => i)
-    .filter(i => seen[i].rays_meet and not first[i] and not second[i])
-    .map(i => seen[i].height)
+// Whether the miss is no more than the errors and the ball's travel can explain.
+fn do_rays_meet(fix: Fix, clock_error: Duration) -> Bool {
+  deviation = (pixel_variance(fix.miss) + shared_variance(fix.miss)).sqrt()
+  travel = strays.fastest_ball * (fix.pair.lag() + 3.0 * clock_error.float_seconds())
+  fix.miss.v.abs() <= 10.0 * deviation + travel
+}
+
+fn without_strays(seen: [Sighting]) -> List<Sighting> {
+  misses = seen.map(each => each.miss)
+  List.filled_by(seen.size, i => i).filter(i => not strays.is_stray(misses, i)).map(i => seen[i])
 }
 
 fn are_stuck(frames: [Frame]) -> List<Bool> {

@@ -1,12 +1,14 @@
-// Returns the turns in heights that are `step` apart, in millimetres above the ground.
-fn turns_in(millimetres: [Int], step: Duration = 33ms) -> List<Int> {
+// Returns the index of each turn in heights that are `step` apart, in millimetres above the ground.
+// Only the first `trusted` of them are trusted, if that's given.
+fn turns_in(millimetres: [Int], step: Duration = 33ms, trusted: Int? = none) -> List<Int> {
   heights = List.filled_by(millimetres.size, i => Height {
     time: i * step,
     metres: F64(millimetres[i]) / 1000.0,
     deviation: 0.008,
+    is_trusted: i < (trusted else millimetres.size),
   })
 
-  near_the_ground(heights, heights, 0.0)
+  lowest_points(heights, 0.0).map(lowest => lowest.time / step)
 }
 
 test "a plain bounce is one turn, and a stroke high in the air is none" {
@@ -24,15 +26,10 @@ test "a ball whose fall is slowed well clear of the ground has no turn there" {
   expect turns_in([900, 750, 590, 430, 425, 410, 380, 340, 290, 230, 160, 80, 0, 60]) == [12]
 }
 
-test "a sag in heights that aren't the ball's isn't a turn" {
-  heights = List.filled_by(9, i => Height {
-    time: i * 33ms,
-    metres: [0.7, 0.51, 0.31, 0.13, 0.12, 0.115, 0.1, 0.08, 0.05][i],
-    deviation: 0.008,
-  })
-
-  expect near_the_ground(heights, heights, 0.0) == [4, 8]
-  expect near_the_ground(heights, heights[..3], 0.0) == [8]
+test "a kink in heights that aren't trusted isn't a turn" {
+  millimetres = [700, 510, 310, 130, 120, 115, 100, 80, 50]
+  expect turns_in(millimetres) == [4, 8]
+  expect turns_in(millimetres, trusted: 3) == [8]
 }
 
 test "a turn that's seen high up counts if the ball could have landed between two heights" {

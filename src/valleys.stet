@@ -1,18 +1,16 @@
-// Finds the places where a falling ball turns upward.
+// Finds the valleys in the ball's path, where it clearly falls and then rises.
+import ./altitude { Height, is_clearly_above }
 
-// `deviation` is the standard deviation of the noise in `metres`.
-pub data Height { time: Duration, metres: F64, deviation: F64 }
-
-// Returns the index of the lowest point of each dip that's too deep to be noise. If the heights end
-// before they rise again, the last dip counts too.
-pub fn valleys(heights: [Height]) -> List<Int> {
-  var found = List<Int>(), is_falling = false, extreme = 0
+// Returns the lowest point of each valley that's too deep to be noise. If the heights end before
+// they rise again, the last fall counts too.
+pub fn find(heights: [Height]) -> List<Height> {
+  var found = List<Height>(), is_falling = false, extreme = 0
   for i, height in heights {
     if is_falling {
       if height.metres < heights[extreme].metres {
         extreme = i
       } else if is_clearly_above(height, heights[extreme]) {
-        found.push(extreme)
+        found.push(heights[extreme])
         is_falling = false
         extreme = i
       }
@@ -24,27 +22,23 @@ pub fn valleys(heights: [Height]) -> List<Int> {
     }
   }
 
-  if is_falling { found.push(extreme) }
+  if is_falling { found.push(heights[extreme]) }
   found
 }
 
-pub fn is_clearly_above(high: Height, low: Height) -> Bool {
-  high.metres - low.metres > 5.0 * high.deviation.hypot(low.deviation)
-}
-
-fn dips(millimetres: [Int]) -> List<Int> {
-  valleys(List.filled_by(millimetres.size, i => Height {
+fn valleys_in(millimetres: [Int]) -> List<Int> {
+  find(List.filled_by(millimetres.size, i => Height {
     time: i * 10ms,
     metres: F64(millimetres[i]) / 1000.0,
     deviation: 0.005,
-  }))
+  })).map(lowest => lowest.time / 10ms)
 }
 
-test "a dip counts if it's deeper than the noise" {
-  expect dips([]) == []
-  expect dips([40, 100, 300]) == []
-  expect dips([40, 30, 45, 25, 40]) == []
-  expect dips([300, 200, 210, 40, 50, 35, 200]) == [5]
-  expect dips([300, 40, 300, 900, 500, 60, 200]) == [1, 5]
-  expect dips([300, 200, 100]) == [2]
+test "a valley counts if it's deeper than the noise" {
+  expect valleys_in([]) == []
+  expect valleys_in([40, 100, 300]) == []
+  expect valleys_in([40, 30, 45, 25, 40]) == []
+  expect valleys_in([300, 200, 210, 40, 50, 35, 200]) == [5]
+  expect valleys_in([300, 40, 300, 900, 500, 60, 200]) == [1, 5]
+  expect valleys_in([300, 200, 100]) == [2]
 }
