@@ -1,24 +1,31 @@
 import random
+import ./calibration { Calibration }
 import ./formats
 import ./listing { Event }
 import ./pairing { Track }
 import ./scene
+import ./setup { ClockError, Setup }
 import ./shots { Shot }
 
 const drive = vec3(4.0, -22.0, -6.0)
 
-fn exact_rig(clock_error: Duration = 0s) -> Rig {
-  Rig(scene.exact(scene.left), scene.exact(scene.right), 0.5, clock_error)
+// The pixel error is stated as 0.5, and the clocks as exact unless `clock_error` says otherwise.
+fn setup_of(
+  first: Calibration = scene.exact(scene.left),
+  second: Calibration = scene.exact(scene.right),
+  clock_error: Duration = 0s,
+) -> Setup {
+  Setup { first, second, pixel_error: 0.5, clock_error: ClockError { given: clock_error } }
 }
 
 fn events_of(
   tracks: (Track, Track),
-  rig: Rig = exact_rig(),
+  setup: Setup = setup_of(),
   tolerance: Duration = 5ms,
 ) -> List<Event> {
   (first, second) = (tracks.0.map(frame => frame.time), tracks.1.map(frame => frame.time))
   period = pairing.period_filmed(first, second, 0s) else panic("there are frames")
-  listing.find_events(rig, pairing.pair_frames(tracks.0, tracks.1, tolerance), period)
+  listing.find_events(setup, pairing.pair_frames(tracks.0, tracks.1, tolerance), period)
 }
 
 fn filmed(path: fn(F64) -> Vec3<F64>, noise: F64 = 0.5, per_second: Int = 120) -> (Track, Track) {
@@ -240,7 +247,7 @@ test "a ball on its way into the net isn't called, whatever two strays make of i
     formats.read_track(net_track_a, scene.picture).track,
     formats.read_track(net_track_b, scene.picture).track,
   )
-  found = kinds(events_of(tracks, Rig(a, b, 0.5, 0s)))
+  found = kinds(events_of(tracks, setup_of(a, b)))
   expect found.size == 1 and not found.has(:called)
 }
 
@@ -280,13 +287,13 @@ test "noise isn't mistaken for a volley" {
 test "a camera that was knocked after its calibration is noticed" {
   var knocked = scene.right
   knocked[4] += 0.2
-  rig = Rig(scene.calibrated(scene.left, 0.5, 1), scene.calibrated(knocked, 0.5, 2), 0.5, 0s)
-  expect kinds(events_of(filmed_drive(), rig)) is [:doubtful(:cameras_disagree(_))]
+  setup = setup_of(scene.calibrated(scene.left, 0.5, 1), scene.calibrated(knocked, 0.5, 2))
+  expect kinds(events_of(filmed_drive(), setup)) is [:doubtful(:cameras_disagree(_))]
 }
 
 test "a clock that's off is noticed, or covered if its error was stated" {
   (first, second) = filmed_drive()
   tracks = (first, second.map(frame => pairing.Frame { ..frame, time: frame.time + 2ms }))
   expect kinds(events_of(tracks)) is [:doubtful(:cameras_disagree(_))]
-  expect covers(only_ellipse(events_of(tracks, exact_rig(1ms))), 1.0, -11.0)
+  expect covers(only_ellipse(events_of(tracks, setup_of(clock_error: 1ms))), 1.0, -11.0)
 }

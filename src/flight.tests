@@ -1,7 +1,6 @@
 import random
 import ./pairing
 import ./scene
-import ./triangulation { Rig }
 
 fn curve(t: F64) -> Vec3<F64> {
   vec3(1.0, -6.0, 1.2) + vec3(3.0, -25.0, -3.0) * t + vec3(-1.0, 6.0, -8.0) * (t * t)
@@ -13,7 +12,7 @@ fn fixes_of(noise: F64, seed: Int, path: fn(F64) -> Vec3<F64>, per_second: Int =
   times = scene.frame_times(per_second / 5, per_second)
   first = scene.film(scene.left, times, noise, edit rng, path)
   second = scene.film(scene.right, times, noise, edit rng, path)
-  rig = Rig(scene.exact(scene.left), scene.exact(scene.right), 0.5, 0s)
+  rig = scene.exact_rig()
   pairing.pair_frames(first, second, 0s).filter_map(pair => rig.triangulate(pair, Vec3.zero()))
 }
 

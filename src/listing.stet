@@ -2,8 +2,8 @@
 import ./bounce { Doubt, Landing, Turn, resting_height }
 import ./gaps
 import ./pairing { Pair, Period }
+import ./setup { Setup }
 import ./sightings
-import ./triangulation { Rig }
 import ./turns
 
 // Turns and gaps that are this close together may be signs of the same bounce.
@@ -27,21 +27,21 @@ pub fn Event.gaps(self) -> List<Period> {
 
 // Returns what happened at each turn, and each gap that may hide one, in order. `filmed` is the
 // period that either camera filmed, whether it saw the ball or not.
-pub fn find_events(rig: Rig, pairs: [Pair], filmed: Period) -> List<Event> {
+pub fn find_events(setup: Setup, pairs: [Pair], filmed: Period) -> List<Event> {
+  spec given = setup.clock_error.given
+  spec give_or_take = setup.clock_error.give_or_take
+
   // Only a bounce whose rows are far apart is called with a larger clock error.
-  claim before bounce.examine(used, nearby, lowest) {
+  claim before sightings.find(rig, _) { rig.clock_error == max(given else 2ms, give_or_take) }
+  claim before bounce.examine(rig, nearby, lowest) {
     nearby.get(lowest) is some(pair)
-      and used.clock_error
-        == if rig.are_rows_apart(pair) {
-          max(rig.clock_error, rig.shutter_error)
-        } else {
-          rig.clock_error
-        }
+      and rig.clock_error
+        == max(given else (if setup.are_rows_apart(pair) { 5ms } else { 2ms }), give_or_take)
   }
 
-  seen = sightings.find(rig, pairs)
+  seen = sightings.find(setup.rig(), pairs)
   trusted = seen.map(each => each.height).filter(height => height.is_trusted)
-  merged(turns.find(rig, seen), gaps.hiding_bounces(trusted, filmed, resting_height))
+  merged(turns.find(setup, seen), gaps.hiding_bounces(trusted, filmed, resting_height))
 }
 
 // Every turn and gap is listed, unless one that's listed stands for it.

@@ -11,9 +11,9 @@ import ./listing
 import ./pairing
 import ./placement
 import ./report
+import ./setup { ClockError, Setup }
 import ./sweep { View }
 import ./sync { Offset }
-import ./triangulation { Rig }
 import ./verdict { Radius }
 
 // Calls a tennis ball in or out from the pictures of two calibrated cameras.
@@ -56,10 +56,6 @@ data CallOptions {
   clock_error: Span?,
   contact_radius: ContactRadius = 33.5,  // the radius of the ball's footprint, in millimetres
 }
-
-// These apply unless --clock-error is given.
-const usual_clock_error = 2ms
-const usual_shutter_error = 5ms
 
 type Span = Duration where it >= 0s, "can't be negative"
 type ContactRadius = F64 where 0.0 <= it <= 100.0, "must be from 0 to 100"
@@ -245,14 +241,13 @@ fn call(a: Source, b: Source, options: CallOptions) {
     any pairing.pair_frames(_, _, _) returned paired { identical(paired, pairs) }
   }
 
-  claim before listing.find_events(rig, _, _) {
-    rig.shutter_error == (if options.clock_error is none { 5ms } else { 0s })
-      and match options.clock_offset {
-        :given(_) => rig.clock_error == (options.clock_error else 2ms)
-        :auto => any print_offset(_, _, _) returned found {
-          rig.clock_error == max(found.give_or_take_ms * 1ms, options.clock_error else 2ms)
-        }
+  claim before listing.find_events(setup, _, _) {
+    setup.clock_error.given == options.clock_error and match options.clock_offset {
+      :given(_) => setup.clock_error.give_or_take == 0s
+      :auto => any print_offset(_, _, _) returned found {
+        setup.clock_error.give_or_take == found.give_or_take_ms * 1ms
       }
+    }
   }
 
   // What's shown is picked from all that was found, by the time that was asked for.
@@ -297,16 +292,11 @@ fn call(a: Source, b: Source, options: CallOptions) {
   }
 
   ((view_a, times_a), (view_b, times_b)) = (a.load(), b.load())
-  (least_error, shutter_error) = match options.clock_error {
-    some(given) => (given, 0s)
-    none => (usual_clock_error, usual_shutter_error)
-  }
-
-  (offset, clock_error) = match options.clock_offset {
-    :given(given) => (given, least_error)
+  (offset, give_or_take) = match options.clock_offset {
+    :given(given) => (given, 0s)
     :auto => {
       found = print_offset(view_a, view_b, options.pixel_error)
-      (found.ahead_ms * 1ms, max(found.give_or_take_ms * 1ms, least_error))
+      (found.ahead_ms * 1ms, found.give_or_take_ms * 1ms)
     }
   }
 
@@ -325,9 +315,15 @@ fn call(a: Source, b: Source, options: CallOptions) {
     }
   }
 
-  rig = Rig(view_a.camera, view_b.camera, options.pixel_error, clock_error, shutter_error)
+  setup = Setup {
+    first: view_a.camera,
+    second: view_b.camera,
+    pixel_error: options.pixel_error,
+    clock_error: ClockError { given: options.clock_error, give_or_take },
+  }
+
   filmed = pairing.period_filmed(times_a, times_b, offset) else panic("there's a pair")
-  events = dispute.shown(listing.find_events(rig, pairs, filmed), options.at?.time)
+  events = dispute.shown(listing.find_events(setup, pairs, filmed), options.at?.time)
   summary = report.pairing_summary(pairs.size, track_a.size, track_b.size)
   write_result(none, summary + report.describe_events(events, lines, options.radius()))
 

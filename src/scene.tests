@@ -5,6 +5,7 @@ import ./calibration { Calibration, Picture, Sighting }
 import ./camera { Camera }
 import ./marks { Mark }
 import ./pairing { Frame, Track }
+import ./triangulation { Rig }
 
 pub const picture = Picture { width: 1920, height: 1080 }
 
@@ -45,6 +46,11 @@ pub fn calibrated(truth: [F64; 11], noise: F64, seed: u64) -> Calibration {
 pub fn exact(truth: [F64; 11]) -> Calibration {
   covariance = List.filled_by(11, i => List.filled_by(11, j => if i == j { 1e-20 } else { 0.0 }))
   Calibration { picture, parameters: truth, covariance }
+}
+
+// The two cameras, exactly calibrated, with a pixel error of 0.5.
+pub fn exact_rig(clock_error: Duration = 0s) -> Rig {
+  Rig(exact(left), exact(right), 0.5, clock_error)
 }
 
 // Films a ball whose place is `path(seconds)`, leaving out the frames where it's out of view.

@@ -2,7 +2,7 @@
 import vectors { Vec2, Vec3, vec2, vec3 }
 import extra/dual { Dual }
 import extra/space { Mat3 }
-import ./calibration { Calibration, PixelError, Pixels }
+import ./calibration { Calibration, PixelError }
 import ./camera { Camera, parameter_count }
 import ./matrix { Cholesky }
 import ./pairing { Pair }
@@ -26,47 +26,23 @@ fn with_error(value: F64, source: Int, deviation: F64) -> Uncertain {
 pub type Rig {
   pub readonly first: Camera<Uncertain>,
   pub readonly second: Camera<Uncertain>,
-  heights: (Pixels, Pixels),
   pixel_error: PixelError,
   pub readonly clock_error: Duration,
-  pub readonly shutter_error: Duration,
 }
 
-// `clock_error` is the standard deviation of the offset between the cameras' clocks. It's raised to
-// `shutter_error` for a bounce whose rows are far apart.
+// `clock_error` is the standard deviation of the offset between the cameras' clocks.
 pub fn Rig.new(
   first: Calibration,
   second: Calibration,
   pixel_error: PixelError,
   clock_error: Duration,
-  shutter_error: Duration = 0s,
 ) -> Rig {
   Rig {
     first: uncertain_camera(first, pixel_sources),
     second: uncertain_camera(second, pixel_sources + parameter_count),
-    heights: (first.picture.height, second.picture.height),
     pixel_error,
     clock_error,
-    shutter_error,
   }
-}
-
-// Returns the rig with which to call a bounce, given the pair in which the ball is lowest.
-pub fn Rig.for_bounce(self, lowest: Pair) -> Rig {
-  if @are_rows_apart(lowest) {
-    Rig { ..self, clock_error: max(@clock_error, @shutter_error) }
-  } else {
-    self
-  }
-}
-
-// A rolling shutter takes a picture's rows one after another. So a ball that's high in one picture
-// and low in the other was seen at different times, as if the clocks were apart. This is whether
-// its shares of their heights differ by more than 0.4. It doesn't divide, so whole pixels aren't
-// rounded.
-pub fn Rig.are_rows_apart(self, pair: Pair) -> Bool {
-  (first, second) = (F64(@heights.0), F64(@heights.1))
-  5.0 * (pair.first.pixel.y * second - pair.second.pixel.y * first).abs() > 2.0 * first * second
 }
 
 // The covariance's Cholesky factor turns independent errors into the parameters' correlated ones.

@@ -1,13 +1,9 @@
 import random
 import ./pairing { Frame }
-import ./scene
+import ./scene { exact_rig }
 
 const still = vec3(0.0, 0.0, 0.0)
 const ball = vec3(2.0, -11.0, 0.3)
-
-fn exact_rig(clock_error: Duration = 0s) -> Rig {
-  Rig(scene.exact(scene.left), scene.exact(scene.right), 0.5, clock_error)
-}
 
 fn pixel_of(truth: [F64; 11], point: Vec3<F64>) -> Vec2<F64> {
   Camera.of(truth).project(point) else panic("it's in view")
@@ -94,27 +90,4 @@ test "noisy calibrations scatter the position as the derivatives predict" {
   }
 
   expect 0.5 < score < 1.25
-}
-
-// The second picture is twice as tall as the first, which has 1,080 rows.
-fn clock_error_for(first_y: Int, second_y: Int, clock_error: Duration) -> Duration {
-  tall = Calibration {
-    ..scene.exact(scene.right),
-    picture: calibration.Picture { width: 1920, height: 2160 },
-  }
-
-  rig = Rig(scene.exact(scene.left), tall, 0.5, clock_error, 5ms)
-  (a, b) = (
-    Frame { time: 0s, pixel: vec2(9.0, F64(first_y)) },
-    Frame { time: 0s, pixel: vec2(9.0, F64(second_y)) },
-  )
-  rig.for_bounce(pairing.pair_frames([a], [b], 0s)[0]).clock_error
-}
-
-test "the clock error is raised if the ball's shares of the pictures' heights differ by over 0.4" {
-  y = each(0, 162, 333, 600)
-  expect clock_error_for(y, 2 * y, 2ms) == 2ms
-  expect clock_error_for(y + 432, 2 * y, 2ms) == 2ms and clock_error_for(y, 2 * y + 864, 2ms) == 2ms
-  expect clock_error_for(y + 433, 2 * y, 2ms) == 5ms and clock_error_for(y, 2 * y + 865, 2ms) == 5ms
-  expect clock_error_for(y + 433, 2 * y, 7ms) == 7ms
 }

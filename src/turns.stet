@@ -3,8 +3,8 @@ import ./altitude { Height }
 import ./bounce { Turn, resting_height }
 import ./gaps { shortest_gap }
 import ./kinks
+import ./setup { Setup }
 import ./sightings { Sighting }
-import ./triangulation { Rig }
 import ./valleys
 
 // In metres. A turn above this is a stroke, unless the ball could have landed between two pairs.
@@ -15,11 +15,11 @@ const height_error = 0.1
 
 // Returns the turns in the order of their lowest points. A high one is only examined in case the
 // ball landed, so it's left out if the ball plainly didn't.
-pub fn find(rig: Rig, seen: [Sighting]) -> List<Turn> {
+pub fn find(setup: Setup, seen: [Sighting]) -> List<Turn> {
   pairs = seen.map(each => each.pair)
   lowest_points(seen.map(each => each.height), resting_height).filter_map(lowest => {
     index = pairs.partition_point(pair => pair.time() < lowest.time)
-    turn = bounce.examine(rig.for_bounce(pairs[index]), pairs, index)
+    turn = bounce.examine(setup.rig_for_bounce(pairs[index]), pairs, index)
     if lowest.metres > highest_turn and turn.finding is :in_the_air { none } else { turn }
   })
 }
