@@ -243,10 +243,7 @@ test "a ball on its way into the net isn't called, whatever two strays make of i
     7.00276, -19.02926, 6.01888, -26.38239, 21.24951, 1.4805, 1449.52954, 971.7753, 557.99491,
     -0.03357, -0.00226,
   ])
-  tracks = (
-    formats.read_track(net_track_a, scene.picture).track,
-    formats.read_track(net_track_b, scene.picture).track,
-  )
+  tracks = (formats.read_track(net_track_a, a).track, formats.read_track(net_track_b, b).track)
   found = kinds(events_of(tracks, setup_of(a, b)))
   expect found.size == 1 and not found.has(:called)
 }

@@ -3,8 +3,9 @@ import csv
 import json { Json }
 import vectors { Vec2, Vec3, vec2, vec3 }
 import ./calibration { Calibration, Picture, Pixels, Sighting }
+import ./footage { Footage }
 import ./marks { Mark }
-import ./pairing { Frame, Track }
+import ./pairing { Frame }
 
 // What's wrong with a file. The caller adds the file's name.
 pub data Invalid { message: Text }
@@ -71,17 +72,16 @@ pub fn read_marks(text: Str, picture: Picture) -> List<Sighting> {
   sightings
 }
 
-// `times` are those of all the rows, whether they show the ball or not.
-pub data Footage { track: Track, times: List<Duration> }
-
 // The rows may be in any order. One whose x and y are blank is a frame that doesn't show the ball.
-pub fn read_track(text: Str, picture: Picture) -> Footage {
-  var rows = List<(Int, Frame)>(), times = List<Duration>()
+pub fn read_track(text: Str, camera: Calibration) -> Footage {
+  var rows = List<(Int, Frame)>(), blank_times = List<Duration>()
   each_row(text, ["time", "x", "y"], (line, [seconds, x, y]) => {
     time = read_time(seconds) else fail invalid_row(line, "the time must be a number of seconds")
-    times.push(time)
-    if x == "" and y == "" { return }
-    rows.push((line, Frame { time, pixel: read_pixel(line, x, y, picture) }))
+    if x == "" and y == "" {
+      blank_times.push(time)
+    } else {
+      rows.push((line, Frame { time, pixel: read_pixel(line, x, y, camera.picture) }))
+    }
   })
 
   rows.sort_by(((_, frame)) => frame.time)
@@ -92,7 +92,7 @@ pub fn read_track(text: Str, picture: Picture) -> Footage {
     }
   }
 
-  Footage { track: rows.map(((_, frame)) => frame), times }
+  Footage { camera, track: rows.map(((_, frame)) => frame), blank_times }
 }
 
 fn read_time(seconds: Str) -> Duration? { Duration.from_float_seconds(try seconds.to_float()) }

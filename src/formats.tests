@@ -1,5 +1,7 @@
 import ./scene { picture }
 
+const camera = scene.exact(scene.left)
+
 fn marks_error(rows: Str) -> Text {
   _ = read_marks("mark,x,y\n{rows}", picture) catch e { return e.message }
   "accepted"
@@ -41,15 +43,15 @@ test "a camera that claims to be exact, or has no covariance, is refused" {
 }
 
 test "a track is put in order, without the frames that don't show the ball" {
-  Footage { track, times } =
-    read_track("time,x,y\n1799999999.000001,5,6\n0.02,,\n0.008333333333,3,4\n-1,1,2\n", picture)
-  expect track.map(frame => (frame.time.micros(), frame.pixel.x))
+  footage =
+    read_track("time,x,y\n1799999999.000001,5,6\n0.02,,\n0.008333333333,3,4\n-1,1,2\n", camera)
+  expect footage.track.map(frame => (frame.time.micros(), frame.pixel.x))
     == [(-1_000_000, 1.0), (8333, 3.0), (1_799_999_999_000_001, 5.0)]
-  expect times.size == 4 and times.has(20ms)
+  expect footage.times().size == 4 and footage.times().has(20ms)
 }
 
 fn track_error(rows: Str) -> Text {
-  _ = read_track("time,x,y\n{rows}", picture) catch e { return e.message }
+  _ = read_track("time,x,y\n{rows}", camera) catch e { return e.message }
   "accepted"
 }
 
@@ -64,7 +66,7 @@ test track_error {
 
 test "a spreadsheet's empty row, or its spare columns with one name, don't spoil a track" {
   text = each("time,x,y\n1,2,3\n,,\n", "time,x,y,note,note\n1,2,3,a,b\n")
-  expect read_track(text, picture) == read_track("time,x,y\n1,2,3\n", picture)
+  expect read_track(text, camera) == read_track("time,x,y\n1,2,3\n", camera)
 }
 
 test "empty rows and spare columns change nothing, wherever they are" {
@@ -78,13 +80,13 @@ test "empty rows and spare columns change nothing, wherever they are" {
   ]
   track.insert(at, empty)
   marks.insert(at, empty)
-  expect read_track(track.join("\n"), picture) == read_track("time,x,y\n1,2,3\n4,5,6", picture)
+  expect read_track(track.join("\n"), camera) == read_track("time,x,y\n1,2,3\n4,5,6", camera)
   expect read_marks(marks.join("\n"), picture)
     == read_marks("mark,x,y\nfar-service/centre,2,3\nnear-service/centre,5,6", picture)
 }
 
 test "a column that's needed can't be given twice" {
-  expect read_track("time,x,y,X\n1,2,3,4\n", picture) fails Invalid {
+  expect read_track("time,x,y,X\n1,2,3,4\n", camera) fails Invalid {
     message: "two columns are named x",
   }
 }

@@ -6,13 +6,13 @@ import time
 import ./calibration { Picture, PixelError, Pixels }
 import ./court
 import ./dispute
-import ./formats { Footage }
-import ./listing
-import ./pairing
+import ./footage { Footage }
+import ./formats
+import ./listing { Event }
+import ./pairing { Pair }
 import ./placement
 import ./report
 import ./setup { ClockError, Setup }
-import ./sweep { View }
 import ./sync { Offset }
 import ./verdict { Radius }
 
@@ -175,14 +175,12 @@ fn check(camera_file: cli.File, marks_file: cli.File, options: CheckOptions) {
 
 data Source { camera: cli.File, track: cli.File }
 
-// Also returns the times of all the track's rows, including the blank ones.
-fn Source.load(self) -> (View, List<Duration>) {
+fn Source.load(self) -> Footage {
   camera = load(@camera, formats.read_camera)
-  Footage { track, times } = load(@track, text => formats.read_track(text, camera.picture))
-  (View { camera, track }, times)
+  load(@track, text => formats.read_track(text, camera))
 }
 
-fn print_offset(a: View, b: View, pixel_error: PixelError) -> Offset {
+fn print_offset(a: Footage, b: Footage, pixel_error: PixelError) -> Offset {
   claim if succeeds {
     write_result(none, report.describe_offset(result)) returned _
   }
@@ -208,7 +206,7 @@ fn synchronize(a: Source, b: Source, options: SyncOptions) {
 
   claim if succeeds { write_result returned _ }
 
-  _ = print_offset(a.load().0, b.load().0, options.pixel_error)
+  _ = print_offset(a.load(), b.load(), options.pixel_error)
 }
 
 fn CallOptions.radius(self) -> Radius {
@@ -291,48 +289,65 @@ fn call(a: Source, b: Source, options: CallOptions) {
     fail Stop { exit_code: bad_input, message: report.lines_problem(problem) }
   }
 
-  ((view_a, times_a), (view_b, times_b)) = (a.load(), b.load())
-  (offset, give_or_take) = match options.clock_offset {
-    :given(given) => (given, 0s)
-    :auto => {
-      found = print_offset(view_a, view_b, options.pixel_error)
-      (found.ahead_ms * 1ms, found.give_or_take_ms * 1ms)
-    }
+  (first, second) = (a.load(), b.load())
+  clocks = compare_clocks(first, second, options)
+  pairs = pair_up(first, second, clocks.offset, options.sync_tolerance)
+  filmed =
+    pairing.period_filmed(first.times(), second.times(), clocks.offset) else panic("there's a pair")
+  setup = Setup {
+    first: first.camera,
+    second: second.camera,
+    pixel_error: options.pixel_error,
+    clock_error: clocks.error,
   }
 
-  track_a = view_a.track
-  track_b = pairing.corrected(view_b.track, offset) else fail Stop {
+  events = dispute.shown(listing.find_events(setup, pairs, filmed), options.at?.time)
+  summary = report.pairing_summary(pairs.size, first.track.size, second.track.size)
+  write_result(none, summary + report.describe_events(events, lines, options.radius()))
+  check_all_called(events, options.at?.time)
+}
+
+// `offset` is how far camera B's clock is ahead of camera A's.
+data Clocks { offset: Duration, error: ClockError }
+
+// With auto, this finds the offset and prints it.
+fn compare_clocks(a: Footage, b: Footage, options: CallOptions) -> Clocks {
+  match options.clock_offset {
+    :given(offset) => Clocks { offset, error: ClockError { given: options.clock_error } }
+    :auto => {
+      found = print_offset(a, b, options.pixel_error)
+      Clocks {
+        offset: found.ahead_ms * 1ms,
+        error: ClockError { given: options.clock_error, give_or_take: found.give_or_take_ms * 1ms },
+      }
+    }
+  }
+}
+
+// Puts B's frames on A's clock, and pairs them. Fails if there are no pairs.
+fn pair_up(a: Footage, b: Footage, offset: Duration, tolerance: Duration) -> List<Pair> {
+  track_b = pairing.corrected(b.track, offset) else fail Stop {
     exit_code: bad_input,
     message: "the clock offset puts camera B's times out of range",
   }
 
-  pairs = pairing.pair_frames(track_a, track_b, options.sync_tolerance)
+  pairs = pairing.pair_frames(a.track, track_b, tolerance)
   if pairs.is_empty() {
-    nearest = pairing.nearest_gap(track_a, track_b)
-    fail Stop {
-      exit_code: no_result,
-      message: report.pairing_problem(options.sync_tolerance, nearest),
-    }
+    nearest = pairing.nearest_gap(a.track, track_b)
+    fail Stop { exit_code: no_result, message: report.pairing_problem(tolerance, nearest) }
   }
 
-  setup = Setup {
-    first: view_a.camera,
-    second: view_b.camera,
-    pixel_error: options.pixel_error,
-    clock_error: ClockError { given: options.clock_error, give_or_take },
-  }
+  pairs
+}
 
-  filmed = pairing.period_filmed(times_a, times_b, offset) else panic("there's a pair")
-  events = dispute.shown(listing.find_events(setup, pairs, filmed), options.at?.time)
-  summary = report.pairing_summary(pairs.size, track_a.size, track_b.size)
-  write_result(none, summary + report.describe_events(events, lines, options.radius()))
-
+// Fails unless what was shown has a call, and no NO CALL.
+fn check_all_called(events: [Event], at: Duration?) {
   if events.any(event => event.outcome is :no_call(_)) {
     fail Stop { exit_code: no_result, message: "a bounce couldn't be called" }
   }
 
   if not events.any(event => event.outcome is :landed(_)) {
-    fail Stop { exit_code: no_result, message: report.no_bounce(options.at?.time) }
+    fail Stop { exit_code: no_result, message: report.no_bounce(at) }
   }
 }
 

@@ -1,9 +1,10 @@
 // Made-up points, filmed by cameras that each keep their own time.
 import random
 import vectors { Vec3, vec3 }
+import ./footage { Footage }
 import ./pairing { Frame, Track }
 import ./scene
-import ./sweep { Sweep, View }
+import ./sweep { Sweep }
 
 // The ball is struck from end to end every 1.3 s, and bounces 0.9 s after each stroke. Each seed
 // gives a different point.
@@ -52,14 +53,14 @@ pub fn retimed(track: Track, clock: fn(Duration) -> Duration) -> Track {
 
 pub fn later(track: Track, by: Duration) -> Track { retimed(track, time => time + by) }
 
-pub fn views(a: Track, b: Track) -> (View, View) {
+pub fn with_cameras(a: Track, b: Track) -> (Footage, Footage) {
   (
-    View { camera: scene.calibrated(scene.left, 0.3, 1), track: a },
-    View { camera: scene.calibrated(scene.right, 0.3, 2), track: b },
+    Footage { camera: scene.calibrated(scene.left, 0.3, 1), track: a },
+    Footage { camera: scene.calibrated(scene.right, 0.3, 2), track: b },
   )
 }
 
 pub fn sweeps(a: Track, b: Track) -> (Sweep, Sweep) {
-  (first, second) = views(a, b)
+  (first, second) = with_cameras(a, b)
   sweep.sweeps(first, second, 0.5)
 }

@@ -6,9 +6,9 @@
 import math { pi }
 import vectors { Vec3, vec2, vec3 }
 import ./arcs { Step }
-import ./calibration { Calibration, PixelError }
+import ./calibration { PixelError }
 import ./camera { Camera }
-import ./pairing { Track }
+import ./footage { Footage }
 import ./triangulation { Rig, Uncertain, clock_source, pixel_sources, pixel_variance }
 
 pub const calibration_sources = clock_source - pixel_sources
@@ -32,16 +32,14 @@ pub type Swing = List<Bearing> where it.size >= 2
 // There's a swing for each of the track's arcs, in order.
 pub data Sweep { swings: List<Swing> }
 
-pub data View { camera: Calibration, track: Track }
-
-pub fn sweeps(a: View, b: View, pixel_error: PixelError) -> (Sweep, Sweep) {
+pub fn sweeps(a: Footage, b: Footage, pixel_error: PixelError) -> (Sweep, Sweep) {
   rig = Rig(a.camera, b.camera, 1.0, 0s)
   (sweep(rig, rig.first, a, pixel_error), sweep(rig, rig.second, b, pixel_error))
 }
 
 // The rig's pixel error is 1, so that it gives the derivatives by a pixel's x and y.
-fn sweep(rig: Rig, camera: Camera<Uncertain>, view: View, pixel_error: PixelError) -> Sweep {
-  found = arcs.find(view.track, pixel_error)
+fn sweep(rig: Rig, camera: Camera<Uncertain>, footage: Footage, pixel_error: PixelError) -> Sweep {
+  found = arcs.find(footage.track, pixel_error)
   swings = found.steps.filter_map(steps => {
     var bearings = List<Bearing>()
     for step in steps {
@@ -59,7 +57,7 @@ fn sweep(rig: Rig, camera: Camera<Uncertain>, view: View, pixel_error: PixelErro
         rate: vec2(angle.d[0], angle.d[1]).dot(step.velocity),
         variance: pixel_variance(angle) * found.noise * found.noise,
         shifts,
-        row: step.pixel.y / F64(view.camera.picture.height),
+        row: step.pixel.y / F64(footage.camera.picture.height),
       })
     }
 

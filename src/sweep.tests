@@ -1,5 +1,6 @@
 import random
 import vectors { vec3 }
+import ./calibration { Calibration }
 import ./scene
 import ./shots { Shot }
 
@@ -7,7 +8,7 @@ fn sweeps_of_a_drive(left: Calibration, right: Calibration, noise: F64) -> (Swee
   shot = Shot(1.0, -11.0, vec3(4.0, -22.0, -6.0))
   var rng = random.new(1)
   (a, b) = shots.film(t => shot.at(t), edit rng, noise, per_second: 60, lag: 7ms)
-  sweeps(View { camera: left, track: a }, View { camera: right, track: b }, max(noise, 0.05))
+  sweeps(Footage { camera: left, track: a }, Footage { camera: right, track: b }, max(noise, 0.05))
 }
 
 // Each of A's bearings, with B's at the same time.

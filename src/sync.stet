@@ -1,8 +1,9 @@
 // Finds how far camera B's clock is ahead of camera A's, from the ball's flight. It never guesses.
 import ./alignment { Alignment }
 import ./calibration { PixelError }
+import ./footage { Footage }
 import ./search
-import ./sweep { Sweep, View }
+import ./sweep { Sweep }
 
 pub const vaguest_ms = 10
 
@@ -21,7 +22,7 @@ const least_evidence = 4.5
 // A jump of up to this much, as from dropped frames, is believed on less evidence.
 const nearby = 500ms
 
-pub fn find(a: View, b: View, pixel_error: PixelError) -> Offset {
+pub fn find(a: Footage, b: Footage, pixel_error: PixelError) -> Offset {
   (first, second) = sweep.sweeps(a, b, pixel_error)
   for each in [first, second] {
     if not each.swings.any(swing => swing.any(search.is_moving)) { fail Problem.vague }

@@ -5,7 +5,7 @@ import ./points { film, later }
 import ./scene { left, right }
 
 fn offset_of(a: Track, b: Track, pixel_error: PixelError = 0.5) -> (Int, Int) {
-  (first, second) = points.views(a, b)
+  (first, second) = points.with_cameras(a, b)
   found = find(first, second, pixel_error)
   (found.ahead_ms, found.give_or_take_ms)
 }
