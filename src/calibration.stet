@@ -21,7 +21,8 @@ pub type PixelError = F64 where 0.0 < it < F64.infinity(), "must be above 0"
 // them. Below that, the uncertainty is just scaled up to match.
 pub const max_scatter = 3.0
 
-pub data Sighting { mark: Mark, pixel: Vec2<F64> }
+// A court mark, and where it is in a camera's picture.
+pub data SeenMark { mark: Mark, pixel: Vec2<F64> }
 
 // `parameters` are in the order of `Camera.of`, and so are the covariance's rows and columns.
 pub data Calibration { picture: Picture, parameters: [F64; parameter_count], covariance: Matrix }
@@ -44,35 +45,35 @@ pub type Problem =
 
 type Number = Dual<F64, parameter_count>
 
-// Requires that no mark is sighted twice.
-pub fn calibrate(picture: Picture, sightings: [Sighting], pixel_error: PixelError) -> Calibrated {
-  if not are_enough(sightings) { fail Problem.too_few_marks }
+// Requires that no mark is given twice.
+pub fn calibrate(picture: Picture, seen_marks: [SeenMark], pixel_error: PixelError) -> Calibrated {
+  if not are_enough(seen_marks) { fail Problem.too_few_marks }
 
   // A lens that's free from the start can bend to suit a wrong pose. So the first search holds it
   // near a plain pinhole, and the second lets it go.
-  fits = first_guesses(picture, sightings).filter_map(guess => {
+  fits = first_guesses(picture, seen_marks).filter_map(guess => {
     pinhole = try least_squares.minimize(
       guess,
-      values => residuals(values, picture, sightings, pixel_error, 1e-4),
+      values => residuals(values, picture, seen_marks, pixel_error, 1e-4),
     )
     least_squares.minimize(
       pinhole.parameters,
-      values => residuals(values, picture, sightings, pixel_error, 1.0),
+      values => residuals(values, picture, seen_marks, pixel_error, 1.0),
     )
   })
 
   fit = fits.min_by(each => each.cost) else fail Problem.no_camera_fits
   camera = Camera.of(fit.parameters)
-  misses = sightings.map(sighting => {
-    seen = camera.project(sighting.mark.position()) else panic("the fit saw every mark")
-    (seen - sighting.pixel).length()
+  misses = seen_marks.map(seen => {
+    expected = camera.project(seen.mark.position()) else panic("the fit saw every mark")
+    (expected - seen.pixel).length()
   })
 
   // The lens's four expected values count as measurements too.
-  variance_factor = fit.cost / F64(2 * sightings.size + 4 - parameter_count)
+  variance_factor = fit.cost / F64(2 * seen_marks.size + 4 - parameter_count)
   if not (variance_factor <= max_scatter * max_scatter) {
     worst = misses.find_max_by(miss => miss) else panic("there are marks")
-    fail Problem.marks_disagree(sightings[worst].mark, misses[worst])
+    fail Problem.marks_disagree(seen_marks[worst].mark, misses[worst])
   }
 
   // A mirror image of the court is exactly what a camera below it would see.
@@ -88,15 +89,15 @@ pub fn calibrate(picture: Picture, sightings: [Sighting], pixel_error: PixelErro
 }
 
 // Two marks on each of two parallel lines fix the view of the ground, and the others check it.
-fn are_enough(sightings: [Sighting]) -> Bool {
-  rows = sightings.group_by(sighting => sighting.mark.across)
-  sightings.size >= 6 and rows.count((_, row) => row.size >= 2) >= 2
+fn are_enough(seen_marks: [SeenMark]) -> Bool {
+  rows = seen_marks.group_by(seen => seen.mark.across)
+  seen_marks.size >= 6 and rows.count((_, row) => row.size >= 2) >= 2
 }
 
 fn residuals(
   values: [Number; parameter_count],
   picture: Picture,
-  sightings: [Sighting],
+  seen_marks: [SeenMark],
   pixel_error: PixelError,
   lens_freedom: F64,
 ) -> List<Number>? {
@@ -116,20 +117,20 @@ fn residuals(
     lens.k1 / 0.5,
     lens.k2 / 0.2,
   ].map(error => error / lens_freedom)
-  for sighting in sightings {
-    at = sighting.mark.position()
-    seen = try camera.project(vec3(Number(at.x), Number(at.y), Number(at.z)))
-    errors.push((seen.x - sighting.pixel.x) / pixel_error)
-    errors.push((seen.y - sighting.pixel.y) / pixel_error)
+  for seen in seen_marks {
+    at = seen.mark.position()
+    expected = try camera.project(vec3(Number(at.x), Number(at.y), Number(at.z)))
+    errors.push((expected.x - seen.pixel.x) / pixel_error)
+    errors.push((expected.y - seen.pixel.y) / pixel_error)
   }
 
   errors
 }
 
 // Returns cameras all around the marks, above the court and below it, that look at their middle.
-fn first_guesses(picture: Picture, sightings: [Sighting]) -> List<[F64; parameter_count]> {
+fn first_guesses(picture: Picture, seen_marks: [SeenMark]) -> List<[F64; parameter_count]> {
   var middle = Vec3<F64>.zero()
-  for sighting in sightings { middle += sighting.mark.position() / F64(sightings.size) }
+  for seen in seen_marks { middle += seen.mark.position() / F64(seen_marks.size) }
   (width, height) = (F64(picture.width), F64(picture.height))
   var guesses = List<[F64; parameter_count]>()
   for pan in [-135.0, -45.0, 45.0, 135.0] {

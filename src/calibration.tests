@@ -2,7 +2,7 @@ import math { tau }
 import random
 import ./scene { picture }
 
-fn sightings(noise: F64, seed: u64 = 1) -> List<Sighting> {
+fn seen_marks(noise: F64, seed: u64 = 1) -> List<SeenMark> {
   var rng = random.new(seed)
   scene.sight_marks(Camera.of(scene.left), noise, edit rng)
 }
@@ -16,15 +16,15 @@ fn deviations(found: Calibration, truth: [F64]) -> List<F64> {
 }
 
 test "exact marks give back the camera" {
-  expect sightings(0.0).size == 16
-  found = calibrate(picture, sightings(0.0), 0.001)
+  expect seen_marks(0.0).size == 16
+  found = calibrate(picture, seen_marks(0.0), 0.001)
   expect found.rms_pixels < 0.001
   expect (Camera.of(found.calibration.parameters).pose.at - vec3(-7.0, -19.0, 6.0)).length() < 0.1
   expect deviations(found.calibration, scene.left).all(sigmas => sigmas < 3.0)
 }
 
 test "a camera anywhere around the court is found" {
-  var rng = random.new(each(0..60)), seen = List<Sighting>(), truth = scene.left
+  var rng = random.new(each(0..60)), seen = List<SeenMark>(), truth = scene.left
   while not are_enough(seen) {
     (angle, distance, height) =
       (tau * rng.float(), 12.0 + 20.0 * rng.float(), 2.0 + 8.0 * rng.float())
@@ -41,27 +41,27 @@ test "a camera anywhere around the court is found" {
 }
 
 test "marks that scatter more than was said make the camera less certain" {
-  honest = calibrate(picture, sightings(1.0), 1.0).calibration
-  hopeful = calibrate(picture, sightings(1.0), 0.5).calibration
+  honest = calibrate(picture, seen_marks(1.0), 1.0).calibration
+  hopeful = calibrate(picture, seen_marks(1.0), 0.5).calibration
   expect hopeful.covariance[2][2] > 0.5 * honest.covariance[2][2]
 }
 
 test "a mark in the wrong place is named" {
-  var seen = sightings(0.5)
+  var seen = seen_marks(0.5)
   seen[8].pixel.x += 40.0
   expect calibrate(picture, seen, 0.5) fails :marks_disagree(_, _)
   _ = calibrate(picture, seen, 0.5) catch :marks_disagree(worst, _) { expect worst == seen[8].mark }
 }
 
 test "left and right can't be swapped" {
-  swapped = sightings(0.5)
-    .map(seen => Sighting { ..seen, pixel: vec2(1920.0 - seen.pixel.x, seen.pixel.y) })
+  swapped = seen_marks(0.5)
+    .map(seen => SeenMark { ..seen, pixel: vec2(1920.0 - seen.pixel.x, seen.pixel.y) })
   expect calibrate(picture, swapped, 0.5) fails :mirrored
 }
 
 test "too few marks, or a line of them and one more, are refused" {
-  expect calibrate(picture, sightings(0.5)[each(0..5)..][..5], 0.5) fails :too_few_marks
-  expect calibrate(picture, sightings(0.5)[..6], 0.5) fails :too_few_marks
+  expect calibrate(picture, seen_marks(0.5)[each(0..5)..][..5], 0.5) fails :too_few_marks
+  expect calibrate(picture, seen_marks(0.5)[..6], 0.5) fails :too_few_marks
 }
 
 // A search that freed the lens at once put this camera's centre 365 px off, and blamed the marks.
@@ -75,7 +75,7 @@ test "a camera that sees eight marks from the side is found" {
     ("near-baseline/centre", 1204.86, 507.19),
     ("near-baseline/right-singles", 1070.70, 414.25),
     ("near-baseline/right-doubles", 1037.57, 390.46),
-  ].map(((label, x, y)) => Sighting {
+  ].map(((label, x, y)) => SeenMark {
     mark: Mark.named(label) else panic("it's a mark"),
     pixel: vec2(x, y),
   })

@@ -31,7 +31,8 @@ pub fn fit(points: [Point], degree: Int, jerk_deviation: F64 = F64.infinity()) -
   Curve { cost: misfit + (terms[3] / jerk_deviation).powi(2), terms }
 }
 
-fn powers(t: F64) -> [F64; 4] { [1.0, t, t * t / 2.0, t * t * t / 6.0] }
+// What a cubic's value, rate, acceleration and jerk at 0 are each multiplied by, to give it at t.
+pub fn powers(t: F64) -> [F64; 4] { [1.0, t, t * t / 2.0, t * t * t / 6.0] }
 
 pub fn Curve.value(self, t: F64) -> F64 { math.dot(@terms, powers(t)) }
 

@@ -4,6 +4,7 @@
 // cubic in time, and the fit is told only how large its higher terms are likely to be.
 import math
 import vectors { Vec3, vec3 }
+import ./curve { powers }
 import ./matrix { Cholesky }
 import ./triangulation { Fix, clock_source, pixel_sources, pixel_variance, shift, source_count }
 
@@ -60,8 +61,6 @@ pub fn fit(take fixes: List<Fix>, origin: Duration) -> Flight? {
   flight.cost = flight.misfit()
   flight
 }
-
-fn powers(t: F64) -> [F64; 4] { [1.0, t, t * t / 2.0, t * t * t / 6.0] }
 
 // The derivatives of `powers`.
 fn rates(t: F64) -> [F64; 4] { [0.0, 1.0, t, t * t / 2.0] }

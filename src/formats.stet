@@ -2,7 +2,7 @@
 import csv
 import json { Json }
 import vectors { Vec2, Vec3, vec2, vec3 }
-import ./calibration { Calibration, Picture, Pixels, Sighting }
+import ./calibration { Calibration, Picture, Pixels, SeenMark }
 import ./footage { Footage }
 import ./marks { Mark }
 import ./pairing { Frame }
@@ -56,20 +56,20 @@ pub fn blank_marks() -> Text {
 }
 
 // Skips the marks whose x and y are blank, which the camera can't see.
-pub fn read_marks(text: Str, picture: Picture) -> List<Sighting> {
-  var sightings = List<Sighting>()
+pub fn read_marks(text: Str, picture: Picture) -> List<SeenMark> {
+  var seen_marks = List<SeenMark>()
   each_row(text, ["mark", "x", "y"], (line, [label, x, y]) => {
     mark = Mark.named(label)
       else fail invalid_row(line, "no mark is called \"{label}\"; `linecall marks` lists them")
     if x == "" and y == "" { return }
-    if sightings.any(earlier => earlier.mark == mark) {
+    if seen_marks.any(earlier => earlier.mark == mark) {
       fail invalid_row(line, "{label} is given twice")
     }
 
-    sightings.push(Sighting { mark, pixel: read_pixel(line, x, y, picture) })
+    seen_marks.push(SeenMark { mark, pixel: read_pixel(line, x, y, picture) })
   })
 
-  sightings
+  seen_marks
 }
 
 // The rows may be in any order. One whose x and y are blank is a frame that doesn't show the ball.

@@ -8,9 +8,9 @@ fn marks_error(rows: Str) -> Text {
 }
 
 test "columns are found by name, whatever their order, case and spacing" {
-  sightings =
+  seen_marks =
     read_marks("\u{feff}Y, note, Mark, x\r\n20.5, blurred, far-service/centre, 10\r\n", picture)
-  expect sightings.map(seen => (seen.mark.label(), seen.pixel))
+  expect seen_marks.map(seen => (seen.mark.label(), seen.pixel))
     == [("far-service/centre", vec2(10.0, 20.5))]
 }
 

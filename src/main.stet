@@ -126,7 +126,7 @@ fn write_result(out: Path?, text: Str) {
 
 fn calibrate(marks_file: cli.File, options: CalibrateOptions) {
   picture = Picture { width: options.width, height: options.height }
-  sightings = load(marks_file, text => formats.read_marks(text, picture))
+  seen_marks = load(marks_file, text => formats.read_marks(text, picture))
   if options.out is some(out) {
     is_input = io.is_same_file(out.path(), marks_file.path()) catch e {
       fail Stop { exit_code: output_lost, message: "{e.unquoted()}" }
@@ -137,7 +137,7 @@ fn calibrate(marks_file: cli.File, options: CalibrateOptions) {
     }
   }
 
-  found = calibration.calibrate(picture, sightings, options.pixel_error) catch problem {
+  found = calibration.calibrate(picture, seen_marks, options.pixel_error) catch problem {
     fail Stop { exit_code: no_result, message: report.calibration_problem(problem) }
   }
 
@@ -162,8 +162,8 @@ fn check(camera_file: cli.File, marks_file: cli.File, options: CheckOptions) {
   }
 
   saved = load(camera_file, formats.read_camera)
-  sightings = load(marks_file, text => formats.read_marks(text, saved.picture))
-  found = placement.check(saved, sightings, options.pixel_error) catch problem {
+  seen_marks = load(marks_file, text => formats.read_marks(text, saved.picture))
+  found = placement.check(saved, seen_marks, options.pixel_error) catch problem {
     fail Stop { exit_code: bad_input, message: report.placement_problem(problem) }
   }
 

@@ -5,15 +5,15 @@ import ./scene
 const saved = scene.exact(scene.left)
 
 // What a camera that's really at `truth` sees.
-fn sighted(truth: [F64; 11], noise: F64 = 0.0, seed: u64 = 1) -> List<Sighting> {
+fn sighted(truth: [F64; 11], noise: F64 = 0.0, seed: u64 = 1) -> List<SeenMark> {
   var rng = random.new(seed)
   scene.sight_marks(Camera.of(truth), noise, edit rng)
 }
 
 // The first few marks, each of which is off by its offset.
-fn off_by(offsets: [Vec2<F64>]) -> List<Sighting> {
+fn off_by(offsets: [Vec2<F64>]) -> List<SeenMark> {
   exact = sighted(scene.left)
-  List.filled_by(offsets.size, i => Sighting { ..exact[i], pixel: exact[i].pixel + offsets[i] })
+  List.filled_by(offsets.size, i => SeenMark { ..exact[i], pixel: exact[i].pixel + offsets[i] })
 }
 
 test "the figure is the root mean square of the marks' distances" {

@@ -1,7 +1,7 @@
 // Made-up cameras, and what they see, for the other tests.
 import random { Rng }
 import vectors { Vec2, Vec3, vec2 }
-import ./calibration { Calibration, Picture, Sighting }
+import ./calibration { Calibration, Picture, SeenMark }
 import ./camera { Camera }
 import ./marks { Mark }
 import ./pairing { Frame, Track }
@@ -24,9 +24,9 @@ pub fn see(camera: Camera<F64>, point: Vec3<F64>, noise: F64, edit rng: Rng) -> 
   if picture.contains(pixel) and not is_folded { pixel } else { none }
 }
 
-pub fn sight_marks(camera: Camera<F64>, noise: F64, edit rng: Rng) -> List<Sighting> {
+pub fn sight_marks(camera: Camera<F64>, noise: F64, edit rng: Rng) -> List<SeenMark> {
   Mark.all()
-    .filter_map(mark => Sighting { mark, pixel: try see(camera, mark.position(), noise, edit rng) })
+    .filter_map(mark => SeenMark { mark, pixel: try see(camera, mark.position(), noise, edit rng) })
 }
 
 pub fn calibrated(truth: [F64; 11], noise: F64, seed: u64) -> Calibration {
