@@ -28,6 +28,9 @@ const least_travel = 10.0  // In pixel errors.
 // A good frame adds more than this to an arc's cost once in 3,000 times.
 const most_added_cost = 16.0
 
+// This many frames in a row that don't fit are the end of an arc, and not strays.
+const strays_at_a_break = 3
+
 pub fn find(track: Track, pixel_error: PixelError) -> Arcs {
   // The first look allows for all the scatter that's tolerated. Its arcs cut corners, which look
   // like more noise, so each look after it is stricter.
@@ -110,8 +113,7 @@ fn first_arc(frames: [Frame], noise: F64) -> Arc? {
     .first_where(arc => arc.frames.size > seed_frames)
 }
 
-// Returns none unless the seed is smooth. It passes over later strays, and stops at the third in a
-// row.
+// Returns none unless the seed is smooth. It passes over later strays, and stops at a break.
 fn grow(seed: [Frame], rest: [Frame], noise: F64) -> Arc? {
   if seed.size < seed_frames or not (every i in 1..seed.size { is_in_reach(seed[..i], seed[i]) }) {
     return none
@@ -120,7 +122,7 @@ fn grow(seed: [Frame], rest: [Frame], noise: F64) -> Arc? {
   var arc = try Arc.of(copy seed, noise), strays = 0
   if not (arc.cost() <= most_added_cost) { return none }
   for frame in rest {
-    if strays == 3 or not is_in_reach(arc.frames, frame) { break }
+    if strays == strays_at_a_break or not is_in_reach(arc.frames, frame) { break }
     longer = try Arc.of((copy arc.frames) + [frame], noise)
     if longer.cost() - arc.cost() <= most_added_cost {
       arc = longer

@@ -36,6 +36,18 @@ const longest_contact = 0.008  // In seconds. A tennis ball stays down for about
 const most_slowing = 0.5
 const most_kick = 6.0
 
+// How many standard deviations each check allows for, or asks for. A wide allowance keeps noise
+// from costing a real bounce its call, and a wide margin keeps noise from passing for evidence.
+const touchdown_margin = 3.0   // A pair is this far before the touchdown to count as falling.
+const clearance_margin = 3.0   // A turn is this far above the ground to be dismissed.
+const airborne_margin = 5.0    // The widest, since any of a rolling ball's many fixes could pass.
+const struck_margin = 2.0      // The narrowest, since most_slowing and most_kick are generous.
+const miss_allowance = 4.0     // Between the two cameras' rays, on average.
+const rebound_allowance = 4.0  // Between the rising ball and the ground, at the touchdown.
+
+// One fix that's clear of the ground may be a stray.
+const fewest_airborne = 2
+
 // Why a turn in the ball's path can't be called.
 pub type Doubt =
   | too_few_before
@@ -90,7 +102,7 @@ fn find_landing(rig: Rig, before: [Pair], lowest: Pair, after: [Pair]) -> Turn {
   // without it shows which pairs were surely taken before the ball landed.
   rough = smooth_flight(rig, before, origin)
   rough_time = touchdown_time(rough)
-  cutoff = rough_time - 3.0 * time_deviation(rough, rough_time)
+  cutoff = rough_time - touchdown_margin * time_deviation(rough, rough_time)
   falling = ([lowest] + before).filter(pair => rough.seconds(pair.end()) < cutoff)
   if falling.size < fewest_before { fail Doubt.too_few_before }
   incoming = smooth_flight(rig, since_the_cord(falling, rough), origin)
@@ -124,7 +136,9 @@ fn check_turn_in_the_air(rig: Rig, before: [Pair], after: [Pair], origin: Durati
   t = flight.meeting_time(incoming, outgoing, 0.0, fit_reach.float_seconds())
     else fail Doubt.paths_apart
   clearance = incoming.position(t).z - resting_height
-  if not (clearance > 3.0 * incoming.covariance(t, up, up).sqrt()) { fail Doubt.maybe_struck }
+  if not (clearance > clearance_margin * incoming.covariance(t, up, up).sqrt()) {
+    fail Doubt.maybe_struck
+  }
 }
 
 // The net's cord can turn a ball too slightly for the fit to notice, and still bend the fit. So if
@@ -194,7 +208,7 @@ fn check_rays_meet(incoming: Flight) {
     noise += pixel_variance(fix.miss) * (incoming.scatter() / count).powi(2)
   }
 
-  if not (mean.v.abs() <= 4.0 * (noise + shared_variance(mean)).sqrt()) {
+  if not (mean.v.abs() <= miss_allowance * (noise + shared_variance(mean)).sqrt()) {
     fail Doubt.cameras_disagree(mean.v.abs())
   }
 }
@@ -204,10 +218,11 @@ fn check_rays_meet(incoming: Flight) {
 fn check_fall(incoming: Flight) {
   airborne = incoming.fixes.count(fix => {
     height = fix.position.z
-    height.v - resting_height > 5.0 * (pixel_variance(height) + shared_variance(height)).sqrt()
+    deviation = (pixel_variance(height) + shared_variance(height)).sqrt()
+    height.v - resting_height > airborne_margin * deviation
   })
 
-  if airborne < 2 { fail Doubt.no_fall }
+  if airborne < fewest_airborne { fail Doubt.no_fall }
 }
 
 // Returns the flight after a turn. Fails unless it shows the ball coming up from the court.
@@ -228,7 +243,8 @@ fn departure(rig: Rig, incoming: Flight, after: [Pair], origin: Duration, t: F64
 // would have climbed while it was squashed. After a volley it's well above.
 fn check_rebound(incoming: Flight, outgoing: Flight, t: F64) {
   (height, climb) = (outgoing.position(t).z - resting_height, outgoing.velocity(t).z)
-  slack = 4.0 * (outgoing.covariance(t, up, up).sqrt() + climb.abs() * time_deviation(incoming, t))
+  deviation = outgoing.covariance(t, up, up).sqrt() + climb.abs() * time_deviation(incoming, t)
+  slack = rebound_allowance * deviation
   if height > slack { fail StayedUp {} }
   if not (climb > 0.0 and height >= -climb * longest_contact - slack) { fail Doubt.no_rebound }
 
@@ -247,7 +263,7 @@ fn may_be_struck(incoming: Flight, outgoing: Flight, t: F64) -> Bool {
   change = along_ground(outgoing.velocity(t)) - arrival
   heading = arrival.normalize_or_zero()
   deviation = incoming.velocity_deviation(t, heading).hypot(outgoing.velocity_deviation(t, heading))
-  not (change.length() + 2.0 * deviation <= most_slowing * arrival.length() + most_kick)
+  not (change.length() + struck_margin * deviation <= most_slowing * arrival.length() + most_kick)
 }
 
 // Returns none if the ellipse is too large or too far away to mean anything.

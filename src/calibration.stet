@@ -43,6 +43,12 @@ pub type Problem =
   | mirrored
   | marks_disagree(worst: Mark, pixels: F64)
 
+// The standard deviations of an ordinary lens: its centre, as a share of the picture's width, and
+// its two terms of distortion.
+const centre_deviation = 0.02
+const k1_deviation = 0.5
+const k2_deviation = 0.2
+
 type Number = Dual<F64, parameter_count>
 
 // Requires that no mark is given twice.
@@ -112,10 +118,10 @@ fn residuals(
   // whatever the marks leave open stays in the covariance.
   (width, height) = (F64(picture.width), F64(picture.height))
   var errors = [
-    (lens.centre.x - width / 2.0) / (0.02 * width),
-    (lens.centre.y - height / 2.0) / (0.02 * width),
-    lens.k1 / 0.5,
-    lens.k2 / 0.2,
+    (lens.centre.x - width / 2.0) / (centre_deviation * width),
+    (lens.centre.y - height / 2.0) / (centre_deviation * width),
+    lens.k1 / k1_deviation,
+    lens.k2 / k2_deviation,
   ].map(error => error / lens_freedom)
   for seen in seen_marks {
     at = seen.mark.position()

@@ -215,6 +215,13 @@ pub fn Flight.velocity_deviation(self, t: F64, u: Vec3<F64>) -> F64 {
 // The fewest fixes that can show up a wrong one among them.
 pub const checkable_fixes = 4
 
+// This many fixes in a row that don't fit are a break in the path, and not strays.
+const strays_at_a_break = 3
+
+// A good fix adds more than this to the cost once in 2,000 times. Losing that one only widens the
+// ellipse a little, but keeping a bad one moves it.
+const most_added_cost = 20.0
+
 // Fits the flight that the first of `fixes` belong to, which may run forward or back in time. It
 // leaves out stray fixes, and stops where the path breaks, as it does at a racket.
 pub fn follow(fixes: [Fix], origin: Duration) -> Flight? {
@@ -227,7 +234,7 @@ pub fn follow(fixes: [Fix], origin: Duration) -> Flight? {
       strays = 0
     } else {
       strays += 1
-      if strays == 3 { break }
+      if strays == strays_at_a_break { break }
     }
   }
 
@@ -244,8 +251,7 @@ pub fn follow(fixes: [Fix], origin: Duration) -> Flight? {
   flight
 }
 
-// Whether one more fix belongs to a flight. A good one adds 20 to the cost once in 2,000 times.
-// Losing that one only widens the ellipse a little, but keeping a bad one moves it.
+// Whether one more fix belongs to a flight.
 fn extends(longer: Flight, shorter: Flight) -> Bool {
-  longer.cost - shorter.cost <= 20.0 * shorter.scatter() * shorter.scatter()
+  longer.cost - shorter.cost <= most_added_cost * shorter.scatter() * shorter.scatter()
 }

@@ -18,6 +18,9 @@ const probe_spacing = 40ms
 // An angle is too slow to give an offset if it takes longer than this to outrun its pixel error.
 const slowest_change = 0.05  // In seconds.
 
+// In standard deviations. Two angles that differ by less than this add to a run's score.
+const furthest_agreeing = 3.0
+
 // Each probe adds from -1 to 1 to a run's score, and the run ends once it has lost this much.
 const most_lost = 3.0
 
@@ -99,7 +102,8 @@ fn follow(probes: [Bearing], b: Sweep, offset: Duration) -> Lead {
     if score < best.score - most_lost or time > sweep.end(b.swings[b.swings.size - 1]) { break }
     other = sweep.bearing_at(b.swings[b.swing_at(time) else continue], time)
     travel = probe.rate * reach.float_seconds() / 2.0
-    allowed = 9.0 * sweep.difference_variance(probe, other) + travel * travel
+    allowed = furthest_agreeing * furthest_agreeing * sweep.difference_variance(probe, other)
+      + travel * travel
     score += max(1.0 - (probe.angle - other.angle).powi(2) / allowed, -1.0)
     if score > best.score {
       best.score = score

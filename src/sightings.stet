@@ -11,6 +11,12 @@ pub data Sighting { pair: Pair, height: Height, miss: Miss }
 // A ball in play stays on one whole pixel for a few frames of a fast camera, but not for this long.
 const stuck_time = 30ms
 
+// In standard deviations. The first is very wide, since it only has to tell the ball from some
+// other thing, and a bounce's rays are checked more closely later. The second is for the clocks'
+// offset.
+const miss_allowance = 10.0
+const clock_allowance = 3.0
+
 // Leaves out the pairs whose rays don't cross, and the strays. A tracker that has lost the ball
 // sticks at one pixel, or follows something that the other camera's ray passes far from. The
 // heights from then aren't trusted.
@@ -42,8 +48,8 @@ fn sight(rig: Rig, pair: Pair) -> Sighting? {
 // Whether the miss is no more than the errors and the ball's travel can explain.
 fn do_rays_meet(fix: Fix, clock_error: Duration) -> Bool {
   deviation = (pixel_variance(fix.miss) + shared_variance(fix.miss)).sqrt()
-  travel = strays.fastest_ball * (fix.pair.lag() + 3.0 * clock_error.float_seconds())
-  fix.miss.v.abs() <= 10.0 * deviation + travel
+  travel = strays.fastest_ball * (fix.pair.lag() + clock_allowance * clock_error.float_seconds())
+  fix.miss.v.abs() <= miss_allowance * deviation + travel
 }
 
 fn without_strays(seen: [Sighting]) -> List<Sighting> {

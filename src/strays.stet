@@ -10,12 +10,16 @@ pub data Miss { metres: F64, deviation: F64, lag: F64 }
 const neighbours = 5           // On each side. A longer run of strays than this isn't found.
 pub const fastest_ball = 75.0  // In metres a second.
 
+// In standard deviations of the pixels' noise. It's very wide, so that no good pair is lost here. A
+// nearer stray is left for the flight's fit to find.
+const miss_allowance = 20.0
+
 pub fn is_stray(misses: [Miss], index: Int) -> Bool {
   count = min(2 * neighbours + 1, misses.size)
   first = (index - neighbours).clamp(0, misses.size - count)
   typical = misses[first..first + count].sorted_by(miss => miss.metres)[count / 2]
   own = misses[index]
-  allowed = 20.0 * typical.deviation + fastest_ball * (own.lag + typical.lag)
+  allowed = miss_allowance * typical.deviation + fastest_ball * (own.lag + typical.lag)
   (own.metres - typical.metres).abs() > allowed
 }
 

@@ -19,6 +19,13 @@ const most_misfit = 1.2
 // How much evidence an offset needs, beyond what's used up by all the ways to line two tracks up.
 const least_evidence = 4.5
 
+// In standard deviations. Two offsets that are closer than this may be the same one.
+const least_apart = 3.0
+
+// What's left after several jumps fits no one offset, so an offset for part of it may be disputed
+// for this many times as long as it's agreed.
+const most_disputed_after_jumps = 4
+
 // A jump of up to this much, as from dropped frames, is believed on less evidence.
 const nearby = 500ms
 
@@ -68,7 +75,7 @@ fn is_convincing(candidate: Alignment, a: Sweep, b: Sweep) -> Bool {
 
 fn are_apart(other: Alignment, best: Alignment, least: Duration) -> Bool {
   apart = (other.offset - best.offset).abs()
-  apart > least and apart.float_seconds() > 3.0 * best.deviation().hypot(other.deviation())
+  apart > least and apart.float_seconds() > least_apart * best.deviation().hypot(other.deviation())
 }
 
 fn is_unsteady(best: Alignment, a: Sweep, b: Sweep) -> Bool {
@@ -77,7 +84,7 @@ fn is_unsteady(best: Alignment, a: Sweep, b: Sweep) -> Bool {
   (rest_a, rest_b) = best.leftovers(a, b)
   best.drifts() or alignments(rest_a, rest_b).any(other => {
     is_close(other)
-      and other.disputed <= other.length() * 4
+      and other.disputed <= other.length() * most_disputed_after_jumps
       and are_apart(other, best, alignment.most_change)
       and (is_convincing(other, rest_a, rest_b) or settles_dispute(other, best))
   })
