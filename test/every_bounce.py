@@ -5,11 +5,11 @@ That has to hold with --at too, for a time that's a little off.
 """
 import os
 import random
-import re
 import sys
 
 sys.dont_write_bytecode = True
 import world
+from report import read_report
 from trials import ORDINARY, PICTURE, Filming, hide
 
 TRIALS = int(os.environ.get("TRIALS", 40))
@@ -58,34 +58,33 @@ def lost_by_the_tracker(stand_in):
     return Filming(HIGH_VIEW, (60, 60), 9, spoil=spoil)
 
 
-def spans(output):
+def spans(report):
     """Returns the first and last time that each call or NO CALL stands for."""
     found = []
-    for time, words, detail in re.findall(r"At (\S+) s: (.*)\n(.*)", output):
-        if gap := re.search(r"between (\S+) s and (\S+) s", detail):
-            found.append((float(gap[1]) - 0.05, float(gap[2]) + 0.05))
-        elif words != "not a bounce":
-            slack = 0.25 if words == "NO CALL" else 0.05
-            found.append((float(time) - slack, float(time) + slack))
+    for event in report.events:
+        if event.gap:
+            found.append((event.gap[0] - 0.05, event.gap[1] + 0.05))
+        elif event.verdict != "not a bounce":
+            slack = 0.25 if event.verdict == "NO CALL" else 0.05
+            found.append((event.time - slack, event.time + slack))
     return found
 
 
-def check_at(whole, bounce, at):
+def check_at(result, bounce, at):
     """Calls again with --at, which has to list the bounce, and read as that part of the whole does."""
-    near = world.run(f"{' '.join(whole.args[1:])} --at {at:.6f}s")
-    context = (bounce, at, whole.stdout, near.stdout)
-    assert any(first <= bounce <= last for first, last in spans(near.stdout)), context
-    assert near.returncode == (1 if "NO CALL" in near.stdout else 0), context
-
-    head, *events = whole.stdout.rstrip().split("\n\n")
-    shown = near.stdout.rstrip().split("\n\n")
-    assert shown == [head] + [event for event in events if event in shown], context
+    result_at = world.run(f"{' '.join(result.args[1:])} --at {at:.6f}s")
+    context = (bounce, at, result.stdout, result_at.stdout)
+    whole, near = read_report(result.stdout), read_report(result_at.stdout)
+    assert any(first <= bounce <= last for first, last in spans(near)), context
+    assert result_at.returncode == (1 if any(event.verdict == "NO CALL" for event in near.events) else 0), context
+    assert near.head == whole.head, context
+    assert near.events == [event for event in whole.events if event in near.events], context
 
     # Only a NO CALL can stand for more than a moment. The printed times are rounded.
-    for event in events:
-        away = abs(float(event.split()[1]) - at)
-        assert event in shown or away > 0.499, context
-        assert event not in shown or away < 0.501 or "NO CALL" in event, context
+    for event in whole.events:
+        away = abs(event.time - at)
+        assert event in near.events or away > 0.499, context
+        assert event not in near.events or away < 0.501 or event.verdict == "NO CALL", context
 
 
 FILMINGS = {
@@ -124,7 +123,7 @@ for name, filming in FILMINGS.items():
             assert "no two frames are within" in result.stderr, result.stderr
             continue
 
-        listed = spans(result.stdout)
+        listed = spans(read_report(result.stdout))
         missing = [time for time in bounces if not any(first <= time <= last for first, last in listed)]
         if missing:
             print(f"{name}: nothing for the bounces at {missing}", result.stdout, sep="\n")

@@ -6,11 +6,11 @@ That has to hold whatever the ball does next, and however little of the bounce t
 import math
 import os
 import random
-import re
 import sys
 
 sys.dont_write_bytecode = True
 import world
+from report import read_report
 from scoring import shot_to
 from trials import CROSSED, ORDINARY, WHOLE_COURT, Filming, hide
 
@@ -72,22 +72,17 @@ def behind_the_racket(rows, rng):
     hide(rows, TOUCHDOWN - rng.uniform(0.01, 0.06), TOUCHDOWN + rng.uniform(0.02, 0.06))
 
 
-def is_listed(output, next_bounce):
-    """Whether a call or a NO CALL is plainly about the first bounce, and not the next.
+def is_about_first_bounce(event, next_bounce):
+    """Whether it's a call or a NO CALL that's plainly about the first bounce, and not the next.
 
     But one NO CALL will do for two bounces that are too close together for the frames to tell apart.
     """
-    for time, words, detail in re.findall(r"At (\S+) s: (.*)\n(.*)", output):
-        if gap := re.search(r"between (\S+) s and (\S+) s", detail):
-            if float(gap[1]) - 0.01 <= TOUCHDOWN <= float(gap[2]) + 0.01:
-                return True
-        elif words == "NO CALL":
-            is_for_both = next_bounce <= TOUCHDOWN + 0.125 and abs(float(time) - next_bounce) <= 0.02
-            if is_for_both or TOUCHDOWN - 0.1 <= float(time) <= min(TOUCHDOWN + 0.1, next_bounce - 0.01):
-                return True
-        elif words != "not a bounce" and abs(float(time) - TOUCHDOWN) <= 0.02:
-            return True
-    return False
+    if event.gap:
+        return event.gap[0] - 0.01 <= TOUCHDOWN <= event.gap[1] + 0.01
+    if event.verdict == "NO CALL":
+        is_for_both = next_bounce <= TOUCHDOWN + 0.125 and abs(event.time - next_bounce) <= 0.02
+        return is_for_both or TOUCHDOWN - 0.1 <= event.time <= min(TOUCHDOWN + 0.1, next_bounce - 0.01)
+    return event.verdict != "not a bounce" and abs(event.time - TOUCHDOWN) <= 0.02
 
 
 # Each play returns the ball's path, the time of its next bounce, and how long it's filmed for.
@@ -113,7 +108,7 @@ for name, (play, filming) in CASES.items():
     for _ in range(TRIALS):
         ball_at, next_bounce, seconds = play(rng)
         output = filming.call(cameras, ball_at, "singles", rng, seconds).stdout
-        if not is_listed(output, next_bounce):
+        if not any(is_about_first_bounce(event, next_bounce) for event in read_report(output).events):
             lost += 1
             print(f"{name}: nothing for the first bounce. The next is at {next_bounce:.3f} s.", output, sep="\n")
 

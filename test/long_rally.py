@@ -5,6 +5,7 @@ import sys
 
 sys.dont_write_bytecode = True
 import world
+from report import read_report
 from trials import retime
 
 SHOTS, SHOT_SECONDS, RATE = 1000, 0.6, 240
@@ -27,11 +28,11 @@ for name, camera in cameras.items():
 
 command = "call a.json a.csv b.json b.csv --lines singles --pixel-error 0.5"
 result = world.run(command)
-calls = world.calls(result.stdout)
+calls = read_report(result.stdout).calls
 assert result.returncode == 0 and len(calls) == SHOTS, (result.stderr, len(calls))
-for (x, y), (verdict, ellipse) in zip(spots, calls):
-    assert verdict != ("OUT" if world.margin("singles", x, y) >= 0 else "IN"), (x, y, verdict)
-    assert world.ellipse_radii(ellipse, x, y) < 2, (x, y, ellipse)
+for (x, y), call in zip(spots, calls):
+    assert call.verdict != ("OUT" if world.margin("singles", x, y) >= 0 else "IN"), (x, y, call)
+    assert call.ellipse.radii(x, y) < 2, (x, y, call)
 
 retime("b.csv", lambda time: time + 3600.25)
 found = world.run(f"{command} --clock-offset auto")
@@ -41,7 +42,7 @@ for name, camera in cameras.items():
     camera.write_track(f"{name}.csv", lambda _: [0, -10, 0.1], times[: 30 * RATE], 30, rng)
 
 result = world.run(command)
-assert result.returncode == 1 and not world.calls(result.stdout), result.stderr
+assert result.returncode == 1 and not read_report(result.stdout).calls, result.stderr
 
 result = world.run(f"{command} --clock-offset auto")
 assert result.returncode == 1 and "no clock offset" in result.stderr and not result.stdout, result

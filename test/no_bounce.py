@@ -7,6 +7,7 @@ import sys
 
 sys.dont_write_bytecode = True
 import world
+from report import read_report
 from trials import ORDINARY, WHOLE_COURT, Filming, cut_short, long_gap, near_strays, wild_strays
 
 RIGS, TRIALS = int(os.environ.get("RIGS", 4)), 20
@@ -73,7 +74,7 @@ for name, filming in FILMINGS.items():
         for ball in BALLS * TRIALS:
             result = filming.call(cameras, ball(rng), "singles", rng)
             assert result.stdout.startswith("Paired"), result.stderr
-            if result.returncode != 1 or "Bounce:" in result.stdout:
+            if result.returncode != 1 or read_report(result.stdout).calls:
                 failures.append(f"{ball.__name__}, {name}")
                 print(failures[-1], result.stdout, sep="\n")
 

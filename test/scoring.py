@@ -7,6 +7,7 @@ from dataclasses import dataclass
 from typing import Callable
 
 import world
+from report import read_report
 from trials import Filming
 
 TRIALS = int(os.environ.get("TRIALS", 160))
@@ -41,15 +42,16 @@ def passes(case):
     for _ in range(TRIALS):
         area, x, y, ball_at = case.play(case.speeds, rng)
         output = case.filming.call(case.filming.calibrate(rng), ball_at, area, rng).stdout
-        calls = world.calls(output)
+        calls = read_report(output).calls
         assert len(calls) <= 1, output
-        for (verdict, ellipse), margin in zip(calls, world.margins(output), strict=True):
+        for call in calls:
             # The printed margin is that of the printed place, but for the rounding of all three numbers.
-            assert abs(margin - 1000 * world.margin(area, ellipse[0] / 1000, ellipse[1] / 1000)) < 0.125, output
-            radii.append(world.ellipse_radii(ellipse, x, y))
-            lengths.append(ellipse[2])
-            decided += verdict != "TOO CLOSE"
-            wrong += verdict == ("OUT" if world.margin(area, x, y) >= 0 else "IN")
+            ellipse = call.ellipse
+            assert abs(call.margin - 1000 * world.margin(area, ellipse.x / 1000, ellipse.y / 1000)) < 0.125, output
+            radii.append(ellipse.radii(x, y))
+            lengths.append(ellipse.long)
+            decided += call.verdict != "TOO CLOSE"
+            wrong += call.verdict == ("OUT" if world.margin(area, x, y) >= 0 else "IN")
 
     missed = sum(radius > 1 for radius in radii)
     print(

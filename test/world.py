@@ -1,7 +1,6 @@
 """A simulated court for the scripts, which shares no code with the program."""
 import math
 import os
-import re
 import subprocess
 
 BALL_RADIUS = 0.0335
@@ -191,27 +190,3 @@ def calibrate(camera, name, noise, rng):
     camera.write_marks("marks.csv", noise, rng)
     result = run(f"calibrate marks.csv --width {WIDTH} --height {HEIGHT} --pixel-error {noise} -o {name}")
     assert result.returncode == 0, result.stderr
-
-
-CALL = re.compile(
-    r"s: (IN|OUT|TOO CLOSE).*\n.*\n.*x = (\S+) mm, y = (\S+) mm.*\n.*±(\S+) mm by ±(\S+) mm, long axis at (\S+)°"
-)
-
-
-def calls(output):
-    """Returns each call's verdict, and its ellipse as x, y, long, short and degrees."""
-    return [(match[0], [float(number) for number in match[1:]]) for match in CALL.findall(output)]
-
-
-def margins(output):
-    """Returns each call's margin in millimetres, which is negative for a ball that's out."""
-    found = re.findall(r"s: (IN by|OUT by|TOO CLOSE to call \(margin) (\S+) mm", output)
-    return [-float(number) if words == "OUT by" else float(number) for words, number in found]
-
-
-def ellipse_radii(ellipse, x, y):
-    """Returns how far out a point in metres is, where the ellipse's edge is at 1."""
-    centre_x, centre_y, long, short, degrees = ellipse
-    dx, dy = 1000 * x - centre_x, 1000 * y - centre_y
-    cos, sin = math.cos(math.radians(degrees)), math.sin(math.radians(degrees))
-    return math.hypot((dx * cos + dy * sin) / long, (dy * cos - dx * sin) / short)
