@@ -9,16 +9,11 @@ import sys
 
 sys.dont_write_bytecode = True
 import world
+from layouts import HIGH_VIEW, NEAR_END
 from report import read_report
 from trials import ORDINARY, PICTURE, Filming, hide
 
 TRIALS = int(os.environ.get("TRIALS", 40))
-
-# These see the whole court and the air above it, except for the top of a lob.
-HIGH_VIEW = ([-7, -24, 6], [0, -3, 0], [7, -24, 6], [0, -3, 0], 1450)
-
-# These see the near end, and the second loses the ball soon after the net.
-NEAR_END = ([-7, -24, 6], [0, -3, 0], [16, -9, 5], [0, -9, 0], 1450)
 
 
 def players_in_the_way(rows, rng):

@@ -10,9 +10,10 @@ import sys
 
 sys.dont_write_bytecode = True
 import world
+from layouts import CROSSED, WHOLE_COURT
 from report import read_report
 from scoring import shot_to
-from trials import CROSSED, ORDINARY, WHOLE_COURT, Filming, hide
+from trials import ORDINARY, Filming, hide
 
 TRIALS = int(os.environ.get("TRIALS", 60))
 STRUCK, TOUCHDOWN = 0.15, 0.3

@@ -3,8 +3,9 @@
 import sys
 
 sys.dont_write_bytecode = True
+from layouts import BESIDE, CROSSED
 from scoring import Case, check
-from trials import BESIDE, CROSSED, Filming
+from trials import Filming
 
 
 def spoil(rows, rng):

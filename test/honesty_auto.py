@@ -3,8 +3,9 @@
 import sys
 
 sys.dont_write_bytecode = True
+from layouts import BESIDE, CROSSED, WHOLE_COURT
 from scoring import Case, check, shot_to
-from trials import BESIDE, CROSSED, WHOLE_COURT, Filming, Timing, near_strays, wild_strays
+from trials import Filming, Timing, near_strays, wild_strays
 
 
 def far_baseline(speeds, rng):

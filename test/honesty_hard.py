@@ -4,8 +4,9 @@ import sys
 
 sys.dont_write_bytecode = True
 import world
+from layouts import BESIDE, CROSSED, WHOLE_COURT
 from scoring import Case, check, shot_to
-from trials import BESIDE, CROSSED, WHOLE_COURT, Filming, long_gap, near_strays, wild_strays
+from trials import Filming, long_gap, near_strays, wild_strays
 
 
 def near_an_edge(area, end, rng):

@@ -5,13 +5,14 @@ import sys
 
 sys.dont_write_bytecode = True
 import world
+from layouts import BEHIND
 from report import read_report
 from trials import retime
 
 SHOTS, SHOT_SECONDS, RATE = 1000, 0.6, 240
 
 rng = random.Random(1)
-cameras = {name: world.Camera([x, -19, 6], [0, -11, 0], 1450, rng) for name, x in [("a", -7), ("b", 7)]}
+cameras = dict(zip("ab", BEHIND.cameras(rng)))
 spots = [(rng.uniform(-4.5, 4.5), rng.uniform(-12.3, -8)) for _ in range(SHOTS)]
 shots = [world.shot(x, y, [rng.uniform(-3, 3), -20, -6], 0.2) for x, y in spots]
 

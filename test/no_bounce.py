@@ -7,8 +7,9 @@ import sys
 
 sys.dont_write_bytecode = True
 import world
+from layouts import WHOLE_COURT
 from report import read_report
-from trials import ORDINARY, WHOLE_COURT, Filming, cut_short, long_gap, near_strays, wild_strays
+from trials import ORDINARY, Filming, cut_short, long_gap, near_strays, wild_strays
 
 RIGS, TRIALS = int(os.environ.get("RIGS", 4)), 20
 

@@ -7,14 +7,11 @@ import sys
 
 sys.dont_write_bytecode = True
 import world
+from layouts import BESIDE, CROSSED, ONE_POLE, OPPOSITE_ENDS, WHOLE_COURT
 from scoring import near_end
-from trials import BESIDE, CROSSED, NOISE, WHOLE_COURT, Filming, hide, near_strays, retime, wild_strays
+from trials import NOISE, Filming, hide, near_strays, retime, wild_strays
 
 TRIALS = int(os.environ.get("TRIALS", 50))
-
-# From these, the ball's flight says little about the time.
-OPPOSITE_ENDS = ([0, -24, 6], [0, -3, 0], [0, 24, 6], [0, 3, 0], 1450)
-ONE_POLE = ([0, -22, 3], [0, -6, 0], [0, -22, 8], [0, -6, 0], 1450)
 
 
 def clip(rng):

@@ -3,15 +3,10 @@ from dataclasses import dataclass
 from typing import Callable
 
 import world
+from layouts import BEHIND, Layout
 
 NOISE = 0.5
 PICTURE = (world.WIDTH, world.HEIGHT)
-
-# Each rig has two cameras' positions and targets, and their focal length.
-BEHIND = ([-7, -19, 6], [0, -11, 0], [7, -19, 6], [0, -11, 0], 1450)
-BESIDE = ([-14, -5, 5], [0, -9, 0], [14, -6, 5], [0, -9, 0], 1500)
-CROSSED = ([-15, -11, 4], [0, -9, 0], [1, -24, 5], [0, -8, 0], 1600)
-WHOLE_COURT = ([-7, -19, 6], [0, -5, 0], [7, -19, 6], [0, -5, 0], 1450)
 
 
 @dataclass
@@ -27,7 +22,7 @@ ORDINARY = Timing(apart=1, roll=8)
 
 @dataclass
 class Filming:
-    rig: tuple = BEHIND
+    layout: Layout = BEHIND
     rates: tuple = (120, 120)  # Each camera's frames a second.
     tolerance: int = 5  # In milliseconds.
     clock_error: float = 0  # The standard deviation of the offset between the clocks, in milliseconds.
@@ -39,7 +34,7 @@ class Filming:
 
     def calibrate(self, rng):
         """Returns two fresh cameras, and saves their calibrations."""
-        cameras = [world.Camera(*self.rig[:2], self.rig[4], rng), world.Camera(*self.rig[2:], rng)]
+        cameras = self.layout.cameras(rng)
         for name, camera in zip("ab", cameras):
             world.calibrate(camera, f"{name}.json", NOISE, rng)
         return cameras
