@@ -1,5 +1,5 @@
 #!/usr/bin/env python3
-"""Checks that the ellipse is honest for shots at the near end, from several rigs."""
+"""Checks that the ellipse is honest for shots at the near end, from several layouts."""
 import sys
 
 sys.dont_write_bytecode = True

@@ -6,7 +6,7 @@ sys.dont_write_bytecode = True
 import world
 from layouts import BESIDE, CROSSED, WHOLE_COURT
 from scoring import Case, check, shot_to
-from trials import Filming, long_gap, near_strays, wild_strays
+from trials import Filming, Stated, long_gap, near_strays, wild_strays
 
 
 def near_an_edge(area, end, rng):
@@ -48,9 +48,9 @@ check([
     Case("the far end, with slow cameras", Filming(WHOLE_COURT, (30, 30), 17), play=far_end),
     Case("service boxes", Filming(WHOLE_COURT), (25, 45), serve),
     Case("off the net cord", Filming(WHOLE_COURT), (2, 25), off_the_net_cord),
-    Case("clocks 1 ms apart", Filming(clock_error=1)),
-    Case("clocks 3 ms apart, at right angles", Filming(CROSSED, clock_error=3)),
-    Case("clocks 3 ms apart, facing each other", Filming(BESIDE, clock_error=3), (30, 50)),
+    Case("clocks 1 ms apart", Filming(timing=Stated(clock_error=1))),
+    Case("clocks 3 ms apart, at right angles", Filming(CROSSED, timing=Stated(clock_error=3))),
+    Case("clocks 3 ms apart, facing each other", Filming(BESIDE, timing=Stated(clock_error=3)), (30, 50)),
     Case("strays anywhere", Filming(WHOLE_COURT, spoil=wild_strays), play=far_end),
     Case("strays near the ball, with slow cameras", Filming(rates=(30, 30), tolerance=17, spoil=near_strays)),
     # About a third of these gaps leave too few frames on one side of the bounce.

@@ -8,9 +8,9 @@ import sys
 sys.dont_write_bytecode = True
 from layouts import BESIDE, CROSSED, ZOOMED_ENDS, Anywhere
 from scoring import Case, check
-from trials import Filming, Timing
+from trials import Filming, Unstated
 
-APART, ROLLING = Timing(apart=1), Timing(roll=8)
+APART, ROLLING = Unstated(apart=1), Unstated(roll=8)
 
 check([
     Case("clocks 1 ms apart", Filming(timing=APART)),

@@ -9,15 +9,36 @@ NOISE = 0.5
 PICTURE = (world.WIDTH, world.HEIGHT)
 
 
-@dataclass
-class Timing:
-    """How ordinary cameras keep time, in milliseconds."""
+@dataclass(frozen=True)
+class Stated:
+    """Timing that the program is told about. The shutters don't roll."""
+
+    clock_error: float  # The standard deviation of the offset between the clocks, in milliseconds.
+
+    def options(self):
+        return [f"--clock-error {self.clock_error}ms"]
+
+    def draw(self, rng):
+        """Returns how far B's clock is ahead, and how long the shutters take to roll, in seconds."""
+        return rng.gauss(0, self.clock_error / 1000) if self.clock_error else 0, 0
+
+
+@dataclass(frozen=True)
+class Unstated:
+    """How ordinary cameras keep time, in milliseconds. The program is left to use its default."""
 
     apart: float = 0  # Either clock may be the one that's ahead.
     roll: float = 0  # From each picture's top row to its bottom one.
 
+    def options(self):
+        return []
 
-ORDINARY = Timing(apart=1, roll=8)
+    def draw(self, rng):
+        return rng.choice([-1, 1]) * self.apart / 1000, self.roll / 1000
+
+
+LOCKED = Stated(clock_error=0)
+ORDINARY = Unstated(apart=1, roll=8)
 
 
 @dataclass
@@ -25,8 +46,7 @@ class Filming:
     layout: Layout = BEHIND
     rates: tuple = (120, 120)  # Each camera's frames a second.
     tolerance: int = 5  # In milliseconds.
-    clock_error: float = 0  # The standard deviation of the offset between the clocks, in milliseconds.
-    timing: Timing = None  # Replaces `clock_error`, and the program is left to use its default.
+    timing: Stated | Unstated = LOCKED
     spoil: Callable = None  # Changes the rows of one camera's track.
     spoils_both: bool = False  # Whether `spoil` changes the other camera's track too.
     whole_pixels: bool = False  # Whether the tracks' only error is that they're rounded.
@@ -40,18 +60,14 @@ class Filming:
         return cameras
 
     def call(self, cameras, ball_at, lines, rng, seconds=0.55):
-        options = f"--lines {lines} --pixel-error {NOISE} --sync-tolerance {self.tolerance}ms"
-        if self.timing:
-            apart, roll = rng.choice([-1, 1]) * self.timing.apart / 1000, self.timing.roll / 1000
-        else:
-            apart, roll = rng.gauss(0, self.clock_error / 1000) if self.clock_error else 0, 0
-            options += f" --clock-error {self.clock_error}ms"
+        options = [f"--lines {lines} --pixel-error {NOISE} --sync-tolerance {self.tolerance}ms", *self.timing.options()]
+        apart, roll = self.timing.draw(rng)
         self.film(cameras, ball_at, rng, seconds, apart, roll)
         if self.own_clocks:
             ahead = rng.uniform(-86400, 86400)
             retime("b.csv", lambda time: time + ahead)
-            options += " --clock-offset auto"
-        return world.run(f"call a.json a.csv b.json b.csv {options}")
+            options.append("--clock-offset auto")
+        return world.run(f"call a.json a.csv b.json b.csv {' '.join(options)}")
 
     def film(self, cameras, ball_at, rng, seconds, apart=0, roll=0):
         for name, camera, rate, offset in zip("ab", cameras, self.rates, [0, apart]):
