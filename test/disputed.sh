@@ -43,6 +43,16 @@ At 0.501 s: TOO CLOSE to call (margin +165.5 mm)
   Ellipse:  ±192.3 mm by ±17.6 mm, long axis at -75.8° (99% confidence)
 END
 
+expect 0 '' call_point "$own_clock" --lines near-deuce --clock-offset auto --at 0.4s <<'END'
+Camera B's clock is 41.250 s ahead of camera A's, give or take 1 ms.
+Paired 240 of camera A's 297 frames and camera B's 285.
+
+At 0.501 s: TOO CLOSE to call (margin +165.5 mm)
+  Line:     near-service
+  Bounce:   x = 2572.0 mm, y = -6268.0 mm, from 20 pairs of frames
+  Ellipse:  ±192.3 mm by ±17.6 mm, long axis at -75.8° (99% confidence)
+END
+
 expect 0 '' call_point "$own_clock" --lines singles --clock-offset auto --at 3.9s <<'END'
 Camera B's clock is 41.250 s ahead of camera A's, give or take 1 ms.
 Paired 240 of camera A's 297 frames and camera B's 285.

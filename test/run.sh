@@ -2,16 +2,27 @@
 # Tests the output and exit codes of the built program, $PROGRAM, starting with the README's example.
 . "$(dirname "$0")/helpers.sh"
 
-# The commands run as they're written. The ball really landed at x = 4210 mm, y = -11910 mm.
+# The commands run as they're written, and print just what's shown.
 mkdir -p readme/out
 ln -s "$PROGRAM" readme/out/linecall
 cp -R "$example" readme/
 grep '^    out/linecall ' "$project/README.md" > commands
-(cd readme && sh -e ../commands) > printed
+(cd readme && sh -e ../commands) > printed 2>&1
 awk '/^```/ { inside = !inside; next } inside' "$project/README.md" | diff - printed
 
 calibrate_cameras
+
+# This ball really landed at x = 4210 mm, y = -11910 mm.
 call_example() { on_tracks call "$example/left-track.csv" "$example/right-track.csv" --pixel-error 0.5 "$@"; }
+
+expect 0 '' call_example --lines singles <<'END'
+Paired 48 of camera A's 48 frames and camera B's 48.
+
+At 12.300 s: OUT by 63.0 mm
+  Line:     near-baseline, at its corner with right-singles
+  Bounce:   x = 4210.8 mm, y = -11896.2 mm, from 23 pairs of frames
+  Ellipse:  ±175.2 mm by ±14.1 mm, long axis at -75.8° (99% confidence)
+END
 
 expect 0 '' call_example --lines doubles <<'END'
 Paired 48 of camera A's 48 frames and camera B's 48.

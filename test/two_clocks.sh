@@ -3,8 +3,27 @@
 . "$(dirname "$0")/helpers.sh"
 calibrate_cameras
 
-expect 0 '' on_tracks call "$example/left-track.csv" "$example/right-track-own-clock.csv" \
-  --lines singles --pixel-error 0.5 --clock-offset -250ms <<'END'
+on_example() {
+  command=$1
+  shift
+  on_tracks "$command" "$example/left-track.csv" "$example/right-track-own-clock.csv" --pixel-error 0.5 "$@"
+}
+
+expect 0 '' on_example sync <<'END'
+Camera B's clock is 0.250 s behind camera A's, give or take 1 ms.
+END
+
+expect 0 '' on_example call --lines singles --clock-offset auto <<'END'
+Camera B's clock is 0.250 s behind camera A's, give or take 1 ms.
+Paired 48 of camera A's 48 frames and camera B's 48.
+
+At 12.300 s: OUT by 63.0 mm
+  Line:     near-baseline, at its corner with right-singles
+  Bounce:   x = 4210.8 mm, y = -11896.2 mm, from 23 pairs of frames
+  Ellipse:  ±175.2 mm by ±14.1 mm, long axis at -75.8° (99% confidence)
+END
+
+expect 0 '' on_example call --lines singles --clock-offset -250ms <<'END'
 Paired 48 of camera A's 48 frames and camera B's 48.
 
 At 12.300 s: OUT by 63.0 mm
