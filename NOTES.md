@@ -9,8 +9,7 @@
    a call nothing but the offset and its "give or take".
 4. The ellipse is honest: it holds the true bounce as often as it says, counting the error in the
    calibration as well as in the pixels. That goes for `--clock-offset auto` too.
-5. There's no call without a bounce, within the limits that README.md gives. A volley, or frames that
-   don't show the ball landing, get none.
+5. There's no call without a bounce. A volley, or frames that don't show the ball landing, get none.
 6. No bounce between the tracks' first and last rows is passed over in silence, within the limits that
    README.md gives. One that can't be called, or wasn't seen, gets `NO CALL`. With `--at`, that goes
    for each one that may have been within half a second of the time. A later bounce never hides an
