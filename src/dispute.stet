@@ -1,5 +1,6 @@
 // Picks out what happened near the time that's in dispute.
 import ./listing { Event }
+import ./pairing { Period }
 
 const reach = 500ms
 
@@ -28,13 +29,21 @@ fn is_near(event: Event, time: Duration) -> Bool {
 }
 
 spec fn is_within_half_a_second(event: Event, time: Duration) -> Bool {
-  micros_apart(event.time, time) <= 500_000 or any gap in event.gaps() {
+  micros_apart(event.time, time) <= 500_000 or any gap in gaps_of(event) {
     gap.start.micros() - 500_000 <= time.micros() <= gap.end.micros() + 500_000
   }
 }
 
 spec fn may_be_at(event: Event, moment: Duration) -> Bool {
-  moment == event.time or any gap in event.gaps() { gap.start <= moment <= gap.end }
+  moment == event.time or any gap in gaps_of(event) { gap.start <= moment <= gap.end }
+}
+
+spec fn gaps_of(event: Event) -> [Period] {
+  match event.outcome {
+    :no_call(:unseen(gap)) => [gap]
+    :no_call(:doubtful(_, beside)) => beside
+    else => []
+  }
 }
 
 spec fn micros_apart(a: Duration, b: Duration) -> Int { (a.micros() - b.micros()).abs() }

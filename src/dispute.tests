@@ -1,5 +1,3 @@
-import ./pairing { Period }
-
 fn turn(time: Duration) -> Event { Event { time, outcome: :no_call(:doubtful(:scattered, [])) } }
 
 fn hidden(start: Duration, end: Duration) -> Event {
