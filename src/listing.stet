@@ -40,8 +40,8 @@ pub fn find_events(setup: Setup, pairs: [Pair], filmed: Period) -> List<Event> {
   }
 
   seen = sightings.find(setup.rig(), pairs)
-  trusted = seen.map(each => each.height).filter(height => height.is_trusted)
-  merged(turns.find(setup, seen), gaps.hiding_bounces(trusted, filmed, resting_height))
+  hiding = gaps.hiding_bounces(sightings.trusted_heights(seen), filmed, resting_height)
+  merged(turns.find(setup, seen), hiding)
 }
 
 // Every turn and gap is listed, unless one that's listed stands for it.

@@ -31,6 +31,10 @@ pub fn find(rig: Rig, pairs: [Pair]) -> List<Sighting> {
   seen
 }
 
+pub fn trusted_heights(seen: [Sighting]) -> List<Height> {
+  seen.filter_map(each => if each.height.is_trusted { each.height } else { none })
+}
+
 fn sight(rig: Rig, pair: Pair) -> Sighting? {
   fix = try rig.triangulate(pair, Vec3.zero())
   Sighting {

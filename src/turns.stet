@@ -16,8 +16,9 @@ const height_error = 0.1
 // Returns the turns in the order of their lowest points. A high one is only examined in case the
 // ball landed, so it's left out if the ball plainly didn't.
 pub fn find(setup: Setup, seen: [Sighting]) -> List<Turn> {
+  points = lowest_points(seen.map(each => each.height), resting_height)
   pairs = seen.map(each => each.pair)
-  lowest_points(seen.map(each => each.height), resting_height).filter_map(lowest => {
+  points.filter_map(lowest => {
     index = pairs.partition_point(pair => pair.time() < lowest.time)
     turn = bounce.examine(setup.rig_for_bounce(pairs[index]), pairs, index)
     if lowest.metres > highest_turn and turn.finding is :in_the_air { none } else { turn }
